@@ -1,0 +1,33 @@
+// Tests write beads as letters, so that a whole strand can be read at a glance.
+import ./bead { Bead }
+import ./jar { Amount, Jar }
+
+// Generated tests use only a few kinds of bead, so that they often repeat and run short.
+pub table Letter | bead: Bead {
+  r              | Bead { color: :ruby, width: 4 }
+  f              | Bead { color: :fuchsia, width: 4 }
+  c              | Bead { color: :cobalt, width: 6 }
+  s              | Bead { color: :sky, width: 6 }
+  p              | Bead { color: :pearl, width: 4 }
+  g              | Bead { color: :gold, width: 10 }
+}
+
+pub fn beads(letters: Str) -> List<Bead> {
+  var found = List<Bead>()
+  for char in letters.chars {
+    letter = Letter.from_name("{char}") else panic("no bead has this letter")
+    found.push(letter.bead)
+  }
+
+  found
+}
+
+pub fn spelled(strand: [Bead]) -> Text {
+  strand.map(bead => "{Letter.all.first_where(it => it.bead == bead)?.name else "?"}").join("")
+}
+
+pub fn jar_of(amounts: [(Letter, Amount)]) -> Jar {
+  var jar = Jar()
+  for (letter, amount) in amounts { jar.set(letter.bead, amount) }
+  jar
+}

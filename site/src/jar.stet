@@ -1,0 +1,51 @@
+// How many of each bead a beader has.
+import random
+import ./bead { Bead, Color, Width }
+
+pub const max_amount = 9999
+
+pub type Amount = Int where 0 <= it <= max_amount, "Enter a number from 0 to 9999."
+
+// A bead that has run out stays listed, with an amount of 0.
+pub type Jar { amounts: Map<Bead, Amount> = Map() }
+
+pub fn Jar.new() -> Jar { Jar {} }
+
+pub fn Jar.amount(self, bead: Bead) -> Amount { @amounts.get(bead) else 0 }
+
+pub fn Jar.total(self) -> Int { @amounts.values().sum(amount => Int(amount)) }
+
+// The listed beads in rainbow order, and from small to large within a color.
+pub fn Jar.beads(self) -> List<Bead> {
+  @amounts.keys().sorted_by(bead => (Int(bead.color), bead.width))
+}
+
+pub fn Jar.set(edit self, bead: Bead, amount: Amount) { @amounts[bead] = amount }
+
+pub fn Jar.unlist(edit self, bead: Bead) { @amounts.swap_remove(bead) }
+
+// Takes all of `count` beads, or else takes none and returns false.
+pub fn Jar.take_out(edit self, bead: Bead, count: Size) -> Bool {
+  claim result == (old @amount(bead) >= count)
+  claim every other: Bead {
+    @amount(other) == old @amount(other) - (if result and other == bead { count } else { 0 })
+  }
+
+  amount = @amount(bead)
+  if amount < count { return false }
+  @amounts[bead] = amount - count
+  true
+}
+
+// An assortment as it might come from a shop: many small beads, and a few large ones.
+pub fn shake(seed: Int) -> Jar {
+  var rng = random.new(seed), jar = Jar()
+  widths: List<Width> = [3, 3, 4, 4, 4, 4, 6, 6, 6, 8, 8, 10]
+  colors = rng.sample(Color.all, widths.size)
+  for i, width in widths {
+    usual = 2400 / (width * width)
+    jar.set(Bead { color: colors[i], width }, rng.between(usual / 2, usual * 3 / 2))
+  }
+
+  jar
+}
