@@ -1,0 +1,104 @@
+// A rule continues a few beads into a pattern that never ends.
+import ./bead { Bead }
+
+pub const longest_run = 16
+
+// A few beads in a row: those that were placed by hand, or a rule's motif.
+pub type Beads = List<Bead> where 1 <= it.size <= longest_run
+
+// A mirror turns either on a bead, as in A B C B A, or between two, as in A B C C B A.
+pub type Turn = on_a_bead | between_beads
+
+pub const largest_step = 3
+pub type Step = Int where 1 <= it <= largest_step
+
+// Bit i of `marks` is set if the motif's bead i gains `step` copies in each round. So only the
+// first eight can grow, which is all that sixteen beads have room to show twice.
+pub data Growth { marks: u8, step: Step }
+
+pub type Manner = repeat | mirror(Turn) | grow(Growth)
+
+pub table Kind | label: Str {
+  repeat       | "Repeats"
+  mirror       | "Mirrors"
+  grow         | "Grows"
+}
+
+pub data Rule { motif: Beads, manner: Manner } where manner.suits(motif.size)
+
+// A growing rule has to mark at least one bead, and none beyond its motif.
+pub fn Manner.suits(self, motif_size: Size) -> Bool {
+  :grow(growth) = self else return true
+  growth.marks > 0 and (motif_size >= 8 or growth.marks >> motif_size == 0)
+}
+
+// How many copies the motif's bead at this place gains in each round.
+pub fn Growth.gain(self, place: Size) -> Int {
+  if place < 8 and (@marks >> place) & 1 == 1 { @step } else { 0 }
+}
+
+pub fn Rule.kind(self) -> Kind {
+  match @manner {
+    :repeat => :repeat
+    :mirror(_) => :mirror
+    :grow(_) => :grow
+  }
+}
+
+// A rule is as long as the beads that it names: its motif, and any that it adds in each round.
+pub fn Rule.length(self) -> Int {
+  :grow(growth) = @manner else return @motif.size
+  @motif.size + growth.step * Int(growth.marks.count_ones())
+}
+
+// Every pattern begins with its motif.
+pub fn Rule.bead_at(self, index: Size) -> Bead {
+  if index < @motif.size { return @motif[index] }
+  place = match @manner {
+    :repeat => index % @motif.size
+    :mirror(turn) => mirrored_place(index, @motif.size, turn)
+    :grow(growth) => grown_place(index, @motif.size, growth)
+  }
+
+  @motif[place]
+}
+
+pub fn Rule.first(self, count: Size) -> List<Bead> { List.filled_by(count, i => @bead_at(i)) }
+
+pub fn Rule.explains(self, start: [Bead]) -> Bool {
+  claim result == every i in 0..start.size { start[i] == @bead_at(i) }
+
+  for i, bead in start {
+    if bead != @bead_at(i) { return false }
+  }
+
+  true
+}
+
+fn mirrored_place(index: Size, size: Size, turn: Turn) -> Int {
+  if size == 1 { return 0 }
+  doubled = if turn == :between_beads { 1 } else { 0 }
+  period = 2 * (size - 1 + doubled)
+  phase = index % period
+  if phase < size { phase } else { period - phase - doubled }
+}
+
+fn grown_place(index: Size, size: Size, growth: Growth) -> Int {
+  require size > 0
+  claim never panics
+  claim 0 <= result < size
+
+  var ahead: Int = index
+  for round in 0..index + 1 {
+    invariant 0 <= ahead <= index - round
+
+    for place in 0..size {
+      invariant 0 <= ahead <= index - round - place
+
+      ahead -= 1 + round * growth.gain(place)
+      if ahead < 0 { return place }
+    }
+  }
+
+  panic("every round has at least one bead")
+}
