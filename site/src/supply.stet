@@ -1,0 +1,135 @@
+// Takes a strand's beads out of the jar, and plans substitutes for those that run short.
+import ./bead { Bead }
+import ./jar { Jar }
+
+// A place on a strand: the bead that the pattern asks for, and the one that goes there.
+pub data Slot { wanted: Bead, used: Bead }
+
+pub fn Slot.is_substitute(self) -> Bool { @used != @wanted }
+
+// The beads for one strand, and what's left in the jar afterward.
+pub data Batch { slots: List<Slot>, left: Jar }
+
+// Every bead that was in the jar is now either on the strand or still in the jar.
+pub spec fn accounts_for(batch: Batch, jar: Jar, copies: Int) -> Bool {
+  every bead: Bead {
+    batch.left.amount(bead) + copies * batch.slots.count(slot => slot.used == bead)
+      == jar.amount(bead)
+  }
+}
+
+// The strand reads the same from both ends, and no substitute is alone in the middle.
+pub spec fn is_paired(slots: [Slot]) -> Bool {
+  every i in 0..slots.size {
+    opposite = slots.size - 1 - i
+    slots[i] == slots[opposite] and (i != opposite or slots[i].used == slots[i].wanted)
+  }
+}
+
+// Takes `copies` beads of one kind for each wanted bead, or returns none if the jar has too few.
+// The earlier places get the real beads.
+pub fn supply(jar: Jar, wanted: [Bead], copies: Size) -> Batch? {
+  require 1 <= copies <= 2
+  claim if result is some(batch) { accounts_for(batch, jar, copies) }
+  claim if result is some(batch) { batch.slots.map(slot => slot.wanted) == wanted }
+
+  // A bead is only replaced once it has run out.
+  claim if result is some(batch) {
+    every slot in batch.slots {
+      slot.used == slot.wanted or batch.left.amount(slot.wanted) < copies
+    }
+  }
+
+  // The real beads are set aside first, so that no substitute takes one that the pattern needs.
+  var left = jar
+  reserved = set_aside(edit left, wanted, copies)
+
+  var slots = List<Slot>(), stand_ins = StandIns { in_sight: Set.of(wanted) }
+  for i, bead in wanted {
+    invariant every kind: Bead {
+      taken = slots.count(slot => slot.used == kind) + reserved[i..].count(it => it == some(kind))
+      left.amount(kind) + copies * taken == jar.amount(kind)
+    }
+
+    invariant every at in 0..wanted.size {
+      reserved[at] is not none or left.amount(wanted[at]) < copies
+    }
+
+    invariant every slot in slots {
+      slot.used == slot.wanted or left.amount(slot.wanted) < copies
+    }
+
+    if reserved[i] is some(real) {
+      slots.push(Slot { wanted: bead, used: real })
+      continue
+    }
+
+    used = try stand_ins.choose(bead, left, copies)
+    if not left.take_out(used, copies) { return none }
+    slots.push(Slot { wanted: bead, used })
+  }
+
+  Batch { slots, left }
+}
+
+// Takes out each wanted bead that the jar still has, and gives none for the others.
+fn set_aside(edit jar: Jar, wanted: [Bead], copies: Size) -> List<Bead?> {
+  require 1 <= copies <= 2
+  claim every kind: Bead {
+    jar.amount(kind) + copies * result.count(it => it == some(kind)) == old jar.amount(kind)
+  }
+
+  claim result.size == wanted.size
+  claim every i, bead in wanted {
+    result[i] == some(bead) or (result[i] is none and jar.amount(bead) < copies)
+  }
+
+  var reserved = List<Bead?>()
+  for i, bead in wanted {
+    invariant every kind: Bead {
+      jar.amount(kind) + copies * reserved.count(it => it == some(kind)) == old jar.amount(kind)
+    }
+
+    reserved.push(if jar.take_out(bead, copies) { bead } else { none })
+  }
+
+  reserved
+}
+
+// Supplies a strand that has `middle` in its center, and `outward` on each side of that. The real
+// beads stay near the center, and the substitutes go toward the ends.
+pub fn supply_mirrored(jar: Jar, middle: Bead?, outward: [Bead]) -> Batch? {
+  claim if result is some(batch) { accounts_for(batch, jar, 1) and is_paired(batch.slots) }
+
+  var left = jar, center = List<Slot>(), pairs = outward.list()
+  if middle is some(bead) {
+    if left.take_out(bead, 1) {
+      center.push(Slot { wanted: bead, used: bead })
+    } else {
+      // A substitute here would have no partner, so a pair takes the middle bead's place.
+      pairs.insert(0, bead)
+    }
+  }
+
+  side = try supply(left, pairs, 2)
+  Batch { slots: side.slots.reversed() + center + side.slots, left: side.left }
+}
+
+// The substitutes that one strand has chosen so far, and every bead that already shows on it.
+data StandIns { latest: Map<Bead, Bead> = Map(), in_sight: Set<Bead> }
+
+// A bead that's already on the strand would blur the pattern, so it counts as this much less alike.
+const blur_penalty = 200.0
+
+// Keeps to the same substitute for as long as it lasts, and then finds the next most alike.
+fn StandIns.choose(edit self, wanted: Bead, jar: Jar, copies: Size) -> Bead? {
+  if @latest.get(wanted) is some(bead) and jar.amount(bead) >= copies { return bead }
+
+  spare = jar.beads().filter(bead => jar.amount(bead) >= copies)
+  best = try spare.min_by(
+    bead => wanted.difference(bead) + (if @in_sight.has(bead) { blur_penalty } else { 0.0 })
+  )
+  @latest[wanted] = best
+  @in_sight.add(best)
+  best
+}
