@@ -1,5 +1,6 @@
 // Tests write beads as letters, so that a whole strand can be read at a glance.
 import ./bead { Bead }
+import ./curve { Curve, Point }
 import ./jar { Amount, Jar }
 
 // Generated tests use only a few kinds of bead, so that they often repeat and run short.
@@ -30,4 +31,8 @@ pub fn jar_of(amounts: [(Letter, Amount)]) -> Jar {
   var jar = Jar()
   for (letter, amount) in amounts { jar.set(letter.bead, amount) }
   jar
+}
+
+pub fn straight(length: F64) -> Curve {
+  Curve([Point { x: 0.0, y: 50.0 }, Point { x: length, y: 50.0 }])
 }

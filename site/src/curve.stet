@@ -1,0 +1,75 @@
+// A smooth line across the board. Every length is in millimeters.
+
+pub data Point { x: F64, y: F64 }
+
+pub fn Point.distance(self, other: Point) -> F64 { (@x - other.x).hypot(@y - other.y) }
+
+pub fn Point.toward(self, other: Point, share: F64) -> Point {
+  Point { x: @x + (other.x - @x) * share, y: @y + (other.y - @y) * share }
+}
+
+// The points are evenly spaced, so that the one at any distance can be found without a search.
+pub type Curve { pub readonly points: List<Point>, pub readonly length: F64 } where points.size >= 2
+
+const spacing = 1.0
+
+// This irons out a wobble of a few millimeters, which a thread couldn't follow anyway.
+const smoothing_passes = 10
+
+pub fn Curve.new(path: [Point]) -> Curve {
+  require path.size > 0
+
+  var points = evenly_spaced(path)
+  for _ in 0..smoothing_passes { smooth(edit points) }
+  Curve { points: evenly_spaced(points), length: length_of(points) }
+}
+
+// The point that's this far along. A distance beyond either end gives that end.
+pub fn Curve.at(self, distance: F64) -> Point {
+  if @length == 0.0 { return @points[0] }
+  last = @points.size - 1
+  position = (distance / @length).clamp(0.0, 1.0) * F64(last)
+  index = position.floor().to_int_clamped(0, last - 1)
+  @points[index].toward(@points[index + 1], position - F64(index))
+}
+
+pub fn Curve.distance_from(self, point: Point) -> F64 {
+  var nearest = F64.infinity()
+  for other in @points { nearest = min(nearest, other.distance(point)) }
+  nearest
+}
+
+pub fn length_of(path: [Point]) -> F64 {
+  var length = 0.0
+  for i in 1..path.size { length += path[i - 1].distance(path[i]) }
+  length
+}
+
+fn evenly_spaced(path: [Point]) -> List<Point> {
+  length = length_of(path)
+  gaps = max(1, (length / spacing).round().to_int_clamped())
+  var points: List<Point> = [path[0]], passed = 0.0
+  for i in 1..path.size {
+    stretch = path[i - 1].distance(path[i])
+    while points.size < gaps {
+      ahead = length * F64(points.size) / F64(gaps) - passed
+      if ahead >= stretch { break }
+      points.push(path[i - 1].toward(path[i], ahead / stretch))
+    }
+
+    passed += stretch
+  }
+
+  points.push(path[path.size - 1])
+  points
+}
+
+// Pulls each point halfway to the middle of its neighbors, and leaves the ends where they are.
+fn smooth(edit points: List<Point>) {
+  var before = points[0]
+  for i in 1..points.size - 1 {
+    here = points[i]
+    points[i] = here.toward(before.toward(points[i + 1], 0.5), 0.5)
+    before = here
+  }
+}
