@@ -1,0 +1,37 @@
+// Chooses which stretch of an endless pattern goes on a strand, so that it sits in the middle.
+import ./bead { Bead }
+import ./jar { Jar }
+import ./rule { Rule, Turn }
+import ./supply { Batch, accounts_for, is_paired, supply, supply_mirrored }
+
+// The beads for a strand that reaches this far, or none if the jar has too few. A reach counts
+// beads, or on a mirrored strand, the beads on each side of the middle.
+pub fn batch_for(rule: Rule, reach: Size, jar: Jar) -> Batch? {
+  claim if result is some(batch) { accounts_for(batch, jar, 1) }
+  claim if rule.manner is :mirror(_) and result is some(batch) { is_paired(batch.slots) }
+
+  match rule.manner {
+    :repeat => supply(jar, centered_repeats(rule.motif, reach), 1)
+    :mirror(turn) => supply_mirrored(jar, middle_of(rule, turn), past_the_turn(rule, reach))
+
+    // Growth has a beginning but no middle, so it starts where the stroke does.
+    :grow(_) => supply(jar, rule.first(reach), 1)
+  }
+}
+
+// The whole repeats go in the middle, and the two ends share what's left over.
+fn centered_repeats(motif: [Bead], count: Size) -> List<Bead> {
+  require motif.size > 0
+
+  lead = if count < motif.size { 0 } else { count % motif.size / 2 }
+  List.filled_by(count, i => motif[(i - lead).floor_mod(motif.size)])
+}
+
+// A mirrored strand is centered on the place where its start turns back.
+fn middle_of(rule: Rule, turn: Turn) -> Bead? {
+  if turn == :on_a_bead { rule.motif.last() } else { none }
+}
+
+fn past_the_turn(rule: Rule, count: Size) -> List<Bead> {
+  List.filled_by(count, i => rule.bead_at(rule.motif.size + i))
+}

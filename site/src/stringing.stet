@@ -1,0 +1,43 @@
+// Strings one strand: the longest stretch of its pattern that both the curve and the jar allow.
+import ./bead { narrowest, widest }
+import ./centering { batch_for }
+import ./curve { Curve, Point }
+import ./fitting { fit_centered }
+import ./jar { Jar }
+import ./rule { Rule }
+import ./supply { Batch, accounts_for, is_paired }
+
+pub data Strung { batch: Batch, centers: List<Point> } where centers.size == batch.slots.size
+
+pub fn string(rule: Rule, curve: Curve, jar: Jar) -> Strung {
+  claim accounts_for(result.batch, jar, 1)
+  claim if rule.manner is :mirror(_) { is_paired(result.batch.slots) }
+
+  attempt(rule, longest_reach(rule, curve, jar), curve, jar)
+    else Strung { batch: Batch { slots: [], left: jar }, centers: [] }
+}
+
+// Whether it's the jar that stops the strand from being any longer, rather than the curve.
+pub fn Strung.is_cut_short(self, rule: Rule, curve: Curve) -> Bool {
+  copies = if rule.kind() == :mirror { 2 } else { 1 }
+  bare = curve.length - F64(@batch.slots.sum(slot => Int(slot.used.width)))
+  bare > F64(copies * widest) and @batch.left.beads().all(bead => @batch.left.amount(bead) < copies)
+}
+
+// A substitute may be another size than the bead that it replaces, so the beads have to be chosen
+// before they can be measured. This tries a reach, and halves the range that's left.
+fn longest_reach(rule: Rule, curve: Curve, jar: Jar) -> Size {
+  var fits = 0, too_long = (curve.length / F64(narrowest)).to_int_clamped(0, jar.total()) + 2
+  while too_long - fits > 1 {
+    reach = (fits + too_long) / 2
+    if attempt(rule, reach, curve, jar) is none { too_long = reach } else { fits = reach }
+  }
+
+  fits
+}
+
+fn attempt(rule: Rule, reach: Size, curve: Curve, jar: Jar) -> Strung? {
+  batch = try batch_for(rule, reach, jar)
+  centers = try fit_centered(curve, batch.slots.map(slot => slot.used))
+  Strung { batch, centers }
+}
