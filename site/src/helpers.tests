@@ -1,6 +1,8 @@
 // Tests write beads as letters, so that a whole strand can be read at a glance.
 import ./bead { Bead }
 import ./curve { Curve, Point }
+import ./board { Dot, Stroke }
+import ./design { Design }
 import ./jar { Amount, Jar }
 
 // Generated tests use only a few kinds of bead, so that they often repeat and run short.
@@ -35,4 +37,14 @@ pub fn jar_of(amounts: [(Letter, Amount)]) -> Jar {
 
 pub fn straight(length: F64) -> Curve {
   Curve([Point { x: 0.0, y: 50.0 }, Point { x: length, y: 50.0 }])
+}
+
+// A level stroke that's this many millimeters long.
+pub fn level_stroke(length: Int, y: Int = 50) -> Stroke {
+  [Dot { x: 100, y: y * 10 }, Dot { x: 100 + length * 10, y: y * 10 }]
+}
+
+pub fn draw_with(edit design: Design, start: Str, stroke: Stroke) {
+  for bead in beads(start) { design.place(bead) }
+  design.draw(stroke)
 }

@@ -73,7 +73,7 @@ pub fn supply(jar: Jar, wanted: [Bead], copies: Size) -> Batch? {
 }
 
 // Takes out each wanted bead that the jar still has, and gives none for the others.
-fn set_aside(edit jar: Jar, wanted: [Bead], copies: Size) -> List<Bead?> {
+pub fn set_aside(edit jar: Jar, wanted: [Bead], copies: Size) -> List<Bead?> {
   require 1 <= copies <= 2
   claim every kind: Bead {
     jar.amount(kind) + copies * result.count(it => it == some(kind)) == old jar.amount(kind)

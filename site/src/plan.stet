@@ -1,0 +1,62 @@
+// Works out every bead of a design. All that the page draws, counts and lists comes from here.
+import ./bead { Bead }
+import ./board
+import ./curve { Curve }
+import ./design { Design, Strand }
+import ./jar { Jar }
+import ./stringing { Strung }
+import ./supply { Slot, is_paired }
+
+pub data Planned { strand: Strand, curve: Curve, strung: Strung }
+
+pub fn Planned.slots(self) -> [Slot] { @strung.batch.slots }
+
+pub fn Planned.substitutes(self) -> Int { @slots().count(slot => slot.is_substitute()) }
+
+pub fn Planned.is_cut_short(self) -> Bool { @strung.is_cut_short(@strand.pattern.rule, @curve) }
+
+// `spare` is what the strands leave in the jar, and `left` is what the loose beads leave of that.
+// A loose bead is none if the strands have since taken it.
+pub data Plan { strands: List<Planned>, spare: Jar, loose: List<Bead?>, left: Jar }
+
+pub fn Plan.new(design: Design) -> Plan {
+  // The design never uses more of a bead than the jar holds, and no bead goes missing.
+  claim every bead: Bead { on_board(result, bead) <= design.jar.amount(bead) }
+  claim every bead: Bead {
+    on_board(result, bead) + result.left.amount(bead) == design.jar.amount(bead)
+  }
+
+  claim every bead: Bead {
+    on_strands(result.strands, bead) + result.spare.amount(bead) == design.jar.amount(bead)
+  }
+
+  // Substitutions on a mirrored strand always come in matching pairs.
+  claim result.strands.map(planned => planned.strand) == design.strands
+  claim every planned in result.strands {
+    if planned.strand.pattern.rule.manner is :mirror(_) { is_paired(planned.strung.batch.slots) }
+  }
+
+  var strands = List<Planned>(), spare = design.jar
+  for strand in design.strands {
+    invariant every bead: Bead {
+      on_strands(strands, bead) + spare.amount(bead) == design.jar.amount(bead)
+    }
+
+    curve = board.curve_of(strand.stroke)
+    strung = stringing.string(strand.pattern.rule, curve, spare)
+    spare = strung.batch.left
+    strands.push(Planned { strand, curve, strung })
+  }
+
+  var left = spare
+  loose = supply.set_aside(edit left, design.loose_beads(), 1)
+  Plan { strands, spare, loose, left }
+}
+
+spec fn on_strands(strands: [Planned], bead: Bead) -> Int {
+  strands.sum(planned => planned.strung.batch.slots.count(slot => slot.used == bead))
+}
+
+spec fn on_board(plan: Plan, bead: Bead) -> Int {
+  on_strands(plan.strands, bead) + plan.loose.count(it => it == some(bead))
+}
