@@ -50,3 +50,11 @@ fn Color.distance(self, other: Color) -> F64 {
   (red, green, blue) = (@red - other.red, @green - other.green, @blue - other.blue)
   F64(3 * red * red + 4 * green * green + 2 * blue * blue).sqrt()
 }
+
+// The red, green and blue for CSS, mixed toward white by a `light` of up to 1, or black down to -1.
+pub fn Color.tinted(self, light: F64) -> Text {
+  target = if light > 0.0 { 255.0 } else { 0.0 }
+  [@red, @green, @blue]
+    .map(part => (F64(part) + (target - F64(part)) * light.abs()).to_fixed(0))
+    .join(" ")
+}

@@ -1,0 +1,58 @@
+// Paints the cloth and the strands. Once a pen is prepared, it measures in millimeters.
+import browser
+import ./board
+import ./curve { Curve, Point }
+import ./glass
+import ./plan { Planned }
+
+// Wipes the canvas, gives it this many pixels across, and lays the cloth.
+pub fn prepare(canvas: HTMLCanvasElement, pixels: F64) -> CanvasRenderingContext2D? {
+  width = max(1, pixels.round().to_int_clamped())
+  if canvas.width != width {
+    canvas.width = width
+    canvas.height = (F64(width) * board.height / board.width).ceil()
+  }
+
+  pen = try canvas.get_context("2d")
+  pen.reset_transform()
+  pen.scale(F64(width) / board.width, F64(width) / board.width)
+  pen.image_smoothing_quality = :high
+  pen.line_cap = :round
+  pen.line_join = :round
+  paint_cloth(pen)
+  pen
+}
+
+// The dots are a centimeter apart, to give a sense of scale.
+fn paint_cloth(pen: CanvasRenderingContext2D) {
+  felt = pen.create_radial_gradient(100, 60, 10, 120, 80, 170)
+  felt.add_color_stop(0, "#22384a")
+  felt.add_color_stop(1, "#101b27")
+  pen.fill_style = felt
+  pen.fill_rect(0, 0, board.width, board.height + 1.0)
+  pen.fill_style = "rgb(255 255 255 / 0.09)"
+  for x in 10..240 by 10 {
+    for y in 10..160 by 10 { pen.fill_rect(F64(x) - 0.2, F64(y) - 0.2, 0.4, 0.4) }
+  }
+}
+
+pub fn paint_strand(pen: CanvasRenderingContext2D, planned: Planned) {
+  (slots, centers) = (planned.slots(), planned.strung.centers)
+  for i, slot in slots { glass.paint_shadow(pen, centers[i], slot.used.radius()) }
+  paint_thread(pen, planned.curve)
+  for i, slot in slots {
+    glass.paint_bead(pen, slot.used.color, centers[i], slot.used.radius())
+  }
+}
+
+pub fn paint_thread(pen: CanvasRenderingContext2D, curve: Curve) {
+  paint_line(pen, curve, "#d9cfba", 0.4)
+}
+
+pub fn paint_line(pen: CanvasRenderingContext2D, curve: Curve, color: Str, width: F64) {
+  pen.begin_path()
+  for point in curve.points { pen.line_to(point.x, point.y) }
+  pen.stroke_style = color
+  pen.line_width = width
+  pen.stroke()
+}
