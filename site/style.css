@@ -7,8 +7,67 @@
   --radius: 10px;
 }
 
+.studio {
+  max-width: 110rem;
+  margin-inline: auto;
+  padding: 0 1.25rem 1.25rem;
+}
+
+.masthead {
+  display: flex;
+  flex-wrap: wrap;
+  align-items: center;
+  gap: 0.5rem 1.5rem;
+  padding-block: 0.7rem;
+}
+
+.masthead h1 { margin: 0; font-size: 1.6rem; letter-spacing: 0 }
+
+.workbench {
+  display: grid;
+  grid-template-columns: 21.5rem minmax(0, 1fr);
+  align-items: start;
+  gap: 1.25rem;
+}
+
+.panels { display: grid; gap: 0.9rem }
+.workbench section { display: grid; grid-template-columns: minmax(0, 1fr); gap: 0.4rem }
+.workbench section > header { display: flex; align-items: center; gap: 0.25rem; min-height: 2rem }
+
+.workbench h2 {
+  display: flex;
+  align-items: center;
+  gap: 0.5rem;
+  margin: 0 auto 0 0;
+  font-size: 1.1rem;
+  letter-spacing: 0;
+  white-space: nowrap;
+}
+
+.step {
+  display: grid;
+  place-items: center;
+  width: 1.35rem;
+  height: 1.35rem;
+  border-radius: 50%;
+  background: var(--primary);
+  color: var(--primary-foreground);
+  font: 600 0.75rem var(--font-sans);
+}
+
+/* The board is as large as it can be while all of it stays in the window. */
+.stage { max-width: max(36rem, (100dvh - 11.5rem) * 1.5) }
+
 #board {
   display: block;
   width: 100%;
   aspect-ratio: 3 / 2;
+  border-radius: 14px;
+  box-shadow: 0 6px 24px #0003;
+}
+
+@media (max-width: 56rem) {
+  .studio { padding-inline: 0.6rem }
+  .workbench { grid-template-columns: minmax(0, 1fr) }
+  .stage { max-width: none }
 }

@@ -1,8 +1,29 @@
+import widgets/toasts
 import ./easel { Easel }
+import ./jar_panel { JarPanel }
+import ./pattern_panel { PatternPanel }
 
 view Page() {
-  <main>
-    <h1>"From the Bead Jar"</h1>
-    <Easel/>
-  </main>
+  <div class="studio">
+    <header class="masthead">
+      <h1>"From the Bead Jar"</h1>
+    </header>
+    <main><Workbench/></main>
+    <toasts.ToastList/>
+  </div>
+}
+
+view Workbench() {
+  <div class="workbench">
+    <div class="panels">
+      <JarPanel/>
+      <PatternPanel/>
+    </div>
+    <section class="stage" aria-labelledby="board-title">
+      <header>
+        <h2 id="board-title"><span class="step">"3"</span>"Draw onward"</h2>
+      </header>
+      <Easel/>
+    </section>
+  </div>
 }
