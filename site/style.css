@@ -64,6 +64,8 @@
   aspect-ratio: 3 / 2;
   border-radius: 14px;
   box-shadow: 0 6px 24px #0003;
+  cursor: crosshair;
+  touch-action: none;
 }
 
 @media (max-width: 56rem) {

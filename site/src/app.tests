@@ -10,7 +10,7 @@ test "the first visit opens on a picture" {
 
 test "each bead that's placed leaves the jar, and the shortest rule is offered first" {
   tab = open_tab("/")
-  for _ in 0..6 { tab.click("Take back") }
+  for _ in 0..5 { tab.click("Take back") }
   expect offers(tab).is_empty() and left(tab, "Emerald 8 mm") == "24"
   for name in ["Emerald 8 mm", "Coral 6 mm", "Emerald 8 mm", "Coral 6 mm", "Coral 6 mm"] {
     tab.click("Place {name}")

@@ -1,23 +1,84 @@
-// The canvas that shows the board.
+// The canvas that shows the board, and the pointer that draws on it.
 import browser
+import ./board
+import ./curve { Point }
+import ./draft { Draft, Sketch }
+import ./guides
 import ./picture
 import ./studio
 
+// Only the pointer that began a stroke can continue it.
+data Gesture { pointer: Int, draft: Draft }
+
+var gesture: Gesture? = none
+
+fn sketch_of_stroke() -> Sketch? {
+  drawing = try @gesture
+  if not drawing.draft.is_drawn { return none }
+  drawing.draft.sketch(try studio.design.pattern?.rule, studio.plan.spare)
+}
+
+fn point_of(event: PointerEvent) -> Point {
+  scale = board.width / event.width
+  Point { x: event.x * scale, y: event.y * scale }
+}
+
+// How near a press has to be to count, in millimeters. A finger needs more room on a small board.
+fn reach_of(event: PointerEvent) -> F64 { max(8.0, 24.0 * board.width / event.width) }
+
+fn press(event: PointerEvent) {
+  if event.button != 0 or (@gesture is some(held) and held.pointer != event.id) { return }
+  @gesture = Gesture {
+    pointer: event.id,
+    draft: Draft(point_of(event), studio.design.loose_row(), reach_of(event)),
+  }
+}
+
+fn drag(event: PointerEvent) {
+  if edit @gesture is some(held) and held.pointer == event.id { held.draft.follow(point_of(event)) }
+}
+
+fn release(event: PointerEvent) {
+  held = copy @gesture else return
+  if held.pointer != event.id { return }
+  @gesture = none
+  if held.draft.is_drawn { studio.draw(held.draft.stroke) } else { studio.tap(point_of(event)) }
+}
+
+// Drops the stroke that's being drawn, and returns false if there's none.
+pub fn abandon_stroke() -> ignorable Bool { @gesture.take() is not none }
+
+fn paint(canvas: HTMLCanvasElement, css_width: F64) {
+  pen = picture.prepare(canvas, css_width * window.device_pixel_ratio) else return
+  stroke = sketch_of_stroke()
+  selected = if stroke is none { studio.selected } else { none }
+  if selected is some(planned) { guides.paint_halo(pen, planned) }
+  for planned in studio.plan.strands { picture.paint_strand(pen, planned) }
+  if selected is some(planned) { guides.mark_substitutes(pen, planned) }
+
+  if stroke is some(sketch) {
+    guides.paint_sketch(pen, sketch)
+  } else if studio.design.loose_row() is some(row) {
+    guides.paint_sketch(pen, draft.sketch_row(row, studio.design.loose_beads(), studio.plan.loose))
+    guides.paint_invitation(pen, row, board.width / css_width)
+  }
+}
+
 pub view Easel() {
   var canvas: HTMLCanvasElement? = none
-  var pixels = 0.0
+  var css_width = 0.0
 
   fn watch(element: HTMLCanvasElement) {
     @canvas = element
-    ResizeObserver(_ => @pixels = F64(element.client_width) * window.device_pixel_ratio)
-      .observe(element)
+    abandon_stroke()
+    ResizeObserver(_ => @css_width = F64(element.client_width)).observe(element)
   }
 
   task repaint {
-    restart on @pixels, studio.plan
+    run while @css_width > 0.0
+    restart on @css_width, studio.design, @gesture
 
-    pen = picture.prepare(@canvas else return, @pixels) else return
-    for planned in studio.plan.strands { picture.paint_strand(pen, planned) }
+    paint(@canvas else return, @css_width)
   }
 
   <canvas
@@ -25,5 +86,9 @@ pub view Easel() {
     role="img"
     aria-label="The beading board, with {studio.plan.strands.size.with_noun("strand", "strands")}"
     on.mount={watch(element)}
+    on.pointerdown={press(event)}
+    on.pointermove={drag(event)}
+    on.pointerup={release(event)}
+    on.pointercancel={if @gesture?.pointer == event.id { abandon_stroke() }}
   ></canvas>
 }

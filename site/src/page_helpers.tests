@@ -1,5 +1,7 @@
 // Steps and questions that the page tests share.
-import test_tabs { BrowserTab, css }
+import test_tabs { BrowserTab, TestColor, css, wait }
+import ./bead { Color }
+import ./board
 import ./helpers { beads }
 
 pub fn place(tab: BrowserTab, letters: Str) {
@@ -14,3 +16,53 @@ pub fn left(tab: BrowserTab, bead_name: Str) -> Text {
 pub fn offers(tab: BrowserTab) -> List<Text> { tab.texts(css(".offer .words")) }
 
 pub fn chosen(tab: BrowserTab) -> List<Text> { tab.texts(css(".offer[aria-pressed=true] strong")) }
+
+pub const canvas = css("#board")
+
+pub fn strand_count(tab: BrowserTab) -> Text {
+  tab.name_of(canvas).replace("The beading board, with ", "")
+}
+
+// Places on the board are given in millimeters.
+pub fn pixels(tab: BrowserTab, millimeters: F64) -> F64 {
+  millimeters * tab.bounding_box(canvas).width / board.width
+}
+
+pub fn point(tab: BrowserTab, x: F64, y: F64) {
+  tab.point_at(canvas, pixels(tab, x), pixels(tab, y))
+}
+
+pub fn tap_board(tab: BrowserTab, x: F64, y: F64) {
+  point(tab, x, y)
+  tab.pointer_down()
+  tab.pointer_up()
+}
+
+// Drags along a level line, and doesn't let go.
+pub fn begin_line(tab: BrowserTab, from: F64, to: F64, y: F64) {
+  point(tab, from, y)
+  tab.pointer_down()
+  point(tab, to, y)
+}
+
+pub fn draw_line(tab: BrowserTab, from: F64, to: F64, y: F64) {
+  begin_line(tab, from, to, y)
+  tab.pointer_up()
+  wait(1s)
+}
+
+// Reads the canvas at places along a level line, and names the color of glass at each, or "cloth".
+pub fn seen(tab: BrowserTab, places: [F64], y: F64, among: [Color]) -> Text {
+  wait(50ms)
+  places
+    .map(x => color_name(tab.color_at(canvas, pixels(tab, x - 0.6), pixels(tab, y + 0.7)), among))
+    .join(" ")
+}
+
+fn color_name(pixel: TestColor, among: [Color]) -> Text {
+  choices = [("cloth", 28, 46, 62)] + among.map(it => (it.name, it.red, it.green, it.blue))
+  nearest = choices.min_by(
+    ((_, r, g, b)) => (r - pixel.r).pow(2) + (g - pixel.g).pow(2) + (b - pixel.b).pow(2)
+  )
+  "{nearest?.0 else ""}"
+}

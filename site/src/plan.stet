@@ -1,7 +1,7 @@
 // Works out every bead of a design. All that the page draws, counts and lists comes from here.
 import ./bead { Bead }
 import ./board
-import ./curve { Curve }
+import ./curve { Curve, Point }
 import ./design { Design, Strand }
 import ./jar { Jar }
 import ./stringing { Strung }
@@ -51,6 +51,12 @@ pub fn Plan.new(design: Design) -> Plan {
   var left = spare
   loose = supply.set_aside(edit left, design.loose_beads(), 1)
   Plan { strands, spare, loose, left }
+}
+
+// The id of the strand whose thread is nearest to a point, if one is within a large bead's reach.
+pub fn Plan.strand_at(self, point: Point) -> Int? {
+  nearest = try @strands.min_by(planned => planned.curve.distance_from(point))
+  if nearest.curve.distance_from(point) <= 6.0 { nearest.strand.id } else { none }
 }
 
 spec fn on_strands(strands: [Planned], bead: Bead) -> Int {

@@ -23,7 +23,7 @@ pub fn design() -> Design {
   var design = Design { jar: sample_jar() }
   add_bell(edit design)
   add_tentacles(edit design)
-  for bead in [turquoise, gold, cobalt, emerald, cobalt, gold] { design.place(bead) }
+  for bead in [turquoise, gold, cobalt, emerald, cobalt] { design.place(bead) }
   design.focus = :loose(Dot { x: 1420, y: 800 })
   design
 }

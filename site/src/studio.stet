@@ -1,14 +1,19 @@
 // The design that's being worked on, and every way of changing it.
 import widgets/toasts
 import ./bead { Bead }
+import ./board { Dot, Stroke }
+import ./curve { Point }
 import ./design { Design }
 import ./inference
-import ./plan { Plan }
+import ./plan { Plan, Planned }
 import ./rule { Rule, longest_run }
 import ./sample
+import ./stringing
 
 pub var design = sample.design()
 pub live plan = Plan(@design)
+
+pub live selected: Planned? = @design.selected().map(at => @plan.strands[at])
 
 pub live offers: List<Rule> = if @design.pattern is some(it) {
   inference.offers(it.start)
@@ -31,3 +36,33 @@ pub fn place(bead: Bead) {
 pub fn take_back() { change(it => it.take_back()) }
 
 pub fn choose(rule: Rule) { change(it => it.choose(rule)) }
+
+pub fn draw(stroke: Stroke) {
+  pattern = @design.pattern else {
+    toasts.show("Pick a few beads from the jar first, to start a pattern.")
+    return
+  }
+
+  if stringing.string(pattern.rule, board.curve_of(stroke), @plan.spare).centers.size > 0 {
+    change(it => it.draw(stroke))
+  } else if @plan.spare.total() < 2 {
+    toasts.show("The jar has run out. Add some beads, or unstring a strand.")
+  } else {
+    toasts.show("No beads would fit on that stroke.")
+  }
+}
+
+// A tap moves any loose beads. Otherwise it selects the strand that's there, or none.
+pub fn tap(point: Point) {
+  if @design.focus is :loose(_) {
+    change(it => it.focus = :loose(Dot.near(point)))
+  } else if @plan.strand_at(point) is some(id) {
+    select(id)
+  } else {
+    deselect()
+  }
+}
+
+pub fn select(id: Int) { change(it => it.select(id)) }
+
+pub fn deselect() { change(it => it.deselect()) }

@@ -1,0 +1,66 @@
+// A stroke that's still being drawn.
+import ./bead { Bead, narrowest }
+import ./board { Dot, Row, Stroke }
+import ./curve { Curve, Point }
+import ./fitting
+import ./jar { Jar }
+import ./rule { Rule }
+import ./supply
+
+// In millimeters. Five meters of thread is more than anyone can string in one piece.
+const longest_stroke = 5000.0
+const shortest_move = 1.0
+const tap_wobble = 2.5
+
+// Until the pointer is further than `slack` from the stroke's end, the press is only a tap.
+pub type Draft {
+  pub readonly stroke: Stroke,
+  pub readonly is_drawn: Bool = false,
+  slack: F64,
+  length: F64 = 0.0,
+}
+
+// A press within `reach` of the end of the loose beads draws onward from them.
+pub fn Draft.new(press: Point, loose: Row?, reach: F64) -> Draft {
+  if loose is some(row) and press.distance(row.to) <= reach {
+    return Draft { stroke: [Dot.near(row.from), Dot.near(row.to)], slack: reach }
+  }
+
+  Draft { stroke: [Dot.near(press)], slack: tap_wobble }
+}
+
+pub fn Draft.follow(edit self, pointer: Point) {
+  dot = Dot.near(pointer)
+  step = dot.point().distance(@stroke[@stroke.size - 1].point())
+  if step <= (if @is_drawn { shortest_move } else { @slack }) { return }
+  if @length + step > longest_stroke { return }
+  @stroke.push(dot)
+  @length += step
+  @is_drawn = true
+}
+
+// Beads that aren't on a strand yet. One that the jar lacks is only an outline, since substitutes
+// are planned when the stroke is done.
+pub data Sketch { curve: Curve, beads: List<Sketched> }
+pub data Sketched { bead: Bead, center: Point, is_in_jar: Bool }
+
+// Continues the pattern from the start of the stroke, for as far as it goes.
+pub fn Draft.sketch(self, rule: Rule, jar: Jar) -> Sketch {
+  curve = board.curve_of(@stroke)
+  beads = rule.first((curve.length / F64(narrowest)).to_int_clamped(0, 10_000))
+  var left = jar
+  sketch_along(curve, beads, supply.set_aside(edit left, beads, 1))
+}
+
+pub fn sketch_row(row: Row, beads: [Bead], found: [Bead?]) -> Sketch {
+  sketch_along(Curve([row.from, row.to]), beads, found)
+}
+
+fn sketch_along(curve: Curve, beads: [Bead], found: [Bead?]) -> Sketch {
+  var sketched = List<Sketched>()
+  for i, center in fitting.fit_from_start(curve, beads) {
+    sketched.push(Sketched { bead: beads[i], center, is_in_jar: found[i] is not none })
+  }
+
+  Sketch { curve, beads: sketched }
+}
