@@ -1,15 +1,18 @@
 import widgets/toasts
+import widgets/tooltips
+import ./commands { CommandButton }
 import ./easel { Easel }
 import ./jar_panel { JarPanel }
 import ./pattern_panel { PatternPanel }
 
 view Page() {
-  <div class="studio">
+  <div class="studio" on.keydown={commands.press(event)}>
     <header class="masthead">
       <h1>"From the Bead Jar"</h1>
     </header>
     <main><Workbench/></main>
     <toasts.ToastList/>
+    <tooltips.Tooltips/>
   </div>
 }
 
@@ -22,6 +25,9 @@ view Workbench() {
     <section class="stage" aria-labelledby="board-title">
       <header>
         <h2 id="board-title"><span class="step">"3"</span>"Draw onward"</h2>
+        <CommandButton command={:undo}/>
+        <CommandButton command={:redo}/>
+        <CommandButton command={:clear}/>
       </header>
       <Easel/>
     </section>

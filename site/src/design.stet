@@ -1,4 +1,5 @@
 // Everything that a beader has decided. The beads themselves are worked out from it, in plan.stet.
+import json { Json }
 import ./bead { Bead }
 import ./board { Dot, Row, Stroke }
 import ./inference
@@ -22,6 +23,8 @@ pub data Design {
   pattern: Pattern? = none,
   focus: Focus = :nothing,
 }
+
+pub Design is Json
 
 // The beads that have been placed, and aren't on a strand yet.
 pub fn Design.loose_beads(self) -> List<Bead> {
@@ -78,6 +81,9 @@ pub fn Design.select(edit self, id: Int) {
 pub fn Design.deselect(edit self) {
   if @focus is :strand(_) { @focus = :nothing }
 }
+
+// Puts every bead back in the jar.
+pub fn Design.clear(edit self) { self = Design { jar: @jar } }
 
 pub fn Design.unstring(edit self, id: Int) {
   @strands.retain(strand => strand.id != id)

@@ -1,4 +1,5 @@
 // How many of each bead a beader has.
+import json { Json }
 import random
 import ./bead { Bead, Color, Width }
 
@@ -8,6 +9,8 @@ pub type Amount = Int where 0 <= it <= max_amount, "Enter a number from 0 to 999
 
 // A bead that has run out stays listed, with an amount of 0.
 pub type Jar { amounts: Map<Bead, Amount> = Map() }
+
+pub Jar is Json
 
 pub fn Jar.new() -> Jar { Jar {} }
 

@@ -1,10 +1,21 @@
 // Steps and questions that the page tests share.
-import test_tabs { BrowserTab, TestColor, css, wait }
+import json
+import test_tabs { BrowserTab, TestColor, css, open_blank_tab, wait }
 import ./bead { Color }
 import ./board
-import ./helpers { beads }
+import ./design { Design }
+import ./helpers { Letter, beads, jar_of }
+import ./jar { Amount }
 
-pub fn place(tab: BrowserTab, letters: Str) {
+// Opens the page on an empty board, with this jar.
+pub fn open_with(amounts: [(Letter, Amount)]) -> BrowserTab {
+  tab = open_blank_tab()
+  tab.store(:local, "design", json.encode(Design { jar: jar_of(amounts) }))
+  tab.visit("/")
+  tab
+}
+
+pub fn pick(tab: BrowserTab, letters: Str) {
   for bead in beads(letters) { tab.click("Place {bead.name()}") }
 }
 

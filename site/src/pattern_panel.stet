@@ -1,5 +1,5 @@
 // The beads that start the current pattern, and the rules that could continue them.
-import icons { Icon }
+import ./commands { CommandButton }
 import ./design { Pattern }
 import ./rule { Rule }
 import ./studio
@@ -13,11 +13,8 @@ pub view PatternPanel() {
   <section aria-labelledby="pattern-title">
     <header>
       <h2 id="pattern-title"><span class="step">"2"</span>"See how they go on"</h2>
-      if studio.design.focus is :loose(_) {
-        <button class="ghost small" on.click={studio.take_back()}>
-          <Icon name={icons.delete}/>"Take back"
-        </button>
-      }
+      if studio.design.focus is :loose(_) { <CommandButton command={:take_back}/> }
+      if studio.selected is not none { <CommandButton command={:unstring}/> }
     </header>
     if studio.design.pattern is some(pattern) {
       <Start pattern={pattern}/>

@@ -1,4 +1,6 @@
 // The design that's being worked on, and every way of changing it.
+import storage
+import extra/undo
 import widgets/toasts
 import ./bead { Bead }
 import ./board { Dot, Stroke }
@@ -10,7 +12,12 @@ import ./rule { Rule, longest_run }
 import ./sample
 import ./stringing
 
-pub var design = sample.design()
+pub var history = undo.History<Design>.new(max_steps: 200)
+
+// Undoing past another tab's change would erase that tab's work.
+live saved = storage.slot("design", sample.design(), on.outside_change: @history.clear())
+
+pub live design = @saved.value
 pub live plan = Plan(@design)
 
 pub live selected: Planned? = @design.selected().map(at => @plan.strands[at])
@@ -21,7 +28,25 @@ pub live offers: List<Rule> = if @design.pattern is some(it) {
   []
 }
 
-fn change(make_change: fn(edit Design)) { make_change(edit @design) }
+// Saves a change, as one step that can be undone.
+fn change(make_change: fn(edit Design)) {
+  var next = copy @design
+  make_change(edit next)
+  if next == @design { return }
+  @history.record(@design)
+  @saved.set(next)
+}
+
+// Saves a change that isn't a step of its own.
+fn adjust(make_change: fn(edit Design)) {
+  var next = copy @design
+  make_change(edit next)
+  @saved.set(next)
+}
+
+pub fn step_back() { adjust(it => @history.undo(edit it)) }
+
+pub fn step_forward() { adjust(it => @history.redo(edit it)) }
 
 pub fn place(bead: Bead) {
   if @plan.left.amount(bead) == 0 {
@@ -63,6 +88,16 @@ pub fn tap(point: Point) {
   }
 }
 
-pub fn select(id: Int) { change(it => it.select(id)) }
+// Selecting puts any loose beads away, and only then is there something to undo.
+pub fn select(id: Int) {
+  if @design.focus is :loose(_) { change(it => it.select(id)) } else { adjust(it => it.select(id)) }
+}
 
-pub fn deselect() { change(it => it.deselect()) }
+pub fn deselect() { adjust(it => it.deselect()) }
+
+pub fn unstring_selected() {
+  :strand(id) = @design.focus else return
+  change(it => it.unstring(id))
+}
+
+pub fn clear_board() { change(it => it.clear()) }

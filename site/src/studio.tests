@@ -1,0 +1,75 @@
+import test_tabs { open_tab, wait }
+import ./page_helpers {
+  begin_line, chosen, draw_line, left, offers, open_with, pick, strand_count, tap_board,
+}
+
+with test_tabs
+
+test "a bead can't be placed once the jar has none left" {
+  tab = open_with([(:r, 2), (:p, 30)])
+  pick(tab, "rrr")
+  expect tab.is_visible("There's no Ruby 4 mm left in the jar.") and left(tab, "Ruby 4 mm") == "0"
+  pick(tab, "p".repeat(15))
+  expect tab.is_visible("A start has up to 16 beads. Draw on from here, or take one back.")
+  expect left(tab, "Pearl 4 mm") == "16"
+}
+
+test "each change can be undone and redone, and selecting isn't one" {
+  tab = open_with([(:r, 30)])
+  expect tab.is_disabled("Undo") and tab.is_disabled("Clear board")
+  pick(tab, "r")
+  draw_line(tab, 100.0, 142.0, 20.0)
+  tab.press("escape")
+  tap_board(tab, 120.0, 20.0)
+  expect left(tab, "Ruby 4 mm") == "20"
+  tab.press("control+z")
+  expect left(tab, "Ruby 4 mm") == "29" and strand_count(tab) == "0 strands"
+  tab.click("Redo")
+  tab.press("delete")
+  expect left(tab, "Ruby 4 mm") == "30"
+  tab.click("Undo")
+  tab.click("Clear board")
+  expect left(tab, "Ruby 4 mm") == "30" and offers(tab).is_empty()
+  tab.click("Undo")
+  expect left(tab, "Ruby 4 mm") == "20"
+}
+
+test "Escape or Undo in the middle of a stroke drops it" {
+  tab = open_with([(:r, 30)])
+  pick(tab, "rr")
+  for key in ["escape", "control+z"] {
+    begin_line(tab, 100.0, 142.0, 20.0)
+    tab.press(key)
+    tab.pointer_up()
+  }
+
+  expect strand_count(tab) == "0 strands" and left(tab, "Ruby 4 mm") == "29"
+}
+
+test "the design outlasts a reload, and another tab's work can't be undone" {
+  tab = open_with([(:r, 30), (:p, 30)])
+  pick(tab, "rp")
+  draw_line(tab, 100.0, 142.0, 20.0)
+  tab.click("Grows")
+  other = open_tab("/")
+  expect chosen(other) == ["Grows"] and left(other, "Pearl 4 mm") == "24"
+  other.click("Unstring")
+  wait(1s)
+  expect strand_count(tab) == "0 strands" and tab.is_disabled("Undo")
+  tab.reload()
+  expect left(tab, "Pearl 4 mm") == "30"
+}
+
+test "the page goes on working when nothing can be saved" {
+  tab = open_with([(:r, 30)])
+  tab.set_storage_full(true)
+  pick(tab, "rr")
+  expect left(tab, "Ruby 4 mm") == "28"
+}
+
+test "a saved design that's damaged gives way to the sample" {
+  tab = open_with([])
+  tab.store(:local, "design", `{"jar":{"amounts":[[{"color":"ruby","width":0},5]]}}`)
+  tab.reload()
+  expect strand_count(tab) == "12 strands"
+}
