@@ -85,6 +85,9 @@ pub fn Design.deselect(edit self) {
 // Puts every bead back in the jar.
 pub fn Design.clear(edit self) { self = Design { jar: @jar } }
 
+// The strands are strung again from the new jar. The current pattern's beads went with the old one.
+pub fn Design.replace_jar(edit self, take jar: Jar) { self = Design { jar, strands: @strands } }
+
 pub fn Design.unstring(edit self, id: Int) {
   @strands.retain(strand => strand.id != id)
   if @focus == :strand(id) { @focus = :nothing }

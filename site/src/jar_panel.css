@@ -45,3 +45,6 @@
 
 .spent .well { opacity: 0.3 }
 .spent .left { color: var(--destructive) }
+
+.jar-bar { display: flex; align-items: center; gap: 6px }
+.jar-bar p { margin: 0 auto 0 0; color: var(--muted-foreground); font-size: 0.8rem }

@@ -1,9 +1,13 @@
 // The jar, from which beads are picked to start a pattern.
+import icons { Icon }
 import ./bead { Bead }
+import ./jar_editor { JarEditor }
 import ./studio
 import ./swatch { Swatch }
+import ./wording
 
 pub view JarPanel() {
+  var is_editing = false
   live beads = studio.design.jar.beads()
 
   <section aria-labelledby="jar-title">
@@ -18,6 +22,20 @@ pub view JarPanel() {
     <div class="tiles">
       for bead in @beads key bead.name() { <Tile bead={bead}/> }
     </div>
+    <div class="jar-bar">
+      <p id="jar-total"><strong>{wording.beads_text(studio.plan.left.total())}</strong>" left"</p>
+      <button class="small" on.click={@is_editing = true}>
+        <Icon name={icons.list_plus}/>"List my beads"
+      </button>
+      <button
+        class="small"
+        data-tip="Swap the jar for a random assortment"
+        on.click={studio.shake_jar()}
+      >
+        <Icon name={icons.dices}/>"Shake"
+      </button>
+    </div>
+    if @is_editing { <JarEditor on.close={@is_editing = false}/> }
   </section>
 }
 

@@ -7,6 +7,7 @@ import ./board { Dot, Stroke }
 import ./curve { Point }
 import ./design { Design }
 import ./inference
+import ./jar { Amount, Jar }
 import ./plan { Plan, Planned }
 import ./rule { Rule, longest_run }
 import ./sample
@@ -101,3 +102,14 @@ pub fn unstring_selected() {
 }
 
 pub fn clear_board() { change(it => it.clear()) }
+
+pub fn set_amount(bead: Bead, amount: Amount) { change(it => it.jar.set(bead, amount)) }
+
+pub fn unlist(bead: Bead) { change(it => it.jar.unlist(bead)) }
+
+pub fn empty_jar() { change(it => it.replace_jar(Jar())) }
+
+pub fn shake_jar() {
+  shaken = jar.shake(Random.below(1_000_000_000))
+  change(it => it.replace_jar(shaken))
+}

@@ -29,3 +29,6 @@
   overflow: hidden;
   background: linear-gradient(#a99d86, #a99d86) center / 100% 1px no-repeat;
 }
+
+.named { --per-mm: 2.2px; display: flex; align-items: center; gap: 0.4rem; white-space: nowrap }
+.well { display: grid; place-items: center; width: calc(12 * var(--per-mm)) }

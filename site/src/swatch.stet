@@ -9,6 +9,10 @@ pub view Swatch(bead: Bead) {
   ></span>
 }
 
+pub view NamedSwatch(bead: Bead) {
+  <span class="named"><span class="well"><Swatch bead={bead}/></span>{bead.name()}</span>
+}
+
 // Beads on a short length of thread. `label` is what a screen reader says.
 pub view Thread(beads: [Bead], label: Str) {
   <span class="thread" role="img" aria-label={label}>
