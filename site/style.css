@@ -73,3 +73,18 @@
   .workbench { grid-template-columns: minmax(0, 1fr) }
   .stage { max-width: none }
 }
+
+.strand-chips { display: flex; flex-wrap: wrap; gap: 5px }
+
+.strand-chips > li {
+  gap: 0;
+  padding: 0;
+  border: 1px solid var(--border);
+  border-radius: var(--radius);
+  background: var(--card);
+}
+
+.strand-chips > li:has(.strand[aria-pressed="true"]) {
+  border-color: var(--primary);
+  box-shadow: 0 0 0 1px var(--primary);
+}

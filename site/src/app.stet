@@ -1,5 +1,6 @@
 import widgets/toasts
 import widgets/tooltips
+import ./strand_list { Status, StrandList }
 import ./commands { CommandButton }
 import ./easel { Easel }
 import ./jar_panel { JarPanel }
@@ -30,6 +31,8 @@ view Workbench() {
         <CommandButton command={:clear}/>
       </header>
       <Easel/>
+      <Status/>
+      <StrandList/>
     </section>
   </div>
 }

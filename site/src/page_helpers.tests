@@ -77,3 +77,5 @@ fn color_name(pixel: TestColor, among: [Color]) -> Text {
   )
   "{nearest?.0 else ""}"
 }
+
+pub fn status(tab: BrowserTab) -> Text { tab.texts(css("#status")).join("") }

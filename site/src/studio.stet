@@ -1,5 +1,6 @@
 // The design that's being worked on, and every way of changing it.
 import storage
+import extra/sortable
 import extra/undo
 import widgets/toasts
 import ./bead { Bead }
@@ -112,4 +113,8 @@ pub fn empty_jar() { change(it => it.replace_jar(Jar())) }
 pub fn shake_jar() {
   shaken = jar.shake(Random.below(1_000_000_000))
   change(it => it.replace_jar(shaken))
+}
+
+pub fn reorder(move: sortable.Move<Int>) {
+  change(it => move.apply(edit it.strands, strand => strand.id))
 }

@@ -1,6 +1,8 @@
 // Says what a rule or a row of beads is, in a beader's words.
 import ./bead { Bead }
+import ./plan { Planned }
 import ./rule { Growth, Rule }
+import ./supply { Slot }
 
 pub fn beads_text(count: Int) -> Text { count.with_noun("bead", "beads") }
 
@@ -26,4 +28,29 @@ fn gains_text(motif: [Bead], growth: Growth) -> Text {
   }
 
   gains.map((color, gain) => "{gain} {color}").join(" and ")
+}
+
+pub fn size_text(planned: Planned) -> Text {
+  "{beads_text(planned.slots().size)} along {(planned.curve.length / 10.0).to_fixed(1)} cm"
+}
+
+// This is empty if the jar had all that the strand asked for.
+pub fn shortages_text(planned: Planned) -> Text {
+  var counts = Map<Slot, Int>()
+  for slot in planned.slots() {
+    if slot.is_substitute() { counts.get_or_insert(slot, 0) += 1 }
+  }
+
+  var sentences = List<Text>()
+  if counts.size > 0 {
+    is_mirrored = planned.strand.pattern.rule.kind() == :mirror
+    swaps = counts.map((slot, count) => "{count} × {slot.used.name()} for {slot.wanted.name()}")
+    sentences.push("Substitutes{if is_mirrored { ", in pairs" } else { "" }}: {swaps.join(", ")}.")
+  }
+
+  if planned.is_cut_short() {
+    sentences.push("The jar ran out before the thread was full.")
+  }
+
+  sentences.join(" ")
 }
