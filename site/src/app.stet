@@ -1,5 +1,9 @@
+import icons { Icon }
+import widgets/menus
 import widgets/toasts
 import widgets/tooltips
+import ./shapes { Shape }
+import ./studio
 import ./strand_list { Status, StrandList }
 import ./commands { CommandButton }
 import ./easel { Easel }
@@ -26,6 +30,7 @@ view Workbench() {
     <section class="stage" aria-labelledby="board-title">
       <header>
         <h2 id="board-title"><span class="step">"3"</span>"Draw onward"</h2>
+        <ShapeMenu/>
         <CommandButton command={:undo}/>
         <CommandButton command={:redo}/>
         <CommandButton command={:clear}/>
@@ -35,4 +40,13 @@ view Workbench() {
       <StrandList/>
     </section>
   </div>
+}
+
+view ShapeMenu() {
+  <menus.Menu class="ghost small command" aria-label="Draw a shape">
+    view label() { <Icon name={icons.shapes}/><span>"Draw a shape"</span> }
+    for shape in Shape.all {
+      <menus.MenuItem on.click={studio.draw_shape(shape)}>{shape.label}</menus.MenuItem>
+    }
+  </menus.Menu>
 }

@@ -1,5 +1,5 @@
 import test_tabs { css, open_tab }
-import ./page_helpers { chosen, left, offers }
+import ./page_helpers { chosen, left, offers, open_with, status }
 
 with test_tabs
 
@@ -10,7 +10,7 @@ test "the first visit opens on a picture" {
 
 test "each bead that's placed leaves the jar, and the shortest rule is offered first" {
   tab = open_tab("/")
-  for _ in 0..5 { tab.click("Take back") }
+  tab.click("Restart")
   expect offers(tab).is_empty() and left(tab, "Emerald 8 mm") == "24"
   for name in ["Emerald 8 mm", "Coral 6 mm", "Emerald 8 mm", "Coral 6 mm", "Coral 6 mm"] {
     tab.click("Place {name}")
@@ -23,4 +23,15 @@ test "each bead that's placed leaves the jar, and the shortest rule is offered f
   expect chosen(tab) == ["Grows"]
   tab.click("Repeats")
   expect chosen(tab) == ["Repeats"]
+}
+
+test "a strand can be made with only the keyboard" {
+  tab = open_with([(:r, 99), (:c, 99)])
+  for name in ["Ruby 4 mm", "Cobalt 6 mm"] { tab.press_in("Place {name}", "enter") }
+  tab.press("backspace")
+  tab.press_in("Draw a shape", "enter")
+  tab.press_in("Ring", "enter")
+
+  // A ring that's 72 mm across is 226 mm around.
+  expect status(tab) == "Strand 1: 56 beads along 22.6 cm."
 }

@@ -38,26 +38,42 @@ pub fn row_at(dot: Dot, beads: [Bead]) -> Row {
   Row { from: Point { x, y: dot.point().y }, to: Point { x: x + length, y: dot.point().y } }
 }
 
-// Where a new row of beads would be furthest from the strokes. On an empty board, that's the left.
+// Where a new row of beads would be clear of the strokes. On an empty board, that's the left.
 pub fn clear_spot(strokes: [Stroke]) -> Dot {
-  var spots = List<Point>()
-  for x in 30..=180 by 15 {
-    for y in [80, 60, 100, 40, 120, 20, 140] { spots.push(Point { x: F64(x), y: F64(y) }) }
+  var middles = List<Point>()
+  for x in 50..=200 by 15 {
+    for y in [80, 60, 100, 40, 120, 20, 140] { middles.push(Point { x: F64(x), y: F64(y) }) }
   }
 
-  // Past 25 mm, more room makes no difference, so the earlier spot wins.
-  Dot.near(spots.min_by(spot => -min(25.0, clearance(spot, strokes))) else panic("there are spots"))
+  middle = first_clear(middles, strokes, 35.0)
+  Dot.near(Point { x: middle.x - 20.0, y: middle.y })
 }
 
-fn clearance(spot: Point, strokes: [Stroke]) -> F64 {
-  usual_row = 40.0
+// Where a shape of this radius would be clear of the strokes. On an empty board, that's the middle.
+pub fn roomiest_center(strokes: [Stroke], radius: F64) -> Point {
+  inset = margin + radius
+  var centers = List<Point>()
+  for across in [0.5, 0.25, 0.75, 0.0, 1.0] {
+    for down in [0.5, 0.0, 1.0] {
+      centers.push(Point {
+        x: inset + across * (width - 2.0 * inset),
+        y: inset + down * (height - 2.0 * inset),
+      })
+    }
+  }
+
+  first_clear(centers, strokes, radius + 12.0)
+}
+
+// The first point that has enough room around it, or else the one with the most.
+fn first_clear(points: [Point], strokes: [Stroke], enough: F64) -> Point {
+  points.min_by(point => -min(enough, clearance(point, strokes))) else panic("there are points")
+}
+
+fn clearance(point: Point, strokes: [Stroke]) -> F64 {
   var nearest = F64.infinity()
   for stroke in strokes {
-    for dot in stroke {
-      point = dot.point()
-      on_row = Point { x: point.x.clamp(spot.x, spot.x + usual_row), y: spot.y }
-      nearest = min(nearest, point.distance(on_row))
-    }
+    for dot in stroke { nearest = min(nearest, point.distance(dot.point())) }
   }
 
   nearest

@@ -1,4 +1,4 @@
-// The commands that have both a button and a key.
+// The commands that buttons and keys share.
 import icons { Icon }
 import widgets/shortcuts
 import ./easel
@@ -8,6 +8,7 @@ pub table Command | label: Str    | tip: Str {
   undo            | "Undo"        | "Undo the last change"
   redo            | "Redo"        | "Redo what was undone"
   take_back       | "Take back"   | "Put the last bead back in the jar"
+  start_over      | "Restart"     | "Put these beads back, and start another pattern"
   unstring        | "Unstring"    | "Put this strand's beads back in the jar"
   clear           | "Clear board" | "Put every bead back in the jar"
   let_go          | "Let go"      | "Drop the stroke, or the selection"
@@ -31,7 +32,7 @@ fn is_possible(command: Command) -> Bool {
   match command {
     :undo => studio.history.can_undo()
     :redo => studio.history.can_redo()
-    :take_back => studio.design.focus is :loose(_)
+    :take_back | :start_over => studio.design.focus is :loose(_)
     :unstring => studio.selected is not none
     :clear => studio.design.pattern is not none or not studio.design.strands.is_empty()
     :let_go => true
@@ -45,6 +46,7 @@ fn run(command: Command) {
     :undo => studio.step_back()
     :redo => studio.step_forward()
     :take_back => studio.take_back()
+    :start_over => studio.restart_pattern()
     :unstring => studio.unstring_selected()
     :clear => studio.clear_board()
     :let_go => if not was_drawing { studio.deselect() }
@@ -63,6 +65,7 @@ pub view CommandButton(command: Command) {
       :undo => <Icon name={icons.undo_2}/>
       :redo => <Icon name={icons.redo_2}/>
       :take_back => <Icon name={icons.delete}/>
+      :start_over => <Icon name={icons.rotate_ccw}/>
       :unstring => <Icon name={icons.scissors}/>
       :clear | :let_go => <Icon name={icons.eraser}/>
     }

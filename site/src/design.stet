@@ -53,8 +53,10 @@ pub fn Design.place(edit self, bead: Bead) {
 pub fn Design.take_back(edit self) {
   var start = @loose_beads()
   if start.pop() is none { return }
-  if start.is_empty() { (@pattern, @focus) = (none, :nothing) } else { @pattern = Pattern(start) }
+  if start.is_empty() { @restart_pattern() } else { @pattern = Pattern(start) }
 }
+
+pub fn Design.restart_pattern(edit self) { (@pattern, @focus) = (none, :nothing) }
 
 // The rule applies to the selected strand, and to the strokes that follow.
 pub fn Design.choose(edit self, rule: Rule) {

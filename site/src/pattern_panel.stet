@@ -12,8 +12,11 @@ const preview_size = 80
 pub view PatternPanel() {
   <section aria-labelledby="pattern-title">
     <header>
-      <h2 id="pattern-title"><span class="step">"2"</span>"See how they go on"</h2>
-      if studio.design.focus is :loose(_) { <CommandButton command={:take_back}/> }
+      <h2 id="pattern-title"><span class="step">"2"</span>"Choose a rule"</h2>
+      if studio.design.focus is :loose(_) {
+        <CommandButton command={:take_back}/>
+        <CommandButton command={:start_over}/>
+      }
       if studio.selected is not none { <CommandButton command={:unstring}/> }
     </header>
     if studio.design.pattern is some(pattern) {

@@ -27,3 +27,47 @@ pub fn wave(from: Point, to: Point, sway: F64, swings: F64) -> Stroke {
     Point { x: along.x + aside * (from.y - to.y), y: along.y + aside * (to.x - from.x) }
   })
 }
+
+// Ready-made strokes, for a steadier line than a hand can draw, or for someone with only a
+// keyboard.
+pub table Shape | label: Str {
+  swag          | "Swag"
+  wave          | "Wave"
+  ring          | "Ring"
+  heart         | "Heart"
+  spiral        | "Spiral"
+}
+
+// Every shape fits in a square that reaches this far from its center.
+const reach = 36.0
+
+// The shape, in the emptiest part of the board.
+pub fn Shape.stroke(self, others: [Stroke]) -> Stroke {
+  center = board.roomiest_center(others, reach)
+  trace(t => {
+    (x, y) = @outline(t)
+    Point { x: center.x + reach * x, y: center.y + reach * y }
+  })
+}
+
+// Both coordinates are from -1 to 1. A closed shape opens at the top, so a mirror centers at its
+// foot.
+fn Shape.outline(self, t: F64) -> (F64, F64) {
+  angle = tau * t
+  match self {
+    :swag => (-(pi * t).cos(), 1.2 * (pi * t).sin() - 0.6)
+    :wave => (2.0 * t - 1.0, 0.3 * (1.5 * angle).sin())
+    :ring => (angle.sin(), -angle.cos())
+    :heart => {
+      rise = 13.0 * angle.cos()
+        - 5.0 * (2.0 * angle).cos()
+        - 2.0 * (3.0 * angle).cos()
+        - (4.0 * angle).cos()
+      (angle.sin().powi(3), -(rise + 2.5) / 16.0)
+    }
+    :spiral => {
+      radius = 0.18 + 0.82 * t
+      (radius * (2.5 * angle).sin(), radius * (2.5 * angle).cos())
+    }
+  }
+}

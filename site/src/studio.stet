@@ -12,6 +12,7 @@ import ./jar { Amount, Jar }
 import ./plan { Plan, Planned }
 import ./rule { Rule, longest_run }
 import ./sample
+import ./shapes { Shape }
 import ./stringing
 
 pub var history = undo.History<Design>.new(max_steps: 200)
@@ -62,6 +63,8 @@ pub fn place(bead: Bead) {
 
 pub fn take_back() { change(it => it.take_back()) }
 
+pub fn restart_pattern() { change(it => it.restart_pattern()) }
+
 pub fn choose(rule: Rule) { change(it => it.choose(rule)) }
 
 pub fn draw(stroke: Stroke) {
@@ -77,6 +80,10 @@ pub fn draw(stroke: Stroke) {
   } else {
     toasts.show("No beads would fit on that stroke.")
   }
+}
+
+pub fn draw_shape(shape: Shape) {
+  draw(shape.stroke(@design.strands.map(strand => strand.stroke)))
 }
 
 // A tap moves any loose beads. Otherwise it selects the strand that's there, or none.
