@@ -22,6 +22,9 @@
 }
 
 .masthead h1 { margin: 0; font-size: 1.6rem; letter-spacing: 0 }
+.masthead p { margin: 0 auto 0 0; color: var(--muted-foreground); font-style: italic }
+.masthead [role="tablist"] { margin: 0 }
+.studio [role="tabpanel"] { margin: 0; padding: 0 }
 
 .workbench {
   display: grid;
@@ -87,4 +90,8 @@
 .strand-chips > li:has(.strand[aria-pressed="true"]) {
   border-color: var(--primary);
   box-shadow: 0 0 0 1px var(--primary);
+}
+
+@media print {
+  .masthead :is(p, [role="tablist"]) { display: none }
 }

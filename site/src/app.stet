@@ -1,21 +1,44 @@
 import icons { Icon }
 import widgets/menus
+import widgets/tabs
 import widgets/toasts
 import widgets/tooltips
 import ./shapes { Shape }
 import ./studio
+import ./sheet { Sheet }
 import ./strand_list { Status, StrandList }
 import ./commands { CommandButton }
 import ./easel { Easel }
 import ./jar_panel { JarPanel }
 import ./pattern_panel { PatternPanel }
 
+table Screen | label: Str {
+  design     | "Design"
+  threading  | "Threading order"
+}
+
 view Page() {
-  <div class="studio" on.keydown={commands.press(event)}>
+  var screen = Screen.design
+
+  <div class="studio" on.keydown={if @screen == :design { commands.press(event) }}>
     <header class="masthead">
       <h1>"From the Bead Jar"</h1>
+      <p>"Start a pattern, draw a line, and the beads carry on."</p>
+      <tabs.Tabs
+        id="screens"
+        aria-label="Screens"
+        items={Screen.all}
+        selected={@screen}
+        on.select={@screen = value}
+      >
+        view label(choice) { {choice.label} }
+      </tabs.Tabs>
     </header>
-    <main><Workbench/></main>
+    <main>
+      <tabs.Panel id="screens">
+        if @screen == :design { <Workbench/> } else { <Sheet/> }
+      </tabs.Panel>
+    </main>
     <toasts.ToastList/>
     <tooltips.Tooltips/>
   </div>

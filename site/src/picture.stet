@@ -3,7 +3,7 @@ import browser
 import ./board
 import ./curve { Curve, Point }
 import ./glass
-import ./plan { Planned }
+import ./plan { Plan, Planned }
 
 // Wipes the canvas, gives it this many pixels across, and lays the cloth.
 pub fn prepare(canvas: HTMLCanvasElement, pixels: F64) -> CanvasRenderingContext2D? {
@@ -55,4 +55,37 @@ pub fn paint_line(pen: CanvasRenderingContext2D, curve: Curve, color: Str, width
   pen.stroke_style = color
   pen.line_width = width
   pen.stroke()
+}
+
+// Paints the strands alone, with nothing that's still being worked on.
+pub fn paint_finished(
+  canvas: HTMLCanvasElement,
+  pixels: F64,
+  plan: Plan,
+) -> CanvasRenderingContext2D? {
+  pen = try prepare(canvas, pixels)
+  for planned in plan.strands { paint_strand(pen, planned) }
+  pen
+}
+
+// A numbered drop, just short of the strand's start, whose tip points along the thread.
+pub fn paint_marker(pen: CanvasRenderingContext2D, curve: Curve, number: Int) {
+  (start, ahead) = (curve.at(0.0), curve.at(3.0))
+  heading = (ahead.y - start.y).atan2(ahead.x - start.x)
+  (x, y) = (start.x - 2.5 * heading.cos(), start.y - 2.5 * heading.sin())
+  pen.begin_path()
+  pen.arc(x, y, 2.4, heading + 0.9, heading - 0.9)
+  pen.line_to(x + 4.0 * heading.cos(), y + 4.0 * heading.sin())
+  pen.close_path()
+  pen.fill_style = "#ffe6a8"
+  pen.fill()
+  pen.stroke_style = "#101b27"
+  pen.line_width = 0.3
+  pen.stroke()
+
+  pen.font = "bold 2.8px sans-serif"
+  pen.text_align = :center
+  pen.text_baseline = :middle
+  pen.fill_style = "#101b27"
+  pen.fill_text("{number}", x, y + 0.2)
 }

@@ -1,0 +1,86 @@
+import test_tabs { BrowserTab, css, wait }
+import ./page_helpers { draw_line, open_with, pick }
+
+with test_tabs
+
+// Two strands of 4 mm beads, and one loose bead that's on neither. The second runs out of ruby.
+fn two_strands() -> BrowserTab {
+  tab = open_with([(:r, 7), (:p, 20), (:f, 9), (:g, 3)])
+  pick(tab, "rrp")
+  draw_line(tab, 100.0, 129.0, 20.0)
+  pick(tab, "rp")
+  tab.click("Mirrors")
+  draw_line(tab, 150.0, 121.0, 140.0)
+  pick(tab, "g")
+  tab.click("Threading order")
+  tab
+}
+
+test "the sheet lists the beads to set out, and each strand's steps" {
+  tab = two_strands()
+  expect tab.texts(css(".needs tbody td")) == [
+    "Ruby 4 mm", "7", "0",
+    "Fuchsia 4 mm", "2", "7",
+    "Pearl 4 mm", "5", "15",
+  ]
+  expect tab.texts(css(".summary")) == [
+    "Repeats, with 7 beads along 2.9 cm. Cut 23 cm of thread.",
+    "Mirrors, with 7 beads along 2.9 cm. Cut 23 cm of thread.",
+  ]
+  expect tab.texts(css(".order li")) == [
+    "1–6 2 × Ruby 4 mm 1 × Pearl 4 mm 2 times",
+    "7 1 × Ruby 4 mm",
+    "1 1 × Fuchsia 4 mm (for Ruby 4 mm)",
+    "2–5 1 × Pearl 4 mm 1 × Ruby 4 mm 2 times",
+    "6–7 1 × Pearl 4 mm 1 × Fuchsia 4 mm (for Ruby 4 mm)",
+  ]
+}
+
+test "a strand's marker is at the end where its stroke began" {
+  tab = two_strands()
+  wait(100ms)
+  scale = tab.bounding_box(css("#finished")).width / 240.0
+  expect tab.color_at(css("#finished"), 154.3 * scale, 140.0 * scale).r == 255
+  expect tab.color_at(css("#finished"), 116.7 * scale, 140.0 * scale).r < 60
+}
+
+test "the order and the picture can be saved" {
+  tab = two_strands()
+  tab.click("Save order")
+  tab.click("Save picture")
+
+  // The browser encodes a picture in real time, which the test's clock doesn't wait for.
+  while tab.downloads().size < 2 { wait(100ms) }
+  expect tab.downloads()[1].body[1..4] == "PNG".bytes
+  expect tab.downloads()[0].text() == """
+    From the Bead Jar: threading order
+
+    Beads to set out
+      7 × Ruby 4 mm
+      2 × Fuchsia 4 mm
+      5 × Pearl 4 mm
+
+    Strand 1
+    Repeats, with 7 beads along 2.9 cm. Cut 23 cm of thread.
+      1–6: 2 times: 2 × Ruby 4 mm, 1 × Pearl 4 mm
+      7: 1 × Ruby 4 mm
+
+    Strand 2
+    Mirrors, with 7 beads along 2.9 cm. Cut 23 cm of thread.
+    Substitutes, in pairs: 2 × Fuchsia 4 mm for Ruby 4 mm.
+      1: 1 × Fuchsia 4 mm (for Ruby 4 mm)
+      2–5: 2 times: 1 × Pearl 4 mm, 1 × Ruby 4 mm
+      6–7: 1 × Pearl 4 mm, 1 × Fuchsia 4 mm (for Ruby 4 mm)
+
+    """
+}
+
+test "with no strands there's nothing to thread, and the board's keys do nothing here" {
+  tab = open_with([(:r, 7)])
+  pick(tab, "r")
+  tab.click("Threading order")
+  expect tab.is_visible("There's nothing to thread yet. Draw a strand, and its order will be here.")
+  tab.press("backspace")
+  tab.click("Design")
+  expect tab.is_visible("Take back")
+}
