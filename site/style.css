@@ -74,7 +74,16 @@
 @media (max-width: 56rem) {
   .studio { padding-inline: 0.6rem }
   .workbench { grid-template-columns: minmax(0, 1fr) }
-  .stage { max-width: none }
+  .masthead { justify-content: space-between; gap: 0.5rem }
+  .masthead h1 { font-size: 1.25rem }
+  .masthead p, .step { display: none }
+
+  /* The board comes first, with the jar right under it and the list of strands last. */
+  .workbench section.stage { display: contents }
+  .workbench { gap: 0.4rem }
+  .stage > :is(header, #board, #status) { order: -1 }
+  .stage .command span { display: none }
+  .panels { margin-bottom: 0.6rem }
 }
 
 .strand-chips { display: flex; flex-wrap: wrap; gap: 5px }

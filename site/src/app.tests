@@ -35,3 +35,15 @@ test "a strand can be made with only the keyboard" {
   // A ring that's 72 mm across is 226 mm around.
   expect status(tab) == "Strand 1: 56 beads along 22.6 cm."
 }
+
+test "on a phone, the board comes first and nothing runs off the side" {
+  tab = open_tab("/")
+  tab.resize(390, 800)
+  expect tab.bounding_box(css("#board")).y < 200.0 and not tab.overflows_horizontally(css("html"))
+  tab.click("List my beads")
+  expect not tab.overflows_horizontally(css(".contents"))
+  tab.click("Done")
+  tab.click("Threading order")
+  expect not tab.overflows_horizontally(css("html"))
+    and not tab.overflows_horizontally(css(".needs"))
+}

@@ -17,9 +17,11 @@
 .colors button[aria-pressed="true"] { box-shadow: inset 0 0 0 2px var(--primary); font-weight: 600 }
 .numbers { display: grid; grid-template-columns: 1fr 1fr; gap: 0.75rem }
 .contents { max-height: 24rem }
-.amount { width: 4.5rem; min-height: 1.9rem; padding-block: 0 }
+.amount { width: 4rem; min-height: 1.9rem; padding-block: 0 }
 footer { display: flex; justify-content: space-between }
 
 @media (max-width: 46rem) {
-  .halves { grid-template-columns: minmax(0, 1fr) }
+  .jar-editor { padding: 1rem 0.6rem 0 }
+  .halves { grid-template-columns: minmax(0, 1fr); gap: 0 }
+  footer { position: sticky; bottom: 0; z-index: 5; padding-block: 0.6rem; background: var(--popover) }
 }

@@ -2,6 +2,10 @@
   display: grid;
   grid-template-columns: repeat(auto-fill, minmax(6.5rem, 1fr));
   gap: 6px;
+  max-height: 20.5rem;
+  margin: -3px;
+  padding: 3px;
+  overflow-y: auto;
 }
 
 .tile {

@@ -76,8 +76,8 @@ fn save_order() {
 
 view Needs() {
   live columns = [
-    data_table.column("name", "Beads to set out", width: 180),
-    data_table.column("needed", "Needed", width: 90, numeric: true),
+    data_table.column("name", "Beads to set out"),
+    data_table.column("needed", "Need", width: 90, numeric: true),
     data_table.column("spare", "Spare", width: 80, numeric: true),
   ]
   live table =

@@ -22,3 +22,8 @@
   line-height: 1rem;
   text-align: center;
 }
+
+/* The jar is below this on a phone, and shouldn't jump as the words change. */
+@media (max-width: 56rem) {
+  #status { min-height: 2lh }
+}
