@@ -87,7 +87,14 @@ view Contents() {
   live columns = [
     data_table.column("bead", "Bead", sortable: false, width: 158),
     data_table.column("amount", "Amount", sortable: false, width: 84),
-    data_table.column("used", "In use", sortable: false, width: 62, numeric: true, cell_class: "used"),
+    data_table.column(
+      "used",
+      "In use",
+      sortable: false,
+      width: 62,
+      numeric: true,
+      cell_class: "used",
+    ),
     data_table.actions_column("Remove", width: 48),
   ]
   live table = data_table.table(@lines, line => line.bead, @columns, is_paged: false)

@@ -15,7 +15,7 @@ test "a beader lists her beads, and adding the same bead again tops it up" {
   tab.click("Add Jet 8 mm")
   expect tab.value("Amount of Jet 8 mm") == "24" and tab.is_visible("The jar has 24 of these.")
   tab.click("Done")
-  expect left(tab, "Jet 8 mm") == "24" and tab.texts(css("#jar-total")) == ["24 beads left"]
+  expect left(tab, "Jet 8 mm") == "24" and tab.texts(css("#jar-total")) == ["24 beads left of 24"]
 }
 
 test "an amount that's blank, not a count, or more than the jar can hold changes nothing" {
@@ -51,7 +51,7 @@ test "lowering an amount restrings the picture with substitutes, and removing a 
   expect tab.texts(css("tbody .used")) == ["5"]
   tab.click("Empty the jar")
   tab.click("Done")
-  expect tab.texts(css("#jar-total")) == ["0 beads left"] and tab.count(css(".tile")) == 0
+  expect tab.texts(css("#jar-total")) == ["0 beads left of 0"] and tab.count(css(".tile")) == 0
 }
 
 test "shaking swaps the jar for an assortment, and can be undone" {

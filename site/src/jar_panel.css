@@ -50,5 +50,17 @@
 .spent .well { opacity: 0.3 }
 .spent .left { color: var(--destructive) }
 
-.jar-bar { display: flex; align-items: center; gap: 6px }
-.jar-bar p { margin: 0 auto 0 0; color: var(--muted-foreground); font-size: 0.8rem }
+.jar-bar { display: grid; grid-template: 1fr 1fr / auto auto auto 1fr; align-items: start; gap: 6px }
+.jar-bar p { grid-column: 2 / 5; align-self: end; margin: 0; color: var(--muted-foreground); font-size: 0.85rem }
+.jar-bar strong { color: var(--foreground) }
+.jar { grid-row: 1 / 3; margin: 2px 8px 0 0; transform-origin: 50% 80% }
+.jar :global(canvas) { display: block; width: 80px }
+
+@media (prefers-reduced-motion: no-preference) {
+  .rattling { animation: rattle 0.16s 3 }
+}
+
+@keyframes rattle {
+  25% { rotate: -8deg }
+  75% { rotate: 8deg }
+}

@@ -2,6 +2,7 @@
 import icons { Icon }
 import ./bead { Bead }
 import ./jar_editor { JarEditor }
+import ./jar_picture { JarPicture }
 import ./studio
 import ./swatch { Swatch }
 import ./wording
@@ -22,21 +23,33 @@ pub view JarPanel() {
     <div class="tiles">
       for bead in @beads key bead.name() { <Tile bead={bead}/> }
     </div>
-    <div class="jar-bar">
-      <p id="jar-total"><strong>{wording.beads_text(studio.plan.left.total())}</strong>" left"</p>
-      <button class="small" on.click={@is_editing = true}>
-        <Icon name={icons.list_plus}/>"List my beads"
-      </button>
-      <button
-        class="small"
-        data-tip="Swap the jar for a random assortment"
-        on.click={studio.shake_jar()}
-      >
-        <Icon name={icons.dices}/>"Shake"
-      </button>
-    </div>
+    <JarBar on.edit={@is_editing = true}/>
     if @is_editing { <JarEditor on.close={@is_editing = false}/> }
   </section>
+}
+
+view JarBar(on.edit) {
+  // The jar rattles for as long as this runs.
+  action shake() {
+    restart if running
+
+    studio.shake_jar()
+    await sleep(500ms)
+  }
+
+  <div class="jar-bar">
+    <div class="jar" class.rattling={shake.running}><JarPicture/></div>
+    <p id="jar-total">
+      <strong>{wording.beads_text(studio.plan.left.total())}</strong>
+      " left of {studio.design.jar.total().with_commas()}"
+    </p>
+    <button class="small" on.click={on.edit()}>
+      <Icon name={icons.list_plus}/>"List my beads"
+    </button>
+    <button class="small" data-tip="Swap the jar for a random assortment" on.click={shake()}>
+      <Icon name={icons.dices}/>"Shake"
+    </button>
+  </div>
 }
 
 view Tile(bead: Bead) {
