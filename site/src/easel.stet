@@ -12,6 +12,23 @@ data Gesture { pointer: Int, draft: Draft }
 
 var gesture: Gesture? = none
 
+// A strand ripples from its middle when it's drawn or selected, or gets another rule.
+const ripple_milliseconds = 600.0
+var ripple = 1.0
+
+task run_ripple {
+  restart on studio.design.focus, studio.design.pattern
+
+  @ripple = 1.0
+  if studio.selected is none or Window.matches_media("(prefers-reduced-motion: reduce)") { return }
+  began = await Window.next_frame()
+  @ripple = 0.0
+  while @ripple < 1.0 {
+    now = await Window.next_frame()
+    @ripple = min(1.0, (now - began) / ripple_milliseconds)
+  }
+}
+
 fn sketch_of_stroke() -> Sketch? {
   drawing = try @gesture
   if not drawing.draft.is_drawn { return none }
@@ -53,7 +70,11 @@ fn paint(canvas: HTMLCanvasElement, css_width: F64) {
   stroke = sketch_of_stroke()
   selected = if stroke is none { studio.selected } else { none }
   if selected is some(planned) { guides.paint_halo(pen, planned) }
-  for planned in studio.plan.strands { picture.paint_strand(pen, planned) }
+  for planned in studio.plan.strands {
+    is_selected = studio.design.focus == :strand(planned.strand.id)
+    picture.paint_strand(pen, planned, ripple: if is_selected { @ripple } else { 1.0 })
+  }
+
   if selected is some(planned) { guides.mark_substitutes(pen, planned) }
 
   if stroke is some(sketch) {
@@ -76,7 +97,7 @@ pub view Easel() {
 
   task repaint {
     run while @css_width > 0.0
-    restart on @css_width, studio.design, @gesture
+    restart on @css_width, studio.design, @gesture, @ripple
 
     paint(@canvas else return, @css_width)
   }

@@ -2,7 +2,8 @@
 import test_tabs { css, open_blank_tab, open_tab, wait }
 import ./bead { Color }
 import ./page_helpers {
-  begin_line, canvas, chosen, draw_line, left, pixels, seen, strand_count, tap_board,
+  begin_line, canvas, chosen, draw_line, left, open_with, pick, pixels, seen, strand_count,
+  tap_board,
 }
 
 with test_tabs
@@ -65,4 +66,18 @@ test "a second finger doesn't disturb a stroke, and a canceled touch leaves noth
   tab.finger_up()
   wait(1s)
   expect strand_count(tab) == "13 strands" and seen(tab, [185.0], 20.0, colors) == "emerald"
+}
+
+test "a new strand ripples and then lies still, unless motion is turned down" (is_reduced: Bool) {
+  tab = open_with([(:g, 1)])
+  tab.set_reduced_motion(is_reduced)
+  pick(tab, "g")
+  begin_line(tab, 100.0, 112.0, 20.0)
+  tab.pointer_up()
+
+  // This place is just outside the bead, until it swells. The swell peaks after 100 ms.
+  wait(65ms)
+  expect seen(tab, [106.6], 13.7, colors) == (if is_reduced { "cloth" } else { "gold" })
+  wait(1s)
+  expect seen(tab, [106.6], 13.7, colors) == "cloth"
 }

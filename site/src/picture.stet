@@ -36,13 +36,26 @@ fn paint_cloth(pen: CanvasRenderingContext2D) {
   }
 }
 
-pub fn paint_strand(pen: CanvasRenderingContext2D, planned: Planned) {
+// As `ripple` goes from 0 to 1, a swell runs from the middle of the strand to both ends.
+pub fn paint_strand(pen: CanvasRenderingContext2D, planned: Planned, ripple: F64 = 1.0) {
   (slots, centers) = (planned.slots(), planned.strung.centers)
   for i, slot in slots { glass.paint_shadow(pen, centers[i], slot.used.radius()) }
   paint_thread(pen, planned.curve)
   for i, slot in slots {
-    glass.paint_bead(pen, slot.used.color, centers[i], slot.used.radius())
+    from_middle = F64(2 * i + 1 - slots.size).abs() / F64(slots.size)
+    glass.paint_bead(
+      pen,
+      slot.used.color,
+      centers[i],
+      slot.used.radius() * swell(from_middle, ripple),
+    )
   }
+}
+
+fn swell(from_middle: F64, ripple: F64) -> F64 {
+  breadth = 0.5
+  phase = ((ripple * (1.0 + breadth) - from_middle) / breadth).clamp(0.0, 1.0)
+  1.0 + phase * (1.0 - phase)
 }
 
 pub fn paint_thread(pen: CanvasRenderingContext2D, curve: Curve) {
