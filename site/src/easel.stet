@@ -65,17 +65,29 @@ fn release(event: PointerEvent) {
 // Drops the stroke that's being drawn, and returns false if there's none.
 pub fn abandon_stroke() -> ignorable Bool { @gesture.take() is not none }
 
-fn paint(canvas: HTMLCanvasElement, css_width: F64) {
-  pen = picture.prepare(canvas, css_width * window.device_pixel_ratio) else return
-  stroke = sketch_of_stroke()
-  selected = if stroke is none { studio.selected } else { none }
-  if selected is some(planned) { guides.paint_halo(pen, planned) }
+// The backdrop has the cloth and every strand but the selected one. It's only painted when the
+// design changes, so that a full board doesn't slow a stroke down.
+fn paint_backdrop(backdrop: HTMLCanvasElement, css_width: F64) {
+  pen = picture.prepare(backdrop, css_width * window.device_pixel_ratio) else return
+  picture.paint_cloth(pen)
   for planned in studio.plan.strands {
-    is_selected = studio.design.focus == :strand(planned.strand.id)
-    picture.paint_strand(pen, planned, ripple: if is_selected { @ripple } else { 1.0 })
+    if studio.design.focus != :strand(planned.strand.id) { picture.paint_strand(pen, planned) }
   }
+}
 
-  if selected is some(planned) { guides.mark_substitutes(pen, planned) }
+fn paint_board(canvas: HTMLCanvasElement, backdrop: HTMLCanvasElement, css_width: F64) {
+  pen = picture.prepare(canvas, F64(backdrop.width)) else return
+  pen.save()
+  pen.reset_transform()
+  pen.draw_image(backdrop, 0, 0)
+  pen.restore()
+
+  stroke = sketch_of_stroke()
+  if studio.selected is some(planned) {
+    if stroke is none { guides.paint_halo(pen, planned) }
+    picture.paint_strand(pen, planned, ripple: @ripple)
+    if stroke is none { guides.mark_substitutes(pen, planned) }
+  }
 
   if stroke is some(sketch) {
     guides.paint_sketch(pen, sketch)
@@ -87,6 +99,8 @@ fn paint(canvas: HTMLCanvasElement, css_width: F64) {
 
 pub view Easel() {
   var canvas: HTMLCanvasElement? = none
+  var backdrop = document.create_element("canvas")
+  var backdrops_painted = 0
   var css_width = 0.0
 
   fn watch(element: HTMLCanvasElement) {
@@ -95,11 +109,19 @@ pub view Easel() {
     ResizeObserver(_ => @css_width = F64(element.client_width)).observe(element)
   }
 
-  task repaint {
+  task repaint_backdrop {
     run while @css_width > 0.0
-    restart on @css_width, studio.design, @gesture, @ripple
+    restart on @css_width, studio.design
 
-    paint(@canvas else return, @css_width)
+    paint_backdrop(@backdrop, @css_width)
+    @backdrops_painted += 1
+  }
+
+  task repaint_board {
+    run while @css_width > 0.0
+    restart on @backdrops_painted, @gesture, @ripple
+
+    paint_board(@canvas else return, @backdrop, @css_width)
   }
 
   <canvas

@@ -68,7 +68,8 @@ test "a second finger doesn't disturb a stroke, and a canceled touch leaves noth
   expect strand_count(tab) == "13 strands" and seen(tab, [185.0], 20.0, colors) == "emerald"
 }
 
-test "a new strand ripples and then lies still, unless motion is turned down" (is_reduced: Bool) {
+test "a new strand ripples and then lies still, unless motion is turned down" {
+  is_reduced = each(false, true)
   tab = open_with([(:g, 1)])
   tab.set_reduced_motion(is_reduced)
   pick(tab, "g")

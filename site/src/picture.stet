@@ -5,7 +5,7 @@ import ./curve { Curve, Point }
 import ./glass
 import ./plan { Plan, Planned }
 
-// Wipes the canvas, gives it this many pixels across, and lays the cloth.
+// Wipes the canvas, and gives it this many pixels across.
 pub fn prepare(canvas: HTMLCanvasElement, pixels: F64) -> CanvasRenderingContext2D? {
   width = max(1, pixels.round().to_int_clamped())
   if canvas.width != width {
@@ -15,16 +15,16 @@ pub fn prepare(canvas: HTMLCanvasElement, pixels: F64) -> CanvasRenderingContext
 
   pen = try canvas.get_context("2d")
   pen.reset_transform()
+  pen.clear_rect(0, 0, canvas.width, canvas.height)
   pen.scale(F64(width) / board.width, F64(width) / board.width)
   pen.image_smoothing_quality = :high
   pen.line_cap = :round
   pen.line_join = :round
-  paint_cloth(pen)
   pen
 }
 
 // The dots are a centimeter apart, to give a sense of scale.
-fn paint_cloth(pen: CanvasRenderingContext2D) {
+pub fn paint_cloth(pen: CanvasRenderingContext2D) {
   felt = pen.create_radial_gradient(100, 60, 10, 120, 80, 170)
   felt.add_color_stop(0, "#22384a")
   felt.add_color_stop(1, "#101b27")
@@ -77,6 +77,7 @@ pub fn paint_finished(
   plan: Plan,
 ) -> CanvasRenderingContext2D? {
   pen = try prepare(canvas, pixels)
+  paint_cloth(pen)
   for planned in plan.strands { paint_strand(pen, planned) }
   pen
 }
