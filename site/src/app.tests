@@ -47,3 +47,10 @@ test "on a phone, the board comes first and nothing runs off the side" {
   expect not tab.overflows_horizontally(css("html"))
     and not tab.overflows_horizontally(css(".needs"))
 }
+
+test "clicking and typing at random breaks nothing" {
+  set_time_limit(120s)
+  tab = open_tab("/")
+  tab.set_reduced_motion(true)
+  tab.run_random_steps(80)
+}

@@ -19,6 +19,7 @@ const keys: List<shortcuts.Command<Command>> = [
   shortcuts.Command { id: :redo, label: "Redo", keys: "mod+shift+z" },
   shortcuts.Command { id: :take_back, label: "Take back", keys: "backspace" },
   shortcuts.Command { id: :unstring, label: "Unstring", keys: "delete" },
+  shortcuts.Command { id: :unstring, label: "Unstring", keys: "backspace" },
   shortcuts.Command { id: :let_go, label: "Let go", keys: "escape" },
 ]
 

@@ -1,4 +1,9 @@
+import json
 import test_tabs { BrowserTab, css, wait }
+import ./bead { Bead, Color }
+import ./design { Design }
+import ./helpers { level_stroke }
+import ./jar { Jar }
 import ./page_helpers { draw_line, open_with, pick }
 
 with test_tabs
@@ -83,4 +88,20 @@ test "with no strands there's nothing to thread, and the board's keys do nothing
   tab.press("backspace")
   tab.click("Design")
   expect tab.is_visible("Take back")
+}
+
+test "a printout lists every kind of bead, however many there are" {
+  var design = Design { jar: Jar() }
+  for color in Color.all {
+    for width in 2..=5 { design.jar.set(Bead { color, width }, 1) }
+  }
+
+  design.place(Bead { color: :ruby, width: 2 })
+  for y in [20, 40] { design.draw(level_stroke(200, y)) }
+  tab = open_with([])
+  tab.store(:local, "design", json.encode(design))
+  tab.click("Threading order")
+  tab.set_printing(true)
+  wait(1s)
+  expect tab.count(css(".needs .named")) == 80
 }

@@ -33,6 +33,19 @@ test "a strand that empties the jar says so, and the next stroke is refused" {
   expect tab.count(css(".strand")) == 1
 }
 
+test "a mirrored strand says so when only odd beads are left, and Backspace unstrings it" {
+  tab = open_with([(:r, 3), (:c, 1), (:p, 1)])
+  pick(tab, "rcr")
+  tab.click("Mirrors")
+  draw_line(tab, 100.0, 200.0, 20.0)
+  expect status(tab)
+    == "Strand 1: 3 beads along 10.0 cm. The jar ran out of pairs before the thread was full."
+  draw_line(tab, 100.0, 200.0, 50.0)
+  expect tab.is_visible("The jar has run out of pairs. Add some beads, or unstring a strand.")
+  tab.press("backspace")
+  expect left(tab, "Ruby 4 mm") == "3"
+}
+
 test "moving a strand ahead gives it first pick" {
   tab = open_with([(:r, 6), (:p, 30)])
   pick(tab, "r")

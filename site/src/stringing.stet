@@ -19,9 +19,17 @@ pub fn string(rule: Rule, curve: Curve, jar: Jar) -> Strung {
 
 // Whether it's the jar that stops the strand from being any longer, rather than the curve.
 pub fn Strung.is_cut_short(self, rule: Rule, curve: Curve) -> Bool {
-  copies = if rule.kind() == :mirror { 2 } else { 1 }
   bare = curve.length - F64(@batch.slots.sum(slot => Int(slot.used.width)))
-  bare > F64(copies * widest) and @batch.left.beads().all(bead => @batch.left.amount(bead) < copies)
+  bare > F64(beads_at_a_time(rule) * widest) and has_run_out(@batch.left, rule)
+}
+
+// A jar of odd beads has run out for a mirrored strand, though it isn't empty.
+pub fn has_run_out(jar: Jar, rule: Rule) -> Bool {
+  jar.beads().all(bead => jar.amount(bead) < beads_at_a_time(rule))
+}
+
+fn beads_at_a_time(rule: Rule) -> Int {
+  if rule.kind() == :mirror { 2 } else { 1 }
 }
 
 // A substitute may be another size than the bead that it replaces, so the beads have to be chosen

@@ -3,6 +3,7 @@ import storage
 import extra/sortable
 import extra/undo
 import widgets/toasts
+import ./wording
 import ./bead { Bead }
 import ./board { Dot, Stroke }
 import ./curve { Point }
@@ -75,8 +76,10 @@ pub fn draw(stroke: Stroke) {
 
   if stringing.string(pattern.rule, board.curve_of(stroke), @plan.spare).centers.size > 0 {
     change(it => it.draw(stroke))
-  } else if @plan.spare.total() < 2 {
-    toasts.show("The jar has run out. Add some beads, or unstring a strand.")
+  } else if stringing.has_run_out(@plan.spare, pattern.rule) {
+    toasts.show(
+      "The jar has run out{wording.pairs_text(pattern.rule)}. Add some beads, or unstring a strand."
+    )
   } else {
     toasts.show("No beads would fit on that stroke.")
   }

@@ -34,6 +34,11 @@ pub fn size_text(planned: Planned) -> Text {
   "{beads_text(planned.slots().size)} along {(planned.curve.length / 10.0).to_fixed(1)} cm"
 }
 
+// This follows "ran out", since a mirrored strand has no use for odd beads.
+pub fn pairs_text(rule: Rule) -> Str {
+  if rule.kind() == :mirror { " of pairs" } else { "" }
+}
+
 // This is empty if the jar had all that the strand asked for.
 pub fn shortages_text(planned: Planned) -> Text {
   var counts = Map<Slot, Int>()
@@ -49,7 +54,9 @@ pub fn shortages_text(planned: Planned) -> Text {
   }
 
   if planned.is_cut_short() {
-    sentences.push("The jar ran out before the thread was full.")
+    sentences.push(
+      "The jar ran out{pairs_text(planned.strand.pattern.rule)} before the thread was full."
+    )
   }
 
   sentences.join(" ")
