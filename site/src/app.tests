@@ -1,5 +1,6 @@
 import test_tabs { css, open_tab }
-import ./page_helpers { chosen, left, offers, open_with, status }
+import ./page_helpers { chosen, left, offers, open_with, pick, status }
+import ./helpers { beads }
 
 with test_tabs
 
@@ -53,4 +54,17 @@ test "clicking and typing at random breaks nothing" {
   tab = open_tab("/")
   tab.set_reduced_motion(true)
   tab.run_random_steps(80)
+}
+
+test "each offer previews its own rule, and a tile's bar shows the share that's left" {
+  tab = open_with([(:r, 4), (:c, 9), (:p, 9)])
+  pick(tab, "rcp")
+  for (kind, letters) in [
+    ("Repeats", "rcprcprcprcp"), ("Mirrors", "rcpcrcpcrcpc"), ("Grows", "rcprcpprcppp"),
+  ] {
+    expect tab.name_of(css("[aria-label={kind}] .thread"))
+      == beads(letters).map(it => it.name()).join(", ")
+  }
+
+  expect tab.attribute(css("[aria-label='Place Ruby 4 mm'] .level"), "style") == "width: 75%;"
 }

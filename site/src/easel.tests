@@ -82,3 +82,20 @@ test "a new strand ripples and then lies still, unless motion is turned down" {
   wait(1s)
   expect seen(tab, [106.6], 13.7, colors) == "cloth"
 }
+
+test "a bead that other strands have used up is an outline, and then a ringed substitute" {
+  tab = open_with([(:g, 3), (:c, 20)])
+  pick(tab, "g")
+  draw_line(tab, 20.0, 41.0, 140.0)
+  begin_line(tab, 100.0, 123.0, 20.0)
+  expect seen(tab, [105.0, 115.0], 21.5, colors) == "gold cloth"
+  tab.pointer_up()
+  wait(1s)
+
+  // The beads are 10, 6 and 6 mm, from 100.5 mm. The last one's ring is 3.2 mm from its center.
+  expect seen(tab, [105.5, 113.5, 119.5], 20.0, colors) == "gold cobalt cobalt"
+  expect tab.color_at(canvas, pixels(tab, 119.5), pixels(tab, 16.8)).r > 150
+  tab.press("escape")
+  wait(50ms)
+  expect tab.color_at(canvas, pixels(tab, 119.5), pixels(tab, 16.8)).r < 100
+}

@@ -10,13 +10,13 @@ with test_tabs
 
 // Two strands of 4 mm beads, and one loose bead that's on neither. The second runs out of ruby.
 fn two_strands() -> BrowserTab {
-  tab = open_with([(:r, 7), (:p, 20), (:f, 9), (:g, 3)])
+  tab = open_with([(:r, 7), (:p, 20), (:f, 9)])
   pick(tab, "rrp")
   draw_line(tab, 100.0, 129.0, 20.0)
   pick(tab, "rp")
   tab.click("Mirrors")
   draw_line(tab, 150.0, 121.0, 140.0)
-  pick(tab, "g")
+  pick(tab, "p")
   tab.click("Threading order")
   tab
 }
@@ -41,10 +41,12 @@ test "the sheet lists the beads to set out, and each strand's steps" {
   ]
 }
 
-test "a strand's marker is at the end where its stroke began" {
+test "the picture has each strand, with a marker at the end where its stroke began" {
   tab = two_strands()
   wait(100ms)
   scale = tab.bounding_box(css("#finished")).width / 240.0
+  ruby = tab.color_at(css("#finished"), 106.0 * scale, 20.7 * scale)
+  expect ruby.r > 150 and ruby.g < 90
   expect tab.color_at(css("#finished"), 154.3 * scale, 140.0 * scale).r == 255
   expect tab.color_at(css("#finished"), 116.7 * scale, 140.0 * scale).r < 60
 }
