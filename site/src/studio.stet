@@ -3,7 +3,6 @@ import storage
 import extra/sortable
 import extra/undo
 import widgets/toasts
-import ./wording
 import ./bead { Bead }
 import ./board { Dot, Stroke }
 import ./curve { Point }
@@ -15,6 +14,7 @@ import ./rule { Rule, longest_run }
 import ./sample
 import ./shapes { Shape }
 import ./stringing
+import ./wording
 
 pub var history = undo.History<Design>.new(max_steps: 200)
 
