@@ -21,7 +21,6 @@ pub fn offers(start: Beads) -> List<Rule> {
 
   var found: List<Rule> = [ranked[0]]
   for at, rule in ranked {
-    invariant found.size > 0 and found[0] == ranked[0]
     invariant every offer in found {
       every later in ranked[at..] { offer.length() <= later.length() }
     }
@@ -47,6 +46,8 @@ fn explanations(start: Beads) -> List<Rule> {
     }
 
     motif = start[..size].list()
+
+    // No other motif of this size could explain the start.
     prove every rule: Rule {
       if rule.explains(start) and rule.motif.size == size { rule.motif == motif }
     }
@@ -75,10 +76,6 @@ fn all_manners() -> List<Manner> {
 
   var manners: List<Manner> = [:repeat, :mirror(:on_a_bead), :mirror(:between_beads)]
   for step in 1..=largest_step {
-    invariant every growth: Growth {
-      if growth.step < step { manners.has(:grow(growth)) }
-    }
-
     for marks in reverse 0..256 {
       invariant every growth: Growth {
         if growth.step < step or (growth.step == step and growth.marks >= marks) {

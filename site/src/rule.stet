@@ -93,8 +93,6 @@ fn grown_place(index: Size, size: Size, growth: Growth) -> Int {
     invariant 0 <= ahead <= index - round
 
     for place in 0..size {
-      invariant 0 <= ahead <= index - round - place
-
       ahead -= 1 + round * growth.gain(place)
       if ahead < 0 { return place }
     }

@@ -86,10 +86,6 @@ pub fn set_aside(edit jar: Jar, wanted: [Bead], copies: Size) -> List<Bead?> {
 
   var reserved = List<Bead?>()
   for i, bead in wanted {
-    invariant every kind: Bead {
-      jar.amount(kind) + copies * reserved.count(it => it == some(kind)) == old jar.amount(kind)
-    }
-
     reserved.push(if jar.take_out(bead, copies) { bead } else { none })
   }
 

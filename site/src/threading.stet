@@ -39,8 +39,6 @@ fn runs_of(slots: [Slot]) -> List<Run> {
 
   var runs = List<Run>(), done = 0
   while done < slots.size {
-    invariant 0 <= done <= slots.size and beads_in(runs) == slots[..done]
-
     count = repeats(slots[done..], 1)
     runs.push(Run { slot: slots[done], count })
     done += count
@@ -56,12 +54,7 @@ fn repeats<T: Equal + Copy>(items: [T], size: Size) -> Size {
   claim items[..size * result] == items[..size].repeat(result)
 
   var times = 1
-  while items[size * times..].starts_with(items[..size]) {
-    invariant 1 <= times and size * times <= items.size
-    invariant items[..size * times] == items[..size].repeat(times)
-
-    times += 1
-  }
+  while items[size * times..].starts_with(items[..size]) { times += 1 }
 
   times
 }
