@@ -71,6 +71,10 @@
   touch-action: none;
 }
 
+@media (max-width: 63rem) {
+  .stage .command span { display: none }
+}
+
 @media (max-width: 56rem) {
   .studio { padding-inline: 0.6rem }
   .workbench { grid-template-columns: minmax(0, 1fr) }
@@ -82,7 +86,6 @@
   .workbench section.stage { display: contents }
   .workbench { gap: 0.4rem }
   .stage > :is(header, #board, #status) { order: -1 }
-  .stage .command span { display: none }
   .panels { margin-bottom: 0.6rem }
 }
 

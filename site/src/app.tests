@@ -49,6 +49,12 @@ test "on a phone, the board comes first and nothing runs off the side" {
     and not tab.overflows_horizontally(css(".needs"))
 }
 
+test "the board's buttons fit in a window that's only just wide enough for two columns" {
+  tab = open_tab("/")
+  tab.resize(900, 700)
+  expect not tab.overflows_horizontally(css("html"))
+}
+
 test "clicking and typing at random breaks nothing" {
   set_time_limit(120s)
   tab = open_tab("/")
