@@ -9,21 +9,76 @@ const crowding = 4
 // Lengths that differ by less than this many millimeters count as equal.
 const tolerance = 0.01
 
-// Puts the middle of the beads at the middle of the curve, and works outward. It returns each
-// bead's center, or none if they don't all fit.
-pub fn fit_centered(curve: Curve, beads: [Bead]) -> List<Point>? {
-  claim if result is some(centers) { centers.size == beads.size }
+// Ends that differ by less than this many millimeters of bare thread look even.
+const evenness = 1.0
+const most_slides = 6
 
-  if beads.is_empty() { return [] }
+// Each bead's center, and how much thread is bare before the first bead and after the last.
+pub data Fit { centers: List<Point>, before: F64, after: F64 }
+
+pub fn Fit.empty(curve: Curve) -> Fit {
+  Fit { centers: [], before: curve.length / 2.0, after: curve.length / 2.0 }
+}
+
+pub fn Fit.bare(self) -> F64 { @before + @after }
+
+// Puts the middle of the beads at the middle of the curve, and works outward. It returns none if
+// they don't all fit.
+pub fn fit_centered(curve: Curve, beads: [Bead]) -> Fit? {
+  claim if result is some(fit) { fit.centers.size == beads.size }
+
+  if beads.is_empty() { return Fit.empty(curve) }
   (middle, offset) = find_middle(beads)
-  anchor = Seat { distance: curve.length / 2.0 + offset, radius: beads[middle].radius() }
-  if not anchor.is_on(curve) { return none }
+  fit_around(curve, beads, middle, curve.length / 2.0 + offset)
+}
 
-  var seats: List<Seat> = [anchor]
-  for bead in beads[middle + 1..] { seats.push(try next_seat(curve, seats, bead, 1.0)) }
+// Lets the beads slide until both ends share the bare thread. That isn't where `fit_centered` puts
+// them if one half of the curve bends more than the other, and so holds fewer.
+pub fn fit_evenly(curve: Curve, beads: [Bead]) -> Fit? {
+  claim if result is some(fit) { fit.centers.size == beads.size }
+
+  if beads.is_empty() { return Fit.empty(curve) }
+  if F64(beads.sum(bead => Int(bead.width))) > curve.length + 2.0 * tolerance { return none }
+  (middle, offset) = find_middle(beads)
+  slide(curve, beads, middle, curve.length / 2.0 + offset)
+    else slide(curve, beads, 0, beads[0].radius())
+}
+
+// Starts from `fit_around`. A slide can push a bead into a bend, so it's only kept if it helps.
+fn slide(curve: Curve, beads: [Bead], anchor: Size, start: F64) -> Fit? {
+  var best = try fit_around(curve, beads, anchor, start), distance = start, share = 0.5
+  for _ in 0..most_slides {
+    lean = best.after - best.before
+    if lean.abs() < evenness { break }
+    moved = distance + share * lean
+    if fit_around(curve, beads, anchor, moved) is some(fit)
+        and (fit.after - fit.before).abs() < lean.abs() {
+      (best, distance) = (fit, moved)
+    } else {
+      share /= 2.0
+    }
+  }
+
+  best
+}
+
+// Puts the bead at `anchor` this far along the curve, and works outward from it.
+fn fit_around(curve: Curve, beads: [Bead], anchor: Size, distance: F64) -> Fit? {
+  claim if result is some(fit) { fit.centers.size == beads.size }
+
+  var seats: List<Seat> = [Seat { distance, radius: beads[anchor].radius() }]
+  if not seats[0].is_on(curve) { return none }
+  for bead in beads[anchor + 1..] { seats.push(try next_seat(curve, seats, bead, 1.0)) }
   seats.reverse()
-  for bead in reverse beads[..middle] { seats.push(try next_seat(curve, seats, bead, -1.0)) }
-  seats.reversed().map(seat => curve.at(seat.distance))
+  for bead in reverse beads[..anchor] { seats.push(try next_seat(curve, seats, bead, -1.0)) }
+  seats.reverse()
+
+  (first, last) = (seats[0], seats[seats.size - 1])
+  Fit {
+    centers: seats.map(seat => curve.at(seat.distance)),
+    before: first.distance - first.radius,
+    after: curve.length - last.distance - last.radius,
+  }
 }
 
 // Lays beads from the start of the curve, and returns the centers of as many as fit.

@@ -1,11 +1,11 @@
 import math { tau }
-import ./helpers { Letter, beads, straight }
+import ./helpers { Letter, beads, lopsided, straight }
 
 fn across(centers: [Point]) -> List<F64> { centers.map(point => point.x.round_to(2)) }
 
 test "on a straight thread, beads touch, and the slack is shared by both ends" {
-  expect across(fit_centered(straight(30.0), beads("rcg")) else []) == [7.0, 12.0, 20.0]
-  expect across(fit_centered(straight(20.0), beads("rcg")) else []) == [2.0, 7.0, 15.0]
+  expect across(fit_centered(straight(30.0), beads("rcg"))?.centers else []) == [7.0, 12.0, 20.0]
+  expect across(fit_centered(straight(20.0), beads("rcg"))?.centers else []) == [2.0, 7.0, 15.0]
   expect fit_centered(straight(19.5), beads("rcg")) is none
 }
 
@@ -26,18 +26,63 @@ test "a tight bend holds fewer beads than a straight thread that's as long" {
   expect fit_from_start(coil, gold).size == 15
 }
 
-test "beads stay on the thread, and never overlap their near neighbors" (
+test "where one half of a curve bends more, the beads slide until the ends are even" {
+  gold = beads("g".repeat(10))
+  centered = fit_centered(lopsided(), gold) else panic("they fit")
+  slid = fit_evenly(lopsided(), gold) else panic("they fit")
+  expect centered.after - centered.before > 15.0
+  expect slid.after.is_near(slid.before, 1.0)
+}
+
+fn curve_through(corners: [(u8, u8)]) -> Curve {
+  Curve([Point { x: 0.0, y: 0.0 }] + corners.map(((x, y)) => Point { x: F64(x), y: F64(y) }))
+}
+
+// Each bead is on the thread, overlaps none of its near neighbors, and touches one of them.
+fn expect_strung(curve: Curve, strand: [Bead], centers: [Point]) {
+  for i, center in centers {
+    expect curve.distance_from(center) < 0.8
+    var gaps = List<F64>()
+    for j in max(0, i - 4)..min(centers.size, i + 5) {
+      if j != i {
+        gaps.push(center.distance(centers[j]) - strand[i].radius() - strand[j].radius())
+      }
+    }
+
+    expect gaps.all(gap => gap > -0.02) and (gaps.is_empty() or gaps.any(gap => gap < 0.02))
+  }
+}
+
+test "beads stay on the thread, touch, and never overlap their near neighbors" (
   corners: List<(u8, u8)>,
   letters: List<Letter>,
 ) {
-  curve =
-    Curve([Point { x: 0.0, y: 0.0 }] + corners.map(((x, y)) => Point { x: F64(x), y: F64(y) }))
-  strand = letters.map(it => it.bead)
-  centers = fit_centered(curve, strand) else fit_from_start(curve, strand)
-  for i, center in centers {
-    expect curve.distance_from(center) < 0.8
-    for j in max(0, i - 4)..i {
-      expect center.distance(centers[j]) > strand[i].radius() + strand[j].radius() - 0.02
-    }
+  (curve, strand) = (curve_through(corners), letters.map(it => it.bead))
+  expect_strung(curve, strand, fit_from_start(curve, strand))
+  for fit in [fit_centered(curve, strand), fit_evenly(curve, strand)] {
+    expect_strung(curve, strand, fit?.centers else [])
   }
+}
+
+test "a fit tells the truth about its bare ends" (corners: List<(u8, u8)>, letters: List<Letter>) {
+  (curve, strand) = (curve_through(corners), letters.map(it => it.bead))
+  if strand.is_empty() { return }
+  last = strand.size - 1
+  for found in [fit_centered(curve, strand), fit_evenly(curve, strand)] {
+    fit = found else continue
+    expect fit.before > -0.02 and fit.after > -0.02
+    expect curve.at(fit.before + strand[0].radius()).distance(fit.centers[0]) < 0.001
+    expect curve.at(curve.length - fit.after - strand[last].radius()).distance(fit.centers[last])
+      < 0.001
+  }
+}
+
+test "beads that fit from the middle or from the start are never refused" (
+  corners: List<(u8, u8)>,
+  letters: List<Letter>,
+) {
+  (curve, strand) = (curve_through(corners), letters.map(it => it.bead))
+  most = fit_from_start(curve, strand).size
+  expect fit_evenly(curve, strand[..most]) is not none
+  expect fit_centered(curve, strand) is none or fit_evenly(curve, strand) is not none
 }

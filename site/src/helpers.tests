@@ -39,6 +39,12 @@ pub fn straight(length: F64) -> Curve {
   Curve([Point { x: 0.0, y: 50.0 }, Point { x: length, y: 50.0 }])
 }
 
+// Eight tight swings, and then a straight that's about as long.
+pub fn lopsided() -> Curve {
+  swings = List.filled_by(9, i => Point { x: 6.0 * F64(i), y: 50.0 + 14.0 * F64(i % 2) })
+  Curve(swings + [Point { x: 150.0, y: 50.0 }])
+}
+
 // A level stroke that's this many millimeters long.
 pub fn level_stroke(length: Int, y: Int = 50) -> Stroke {
   [Dot { x: 100, y: y * 10 }, Dot { x: 100 + length * 10, y: y * 10 }]

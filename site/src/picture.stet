@@ -38,7 +38,7 @@ pub fn paint_cloth(pen: CanvasRenderingContext2D) {
 
 // As `ripple` goes from 0 to 1, a swell runs from the middle of the strand to both ends.
 pub fn paint_strand(pen: CanvasRenderingContext2D, planned: Planned, ripple: F64 = 1.0) {
-  (slots, centers) = (planned.slots(), planned.strung.centers)
+  (slots, centers) = (planned.slots(), planned.strung.fit.centers)
   for i, slot in slots { glass.paint_shadow(pen, centers[i], slot.used.radius()) }
   paint_thread(pen, planned.curve)
   for i, slot in slots {

@@ -1,20 +1,20 @@
 // Strings one strand: the longest stretch of its pattern that both the curve and the jar allow.
-import ./bead { narrowest, widest }
+import ./bead { Bead, narrowest, widest }
 import ./centering { batch_for }
-import ./curve { Curve, Point }
-import ./fitting { fit_centered }
+import ./curve { Curve }
+import ./fitting { Fit, fit_centered, fit_evenly }
 import ./jar { Jar }
 import ./rule { Rule }
 import ./supply { Batch, accounts_for, is_paired }
 
-pub data Strung { batch: Batch, centers: List<Point> } where centers.size == batch.slots.size
+pub data Strung { batch: Batch, fit: Fit } where fit.centers.size == batch.slots.size
 
 pub fn string(rule: Rule, curve: Curve, jar: Jar) -> Strung {
   claim accounts_for(result.batch, jar, 1)
   claim if rule.manner is :mirror(_) { is_paired(result.batch.slots) }
 
   attempt(rule, longest_reach(rule, curve, jar), curve, jar)
-    else Strung { batch: Batch { slots: [], left: jar }, centers: [] }
+    else Strung { batch: Batch { slots: [], left: jar }, fit: Fit.empty(curve) }
 }
 
 // Whether it's the jar that stops the strand from being any longer, rather than the curve.
@@ -46,6 +46,10 @@ fn longest_reach(rule: Rule, curve: Curve, jar: Jar) -> Size {
 
 fn attempt(rule: Rule, reach: Size, curve: Curve, jar: Jar) -> Strung? {
   batch = try batch_for(rule, reach, jar)
-  centers = try fit_centered(curve, batch.slots.map(slot => slot.used))
-  Strung { batch, centers }
+  Strung { batch, fit: try fit_for(rule, curve, batch.slots.map(slot => slot.used)) }
+}
+
+// A mirror has to turn at the middle of the curve, so its beads can't slide.
+fn fit_for(rule: Rule, curve: Curve, beads: [Bead]) -> Fit? {
+  if rule.kind() == :mirror { fit_centered(curve, beads) } else { fit_evenly(curve, beads) }
 }

@@ -1,4 +1,4 @@
-import ./helpers { Letter, beads, jar_of, spelled, straight }
+import ./helpers { Letter, beads, jar_of, lopsided, spelled, straight }
 import ./rule { Growth, Manner }
 
 fn plenty() -> Jar { jar_of([(:r, 99), (:c, 99), (:p, 99), (:f, 99), (:g, 99)]) }
@@ -27,6 +27,21 @@ test "a growing pattern starts where the stroke does" {
 
 test "the fit allows for substitutes of another size" {
   expect strung("r", :repeat, 40.0, jar_of([(:r, 2), (:g, 9)])) == "rrggg"
+}
+
+test "a curve that bends more in one half is still filled to both ends" {
+  // Only 15 of these fit if their middle is held at the middle of the curve.
+  fit = string(Rule { motif: beads("g"), manner: :repeat }, lopsided(), plenty()).fit
+  expect fit.centers.size == 17 and fit.before < 10.0 and fit.after < 10.0
+}
+
+test "a mirror turns at the middle of such a curve too, so only its more bent half is filled" {
+  curve = lopsided()
+  fit = string(Rule { motif: beads("g"), manner: :mirror(:on_a_bead) }, curve, plenty()).fit
+  expect fit.centers[fit.centers.size / 2].distance(curve.at(curve.length / 2.0)) < 0.001
+
+  // In the swings, one more bead would take about 12.5 mm of thread.
+  expect fit.centers.size == 15 and fit.before < 12.5 and fit.after > 20.0
 }
 
 test "a thread too short for its first bead, or an empty jar, gives an empty strand" {

@@ -74,7 +74,7 @@ pub fn draw(stroke: Stroke) {
     return
   }
 
-  if stringing.string(pattern.rule, board.curve_of(stroke), @plan.spare).centers.size > 0 {
+  if stringing.string(pattern.rule, board.curve_of(stroke), @plan.spare).batch.slots.size > 0 {
     change(it => it.draw(stroke))
   } else if stringing.has_run_out(@plan.spare, pattern.rule) {
     toasts.show(
