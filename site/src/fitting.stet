@@ -32,28 +32,28 @@ pub fn fit_centered(curve: Curve, beads: [Bead]) -> Fit? {
   fit_around(curve, beads, middle, curve.length / 2.0 + offset)
 }
 
-// Lets the beads slide until both ends share the bare thread. That isn't where `fit_centered` puts
-// them if one half of the curve bends more than the other, and so holds fewer.
-pub fn fit_evenly(curve: Curve, beads: [Bead]) -> Fit? {
+// If one half of the curve bends more than the other it holds fewer beads, and so some may fit from
+// the start of the curve that don't from its middle.
+pub fn fit_anywhere(curve: Curve, beads: [Bead]) -> Fit? {
   claim if result is some(fit) { fit.centers.size == beads.size }
 
-  if beads.is_empty() { return Fit.empty(curve) }
+  first = beads.first() else return Fit.empty(curve)
   if F64(beads.sum(bead => Int(bead.width))) > curve.length + 2.0 * tolerance { return none }
-  (middle, offset) = find_middle(beads)
-  slide(curve, beads, middle, curve.length / 2.0 + offset)
-    else slide(curve, beads, 0, beads[0].radius())
+  fit_centered(curve, beads) else fit_around(curve, beads, 0, first.radius())
 }
 
-// Starts from `fit_around`. A slide can push a bead into a bend, so it's only kept if it helps.
-fn slide(curve: Curve, beads: [Bead], anchor: Size, start: F64) -> Fit? {
-  var best = try fit_around(curve, beads, anchor, start), distance = start, share = 0.5
+// Slides the beads until both ends share the bare thread. A slide can push a bead into a bend, so
+// it's only kept if it helps.
+pub fn Fit.evened(take self, curve: Curve, beads: [Bead]) -> Fit {
+  claim if @centers.size == beads.size { result.centers.size == beads.size }
+
+  first = beads.first() else return self
+  var best = self, share = 0.5
   for _ in 0..most_slides {
-    lean = best.after - best.before
-    if lean.abs() < evenness { break }
-    moved = distance + share * lean
-    if fit_around(curve, beads, anchor, moved) is some(fit)
-        and (fit.after - fit.before).abs() < lean.abs() {
-      (best, distance) = (fit, moved)
+    if best.lean().abs() < evenness { break }
+    distance = best.before + share * best.lean() + first.radius()
+    if fit_around(curve, beads, 0, distance) is some(fit) and fit.lean().abs() < best.lean().abs() {
+      best = fit
     } else {
       share /= 2.0
     }
@@ -61,6 +61,8 @@ fn slide(curve: Curve, beads: [Bead], anchor: Size, start: F64) -> Fit? {
 
   best
 }
+
+fn Fit.lean(self) -> F64 { @after - @before }
 
 // Puts the bead at `anchor` this far along the curve, and works outward from it.
 fn fit_around(curve: Curve, beads: [Bead], anchor: Size, distance: F64) -> Fit? {

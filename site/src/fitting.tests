@@ -29,13 +29,19 @@ test "a tight bend holds fewer beads than a straight thread that's as long" {
 test "where one half of a curve bends more, the beads slide until the ends are even" {
   gold = beads("g".repeat(10))
   centered = fit_centered(lopsided(), gold) else panic("they fit")
-  slid = fit_evenly(lopsided(), gold) else panic("they fit")
+  slid = centered.evened(lopsided(), gold)
   expect centered.after - centered.before > 15.0
   expect slid.after.is_near(slid.before, 1.0)
 }
 
 fn curve_through(corners: [(u8, u8)]) -> Curve {
   Curve([Point { x: 0.0, y: 0.0 }] + corners.map(((x, y)) => Point { x: F64(x), y: F64(y) }))
+}
+
+// Each way in which the beads fit, before and after they slide.
+fn fits(curve: Curve, strand: [Bead]) -> List<Fit> {
+  found = [fit_centered(curve, strand), fit_anywhere(curve, strand)].filter_map(fit => fit)
+  found + found.map(fit => fit.evened(curve, strand))
 }
 
 // Each bead is on the thread, overlaps none of its near neighbors, and touches one of them.
@@ -59,17 +65,14 @@ test "beads stay on the thread, touch, and never overlap their near neighbors" (
 ) {
   (curve, strand) = (curve_through(corners), letters.map(it => it.bead))
   expect_strung(curve, strand, fit_from_start(curve, strand))
-  for fit in [fit_centered(curve, strand), fit_evenly(curve, strand)] {
-    expect_strung(curve, strand, fit?.centers else [])
-  }
+  for fit in fits(curve, strand) { expect_strung(curve, strand, fit.centers) }
 }
 
 test "a fit tells the truth about its bare ends" (corners: List<(u8, u8)>, letters: List<Letter>) {
   (curve, strand) = (curve_through(corners), letters.map(it => it.bead))
   if strand.is_empty() { return }
   last = strand.size - 1
-  for found in [fit_centered(curve, strand), fit_evenly(curve, strand)] {
-    fit = found else continue
+  for fit in fits(curve, strand) {
     expect fit.before > -0.02 and fit.after > -0.02
     expect curve.at(fit.before + strand[0].radius()).distance(fit.centers[0]) < 0.001
     expect curve.at(curve.length - fit.after - strand[last].radius()).distance(fit.centers[last])
@@ -83,6 +86,6 @@ test "beads that fit from the middle or from the start are never refused" (
 ) {
   (curve, strand) = (curve_through(corners), letters.map(it => it.bead))
   most = fit_from_start(curve, strand).size
-  expect fit_evenly(curve, strand[..most]) is not none
-  expect fit_centered(curve, strand) is none or fit_evenly(curve, strand) is not none
+  expect fit_anywhere(curve, strand[..most]) is not none
+  expect fit_centered(curve, strand) is none or fit_anywhere(curve, strand) is not none
 }

@@ -1,9 +1,12 @@
 // Tests write beads as letters, so that a whole strand can be read at a glance.
-import ./bead { Bead }
+import random
+import ./bead { Bead, Color }
 import ./curve { Curve, Point }
 import ./board { Dot, Stroke }
 import ./design { Design }
 import ./jar { Amount, Jar }
+import ./rule { Growth, Manner, Rule }
+import ./shapes { Shape }
 
 // Generated tests use only a few kinds of bead, so that they often repeat and run short.
 pub table Letter | bead: Bead {
@@ -53,4 +56,29 @@ pub fn level_stroke(length: Int, y: Int = 50) -> Stroke {
 pub fn draw_with(edit design: Design, start: Str, stroke: Stroke) {
   for bead in beads(start) { design.place(bead) }
   design.draw(stroke)
+}
+
+// A jar of beads of any size, many of them scarce or gone, and a rule that asks for some of them.
+pub fn scarce_jar_and_rule(seed: Int) -> (Jar, Rule) {
+  var rng = random.new(seed), jar = Jar()
+  amounts: List<Amount> = [0, 0, 0, 1, 3, 8, 20, 60, 200]
+  for color in rng.sample(Color.all, 2 + rng.below(9)) {
+    jar.set(Bead { color, width: 2 + rng.below(11) }, amounts[rng.below(amounts.size)])
+  }
+
+  kinds = rng.sample(jar.beads(), 1 + rng.below(jar.beads().size))
+  motif = List.filled_by(1 + rng.below(7), _ => kinds[rng.below(kinds.size)])
+  growth = Growth { marks: u8(1 + rng.below((1 << motif.size) - 1)), step: 1 + rng.below(3) }
+  manners: List<Manner> = [:repeat, :mirror(:on_a_bead), :mirror(:between_beads), :grow(growth)]
+  (jar, Rule { motif, manner: manners[rng.below(manners.size)] })
+}
+
+// A straight stroke, a ready-made shape, and a scribble with sharp corners.
+pub fn strokes_from(seed: Int) -> List<Stroke> {
+  var rng = random.new(seed)
+  [
+    level_stroke(rng.below(220)),
+    Shape.all[rng.below(Shape.all.size)].stroke([]),
+    List.filled_by(2 + rng.below(5), _ => Dot { x: rng.below(800), y: rng.below(800) }),
+  ]
 }

@@ -1,4 +1,8 @@
-import ./helpers { Letter, beads, jar_of, lopsided, spelled, straight }
+import ./board
+import ./helpers {
+  Letter, beads, jar_of, lopsided, scarce_jar_and_rule, spelled, straight, strokes_from,
+}
+import ./shapes { Shape }
 import ./rule { Growth, Manner }
 
 fn plenty() -> Jar { jar_of([(:r, 99), (:c, 99), (:p, 99), (:f, 99), (:g, 99)]) }
@@ -29,6 +33,15 @@ test "the fit allows for substitutes of another size" {
   expect strung("r", :repeat, 40.0, jar_of([(:r, 2), (:g, 9)])) == "rrggg"
 }
 
+test "a longer strand is found though a shorter one didn't fit" {
+  // With six beads, the substitutes are "pggpgg", which is 48 mm.
+  jar = jar_of([(:p, 30), (:g, 30)])
+  expect attempt(Rule { motif: beads("fss"), manner: :repeat }, 6, straight(33.0), jar) is none
+  expect strung("fss", :repeat, 33.0, jar) == "pppppppp"
+  expect strung("rsc", :repeat, 82.0, jar_of([(:f, 30), (:p, 30), (:g, 30)]))
+    == "ffpffpffpffpffpffpff"
+}
+
 test "a curve that bends more in one half is still filled to both ends" {
   // Only 15 of these fit if their middle is held at the middle of the curve.
   fit = string(Rule { motif: beads("g"), manner: :repeat }, lopsided(), plenty()).fit
@@ -52,9 +65,15 @@ test "a thread too short for its first bead, or an empty jar, gives an empty str
 
 test "a strand is cut short only when the jar has nothing more to give it" {
   (rule, curve) = (Rule { motif: beads("r"), manner: :repeat }, straight(42.0))
-  expect string(rule, curve, jar_of([(:r, 5)])).is_cut_short(rule, curve)
-  expect not string(rule, curve, jar_of([(:r, 10)])).is_cut_short(rule, curve)
-  expect not string(rule, curve, plenty()).is_cut_short(rule, curve)
+  expect string(rule, curve, jar_of([(:r, 5)])).is_cut_short(rule)
+  expect not string(rule, curve, jar_of([(:r, 10)])).is_cut_short(rule)
+  expect not string(rule, curve, plenty()).is_cut_short(rule)
+}
+
+test "a strand that fills a bent thread with the jar's last beads isn't cut short" {
+  rule = Rule { motif: beads("g"), manner: :mirror(:on_a_bead) }
+  expect not string(rule, lopsided(), jar_of([(:g, 15)])).is_cut_short(rule)
+  expect string(rule, lopsided(), jar_of([(:g, 13)])).is_cut_short(rule)
 }
 
 type Few = List<Letter> where 1 <= it.size <= 4
@@ -73,4 +92,54 @@ test "with plenty of beads, a strand is a stretch of its pattern that fills the 
   // One more bead, or one more pair, would be at most this wide.
   next = if rule.kind() == :mirror { 20 } else { 10 }
   expect 0 <= length - strand.sum(bead => Int(bead.width)) < next
+}
+
+test "with plenty of beads, no ready-made shape has room for another at either end" (seed: Int) {
+  var (jar, rule) = scarce_jar_and_rule(seed)
+  for bead in jar.beads() { jar.set(bead, 999) }
+  largest = F64(rule.motif.map(bead => bead.width).max() else 0)
+  for shape in Shape.all {
+    fit = string(rule, board.curve_of(shape.stroke([])), jar).fit
+
+    // A bead takes a little more than its width on a bend. A mirror stops at the first end that's
+    // full.
+    ends = if rule.kind() == :mirror {
+      min(fit.before, fit.after)
+    } else {
+      max(fit.before, fit.after)
+    }
+
+    expect ends < 1.2 * largest
+  }
+}
+
+test "substitutes of any size fill a straight thread for as long as the jar lasts" (
+  seed: Int,
+  length: u8,
+) {
+  (jar, any_rule) = scarce_jar_and_rule(seed)
+  for manner in [Manner.repeat, :mirror(:on_a_bead), :mirror(:between_beads)] {
+    rule = Rule { motif: [any_rule.motif[0]], manner }
+    batch = string(rule, straight(F64(length)), jar).batch
+    copies = if manner == :repeat { 1 } else { 2 }
+    spare = jar.beads().filter(bead => batch.left.amount(bead) >= copies)
+    bare = length - batch.beads().sum(bead => Int(bead.width))
+    expect bare >= 0
+    expect spare.is_empty() or spare.any(bead => copies * bead.width > bare)
+  }
+}
+
+test "if a strand leaves room and beads to spare, no longer one would fit, however long" (
+  seed: Int,
+) {
+  (jar, rule) = scarce_jar_and_rule(seed)
+  for stroke in strokes_from(seed) {
+    curve = board.curve_of(stroke)
+    found = string(rule, curve, jar)
+    expect attempt(rule, found.reach + 1, curve, jar) is none
+    if not found.could_take_more(rule) { continue }
+    for reach in found.reach + 1..=curve.length.to_int_clamped() / 2 {
+      expect attempt(rule, reach, curve, jar) is none
+    }
+  }
 }

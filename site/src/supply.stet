@@ -10,6 +10,8 @@ pub fn Slot.is_substitute(self) -> Bool { @used != @wanted }
 // The beads for one strand, and what's left in the jar afterward.
 pub data Batch { slots: List<Slot>, left: Jar }
 
+pub fn Batch.beads(self) -> List<Bead> { @slots.map(slot => slot.used) }
+
 // Every bead that was in the jar is now either on the strand or still in the jar.
 pub spec fn accounts_for(batch: Batch, jar: Jar, copies: Int) -> Bool {
   every bead: Bead {
