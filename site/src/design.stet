@@ -7,9 +7,23 @@ import ./jar { Jar }
 import ./rule { Beads, Rule, longest_run }
 
 // The beads that were placed by hand, and the rule that continues them.
-pub data Pattern { start: Beads, rule: Rule }
+pub type Pattern { pub readonly start: Beads, pub readonly rule: Rule }
+  claim @rule.explains(@start)
 
-pub fn Pattern.new(start: Beads) -> Pattern { Pattern { start, rule: inference.offers(start)[0] } }
+pub Pattern is Json
+
+pub fn Pattern.new(start: Beads) -> Pattern {
+  claim result.start == start and result.rule == inference.offers(start)[0]
+  claim result.is_shortest()
+
+  Pattern { start, rule: inference.offers(start)[0] }
+}
+
+spec fn Pattern.is_shortest(self) -> Bool {
+  every other: Rule {
+    if other.explains(@start) { @rule.length() <= other.length() }
+  }
+}
 
 pub data Strand { key id: Int, pattern: Pattern, stroke: Stroke }
 
@@ -41,6 +55,13 @@ pub fn Design.selected(self) -> Int? { @strands.find_where(strand => @focus == :
 
 // Adds to the loose beads, or starts a new row of them.
 pub fn Design.place(edit self, bead: Bead) {
+  spec row = old @loose_beads() + [bead]
+  claim if row.size <= longest_run {
+    @loose_beads() == row and @takes_first_offer()
+  } else {
+    identical(self, old self)
+  }
+
   start = @loose_beads() + [bead]
   if start.size > longest_run { return }
   @pattern = Pattern(start)
@@ -51,22 +72,48 @@ pub fn Design.place(edit self, bead: Bead) {
 
 // Puts the last loose bead back in the jar.
 pub fn Design.take_back(edit self) {
+  spec row = old @loose_beads()
+  claim if row.size > 0 { @loose_beads() == row[..row.size - 1] }
+  claim if row.size > 1 { @takes_first_offer() }
+
   var start = @loose_beads()
   if start.pop() is none { return }
   if start.is_empty() { @restart_pattern() } else { @pattern = Pattern(start) }
 }
 
+spec fn Design.takes_first_offer(self) -> Bool {
+  @pattern is some(pattern)
+    and pattern.rule == inference.offers(pattern.start)[0]
+    and pattern.is_shortest()
+}
+
 pub fn Design.restart_pattern(edit self) { (@pattern, @focus) = (none, :nothing) }
 
-// The rule applies to the selected strand, and to the strokes that follow.
+// The rule applies to the selected strand, and to the strokes that follow. One that doesn't explain
+// the start is ignored.
 pub fn Design.choose(edit self, rule: Rule) {
-  pattern = Pattern { start: @pattern?.start else return, rule }
+  claim if old @pattern is some(it) and rule.explains(it.start) {
+    @pattern?.rule == rule and @pattern?.start == it.start
+  } else {
+    identical(self, old self)
+  }
+
+  start = @pattern?.start else return
+  if not rule.explains(start) { return }
+  pattern = Pattern { start, rule }
   @pattern = pattern
   if @selected() is some(at) { @strands[at].pattern = pattern }
 }
 
 // Turns a stroke into a strand, which takes up any loose beads, and selects it.
 pub fn Design.draw(edit self, stroke: Stroke) {
+  claim if old @pattern is some(pattern) {
+    @strands.last() is some(last)
+      and last.pattern == pattern
+      and last.stroke == stroke
+      and @strands == old @strands + [last]
+  }
+
   pattern = @pattern else return
   id = (@strands.map(strand => strand.id).max() else 0) + 1
   @strands.push(Strand { id, pattern, stroke })

@@ -11,24 +11,53 @@ pub fn offers(start: Beads) -> List<Rule> {
     if rule.explains(start) { result[0].length() <= rule.length() }
   }
 
-  claim every i in 1..result.size { result[i - 1].length() <= result[i].length() }
+  claim every i in 1..result.size { is_ahead(result[i - 1], result[i]) }
+
+  // Each kind is offered just once, by its shortest rule.
+  claim every i in 0..result.size {
+    every j in 0..i { result[j].kind() != result[i].kind() }
+  }
+
+  claim every rule: Rule {
+    if rule.explains(start) {
+      any offer in result {
+        offer.kind() == rule.kind() and offer.length() <= rule.length()
+      }
+    }
+  }
+
+  claim every kind: Kind {
+    any offer in result { offer.kind() == kind }
+  }
 
   ranked = explanations(start).sorted_by(it => (it.length(), Int(it.kind())))
 
   // Repeating the whole start always explains it, so no longer motif could come first.
   prove ranked.has(Rule { motif: start, manner: :repeat })
+  prove ranked.has(Rule { motif: start, manner: :mirror(:on_a_bead) })
+  prove ranked.has(Rule { motif: start, manner: :grow(Growth { marks: 1, step: 1 }) })
   prove every rule in ranked { ranked[0].length() <= rule.length() }
 
   var found: List<Rule> = [ranked[0]]
   for at, rule in ranked {
     invariant every offer in found {
-      every later in ranked[at..] { offer.length() <= later.length() }
+      every later in ranked[at..] { not is_ahead(later, offer) }
+    }
+
+    invariant every earlier in ranked[..at] {
+      any offer in found {
+        offer.kind() == earlier.kind() and offer.length() <= earlier.length()
+      }
     }
 
     if not found.any(offer => offer.kind() == rule.kind()) { found.push(rule) }
   }
 
   found
+}
+
+spec fn is_ahead(a: Rule, b: Rule) -> Bool {
+  a.length() < b.length() or (a.length() == b.length() and Int(a.kind()) < Int(b.kind()))
 }
 
 // A pattern begins with its motif, so the only motifs worth trying are the start's own beginnings.

@@ -73,3 +73,16 @@ test "a saved design that's damaged gives way to the sample" {
   tab.reload()
   expect strand_count(tab) == "12 strands"
 }
+
+test "a saved strand is read back, unless its rule doesn't explain its start" {
+  tab = open_with([])
+  for (start, expected) in [("ruby", "1 strand"), ("pearl", "12 strands")] {
+    text = `{"jar":{"amounts":[[{"color":"ruby","width":4},9]]},"focus":"nothing","strands":[`
+      + `{"id":1,"stroke":[{"x":100,"y":500},{"x":310,"y":500}],"pattern":{`
+      + `"start":[{"color":"START","width":4}],`
+      + `"rule":{"motif":[{"color":"ruby","width":4}],"manner":"repeat"}}}]}`
+    tab.store(:local, "design", text.replace("START", start))
+    tab.reload()
+    expect strand_count(tab) == expected
+  }
+}
