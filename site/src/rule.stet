@@ -53,6 +53,8 @@ pub fn Rule.length(self) -> Int {
 
 // Every pattern begins with its motif.
 pub fn Rule.bead_at(self, index: Size) -> Bead {
+  claim if index < @motif.size { result == @motif[index] } else { @motif.has(result) }
+
   if index < @motif.size { return @motif[index] }
   place = match @manner {
     :repeat => index % @motif.size
@@ -61,6 +63,22 @@ pub fn Rule.bead_at(self, index: Size) -> Bead {
   }
 
   @motif[place]
+}
+
+// A repeat comes around after its motif.
+pub proof fn repeats_its_motif(rule: Rule, index: Size) {
+  require rule.manner == :repeat, index >= rule.motif.size
+  claim rule.bead_at(index) == rule.bead_at(index - rule.motif.size)
+}
+
+// A mirror goes back the way that it came, and comes around when it has returned to its first bead.
+pub proof fn mirrors_its_motif(rule: Rule, turn: Turn, index: Size) {
+  require rule.manner == :mirror(turn), index >= rule.motif.size
+
+  last = 2 * rule.motif.size - (if turn == :on_a_bead { 2 } else { 1 })
+  period = if turn == :on_a_bead { max(1, last) } else { last + 1 }
+  claim rule.bead_at(index)
+    == rule.bead_at(if index < period { last - index } else { index - period })
 }
 
 pub fn Rule.first(self, count: Size) -> List<Bead> { List.filled_by(count, i => @bead_at(i)) }
