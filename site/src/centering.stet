@@ -2,13 +2,16 @@
 import ./bead { Bead }
 import ./jar { Jar }
 import ./rule { Rule, Turn }
-import ./supply { Batch, accounts_for, is_paired, supply, supply_mirrored }
+import ./supply {
+  Batch, accounts_for, is_paired, replaces_only_what_ran_out, supply, supply_mirrored,
+}
 
 // The beads for a strand that reaches this far, or none if the jar has too few. A reach counts
 // beads, or on a mirrored strand, the beads on each side of the middle.
 pub fn batch_for(rule: Rule, reach: Size, jar: Jar) -> Batch? {
   claim if result is some(batch) { accounts_for(batch, jar, 1) }
   claim if rule.manner is :mirror(_) and result is some(batch) { is_paired(batch.slots) }
+  claim if result is some(batch) { replaces_only_what_ran_out(batch, rule.beads_at_a_time()) }
 
   match rule.manner {
     :repeat => supply(jar, centered_repeats(rule.motif, reach), 1)

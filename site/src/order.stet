@@ -32,7 +32,7 @@ pub fn run_text(run: Run) -> Text {
 
 pub fn summary_text(planned: Planned) -> Text {
   thread = (planned.curve.length / 10.0).round_to(1).ceil().to_int_clamped() + 2 * tail
-  "{planned.strand.pattern.rule.kind().label}, with {wording.size_text(planned)}. Cut {thread} cm of thread."
+  "{planned.rule().kind().label}, with {wording.size_text(planned)}. Cut {thread} cm of thread."
 }
 
 // How many of a bead the strands take, and how many that leaves in the jar.

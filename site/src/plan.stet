@@ -4,16 +4,19 @@ import ./board
 import ./curve { Curve, Point }
 import ./design { Design, Strand }
 import ./jar { Jar }
+import ./rule { Rule }
 import ./stringing { Strung }
-import ./supply { Slot, is_paired }
+import ./supply { Slot, accounts_for, is_paired, replaces_only_what_ran_out }
 
 pub data Planned { strand: Strand, curve: Curve, strung: Strung }
+
+pub fn Planned.rule(self) -> read Rule { @strand.pattern.rule }
 
 pub fn Planned.slots(self) -> [Slot] { @strung.batch.slots }
 
 pub fn Planned.substitutes(self) -> Int { @slots().count(slot => slot.is_substitute()) }
 
-pub fn Planned.is_cut_short(self) -> Bool { @strung.is_cut_short(@strand.pattern.rule) }
+pub fn Planned.is_cut_short(self) -> Bool { @strung.is_cut_short(@rule()) }
 
 // `spare` is what the strands leave in the jar, and `left` is what the loose beads leave of that.
 // A loose bead is none if the strands have since taken it.
@@ -33,7 +36,26 @@ pub fn Plan.new(design: Design) -> Plan {
   // Substitutions on a mirrored strand always come in matching pairs.
   claim result.strands.map(planned => planned.strand) == design.strands
   claim every planned in result.strands {
-    if planned.strand.pattern.rule.manner is :mirror(_) { is_paired(planned.strung.batch.slots) }
+    if planned.rule().manner is :mirror(_) { is_paired(planned.strung.batch.slots) }
+  }
+
+  // Earlier strands get first pick: each takes its beads from what the one before it left.
+  claim every i, planned in result.strands {
+    accounts_for(planned.strung.batch, jar_before(result.strands, i, design.jar), 1)
+  }
+
+  // A bead is only replaced once it has run out, or on a mirrored strand, once there's no pair of
+  // it.
+  claim every planned in result.strands {
+    replaces_only_what_ran_out(planned.strung.batch, planned.rule().beads_at_a_time())
+  }
+
+  // So the beader never threads a substitute while the real bead is still in her jar.
+  claim every planned in result.strands {
+    every slot in planned.strung.batch.slots {
+      slot.used == slot.wanted
+        or result.spare.amount(slot.wanted) < planned.rule().beads_at_a_time()
+    }
   }
 
   var strands = List<Planned>(), spare = design.jar
@@ -41,6 +63,8 @@ pub fn Plan.new(design: Design) -> Plan {
     invariant every bead: Bead {
       on_strands(strands, bead) + spare.amount(bead) == design.jar.amount(bead)
     }
+
+    invariant identical(spare, jar_before(strands, strands.size, design.jar))
 
     curve = board.curve_of(strand.stroke)
     strung = stringing.string(strand.pattern.rule, curve, spare)
@@ -57,6 +81,10 @@ pub fn Plan.new(design: Design) -> Plan {
 pub fn Plan.strand_at(self, point: Point) -> Int? {
   nearest = try @strands.min_by(planned => planned.curve.distance_from(point))
   if nearest.curve.distance_from(point) <= 6.0 { nearest.strand.id } else { none }
+}
+
+spec fn jar_before(strands: [Planned], place: Int, jar: Jar) -> Jar {
+  if 0 < place <= strands.size { strands[place - 1].strung.batch.left } else { jar }
 }
 
 spec fn on_strands(strands: [Planned], bead: Bead) -> Int {

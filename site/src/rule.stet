@@ -45,6 +45,11 @@ pub fn Rule.kind(self) -> Kind {
   }
 }
 
+// A mirrored strand takes its beads in pairs.
+pub fn Rule.beads_at_a_time(self) -> Int {
+  if @manner is :mirror(_) { 2 } else { 1 }
+}
+
 // A rule is as long as the beads that it names: its motif, and any that it adds in each round.
 pub fn Rule.length(self) -> Int {
   :grow(growth) = @manner else return @motif.size

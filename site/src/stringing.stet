@@ -5,7 +5,7 @@ import ./curve { Curve }
 import ./fitting { Fit, fit_centered, fit_anywhere }
 import ./jar { Jar }
 import ./rule { Rule, longest_run }
-import ./supply { Batch, accounts_for, is_paired }
+import ./supply { Batch, accounts_for, is_paired, replaces_only_what_ran_out }
 
 pub data Strung { reach: Size, batch: Batch, fit: Fit } where fit.centers.size == batch.slots.size
 
@@ -16,6 +16,7 @@ pub const lookahead = longest_run
 pub fn string(rule: Rule, curve: Curve, jar: Jar) -> Strung {
   claim accounts_for(result.batch, jar, 1)
   claim if rule.manner is :mirror(_) { is_paired(result.batch.slots) }
+  claim replaces_only_what_ran_out(result.batch, rule.beads_at_a_time())
 
   var best = search(rule, curve, jar).evened(rule, curve), misses = 0
   while misses < (if best.could_take_more(rule) { lookahead } else { 1 }) {
@@ -46,11 +47,7 @@ fn Strung.has_room(self, rule: Rule) -> Bool {
 
 // A jar of odd beads has run out for a mirrored strand, though it isn't empty.
 pub fn has_run_out(jar: Jar, rule: Rule) -> Bool {
-  jar.beads().all(bead => jar.amount(bead) < beads_at_a_time(rule))
-}
-
-fn beads_at_a_time(rule: Rule) -> Int {
-  if rule.kind() == :mirror { 2 } else { 1 }
+  jar.beads().all(bead => jar.amount(bead) < rule.beads_at_a_time())
 }
 
 // A substitute may be another size than the bead that it replaces, so the beads have to be chosen

@@ -28,19 +28,24 @@ pub spec fn is_paired(slots: [Slot]) -> Bool {
   }
 }
 
+// A bead is only replaced once there are fewer than `copies` of it, and that's never because the
+// strand has spent it as a substitute for another.
+pub spec fn replaces_only_what_ran_out(batch: Batch, copies: Int) -> Bool {
+  every slot in batch.slots {
+    if slot.used != slot.wanted {
+      batch.left.amount(slot.wanted) < copies
+        and every other in batch.slots { other.used != slot.wanted or other.wanted == slot.wanted }
+    }
+  }
+}
+
 // Takes `copies` beads of one kind for each wanted bead, or returns none if the jar has too few.
 // The earlier places get the real beads.
 pub fn supply(jar: Jar, wanted: [Bead], copies: Size) -> Batch? {
   require 1 <= copies <= 2
   claim if result is some(batch) { accounts_for(batch, jar, copies) }
   claim if result is some(batch) { batch.slots.map(slot => slot.wanted) == wanted }
-
-  // A bead is only replaced once it has run out.
-  claim if result is some(batch) {
-    every slot in batch.slots {
-      slot.used == slot.wanted or batch.left.amount(slot.wanted) < copies
-    }
-  }
+  claim if result is some(batch) { replaces_only_what_ran_out(batch, copies) }
 
   // The real beads are set aside first, so that no substitute takes one that the pattern needs.
   var left = jar
@@ -59,6 +64,17 @@ pub fn supply(jar: Jar, wanted: [Bead], copies: Size) -> Batch? {
 
     invariant every slot in slots {
       slot.used == slot.wanted or left.amount(slot.wanted) < copies
+    }
+
+    invariant slots.size == i and every at in 0..i {
+      slots[at].wanted == wanted[at]
+        and (slots[at].used == wanted[at]) == (reserved[at] is not none)
+    }
+
+    invariant every slot in slots {
+      every at in 0..wanted.size {
+        reserved[at] is not none or slot.used != wanted[at] or slot.wanted == wanted[at]
+      }
     }
 
     if reserved[i] is some(real) {
@@ -98,6 +114,7 @@ pub fn set_aside(edit jar: Jar, wanted: [Bead], copies: Size) -> List<Bead?> {
 // beads stay near the center, and the substitutes go toward the ends.
 pub fn supply_mirrored(jar: Jar, middle: Bead?, outward: [Bead]) -> Batch? {
   claim if result is some(batch) { accounts_for(batch, jar, 1) and is_paired(batch.slots) }
+  claim if result is some(batch) { replaces_only_what_ran_out(batch, 2) }
 
   var left = jar, center = List<Slot>(), pairs = outward.list()
   if middle is some(bead) {

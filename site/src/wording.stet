@@ -48,15 +48,13 @@ pub fn shortages_text(planned: Planned) -> Text {
 
   var sentences = List<Text>()
   if counts.size > 0 {
-    is_mirrored = planned.strand.pattern.rule.kind() == :mirror
+    is_mirrored = planned.rule().kind() == :mirror
     swaps = counts.map((slot, count) => "{count} × {slot.used.name()} for {slot.wanted.name()}")
     sentences.push("Substitutes{if is_mirrored { ", in pairs" } else { "" }}: {swaps.join(", ")}.")
   }
 
   if planned.is_cut_short() {
-    sentences.push(
-      "The jar ran out{pairs_text(planned.strand.pattern.rule)} before the thread was full."
-    )
+    sentences.push("The jar ran out{pairs_text(planned.rule())} before the thread was full.")
   }
 
   sentences.join(" ")
