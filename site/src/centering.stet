@@ -6,12 +6,36 @@ import ./supply {
   Batch, accounts_for, is_paired, replaces_only_what_ran_out, supply, supply_mirrored,
 }
 
+// Each place on the strand asks for the bead that the rule has there, once it's centered.
+pub spec fn follows(rule: Rule, batch: Batch) -> Bool {
+  (count, size) = (batch.slots.size, rule.motif.size)
+  match rule.manner {
+    // The first whole repeat begins after half of the beads that are left over.
+    :repeat => every i, slot in batch.slots {
+      slot.wanted
+        == rule.motif[(i - (if count < size { 0 } else { count % size / 2 })).floor_mod(size)]
+    }
+    :grow(_) => every i, slot in batch.slots { slot.wanted == rule.bead_at(i) }
+
+    // These give the second half, from where the motif ends, and `is_paired` gives the first.
+    :mirror(:between_beads) => count % 2 == 0
+      and every i in 0..count / 2 { batch.slots[count / 2 + i].wanted == rule.bead_at(size + i) }
+    :mirror(:on_a_bead) => (count % 2 == 1
+        or count == 0
+        or batch.left.amount(rule.motif[size - 1]) == 0)
+      and every i in 0..count - count / 2 {
+        batch.slots[count / 2 + i].wanted == rule.bead_at(size - 1 + i)
+      }
+  }
+}
+
 // The beads for a strand that reaches this far, or none if the jar has too few. A reach counts
 // beads, or on a mirrored strand, the beads on each side of the middle.
 pub fn batch_for(rule: Rule, reach: Size, jar: Jar) -> Batch? {
   claim if result is some(batch) { accounts_for(batch, jar, 1) }
   claim if rule.manner is :mirror(_) and result is some(batch) { is_paired(batch.slots) }
   claim if result is some(batch) { replaces_only_what_ran_out(batch, rule.beads_at_a_time()) }
+  claim if result is some(batch) { follows(rule, batch) }
 
   match rule.manner {
     :repeat => supply(jar, centered_repeats(rule.motif, reach), 1)

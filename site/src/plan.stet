@@ -1,6 +1,7 @@
 // Works out every bead of a design. All that the page draws, counts and lists comes from here.
 import ./bead { Bead }
 import ./board
+import ./centering { follows }
 import ./curve { Curve, Point }
 import ./design { Design, Strand }
 import ./jar { Jar }
@@ -38,6 +39,9 @@ pub fn Plan.new(design: Design) -> Plan {
   claim every planned in result.strands {
     if planned.rule().manner is :mirror(_) { is_paired(planned.strung.batch.slots) }
   }
+
+  // Each strand is a centered stretch of its own rule's pattern.
+  claim every planned in result.strands { follows(planned.rule(), planned.strung.batch) }
 
   // Earlier strands get first pick: each takes its beads from what the one before it left.
   claim every i, planned in result.strands {

@@ -1,6 +1,6 @@
 // Strings one strand: the longest stretch of its pattern that both the curve and the jar allow.
 import ./bead { Bead, narrowest, widest }
-import ./centering { batch_for }
+import ./centering { batch_for, follows }
 import ./curve { Curve }
 import ./fitting { Fit, fit_centered, fit_anywhere }
 import ./jar { Jar }
@@ -17,6 +17,7 @@ pub fn string(rule: Rule, curve: Curve, jar: Jar) -> Strung {
   claim accounts_for(result.batch, jar, 1)
   claim if rule.manner is :mirror(_) { is_paired(result.batch.slots) }
   claim replaces_only_what_ran_out(result.batch, rule.beads_at_a_time())
+  claim follows(rule, result.batch)
 
   var best = search(rule, curve, jar).evened(rule, curve), misses = 0
   while misses < (if best.could_take_more(rule) { lookahead } else { 1 }) {

@@ -116,6 +116,19 @@ pub fn supply_mirrored(jar: Jar, middle: Bead?, outward: [Bead]) -> Batch? {
   claim if result is some(batch) { accounts_for(batch, jar, 1) and is_paired(batch.slots) }
   claim if result is some(batch) { replaces_only_what_ran_out(batch, 2) }
 
+  // The middle bead is doubled only if the jar has none of it.
+  spec center_size = if middle is some(bead) {
+    if jar.amount(bead) > 0 { 1 } else { 2 }
+  } else {
+    0
+  }
+
+  claim if result is some(batch) {
+    batch.slots.size == center_size + 2 * outward.size
+      and (every i in 0..center_size { middle == batch.slots[outward.size + i].wanted })
+      and every i, bead in outward { batch.slots[outward.size + center_size + i].wanted == bead }
+  }
+
   var left = jar, center = List<Slot>(), pairs = outward.list()
   if middle is some(bead) {
     if left.take_out(bead, 1) {
