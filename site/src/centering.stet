@@ -29,13 +29,26 @@ pub spec fn follows(rule: Rule, batch: Batch) -> Bool {
   }
 }
 
-// The beads for a strand that reaches this far, or none if the jar has too few. A reach counts
-// beads, or on a mirrored strand, the beads on each side of the middle.
+// A reach counts beads, or on a mirrored strand, the beads on each side of the middle.
+pub spec fn reach_of(rule: Rule, count: Int) -> Int {
+  match rule.manner {
+    :mirror(:on_a_bead) => max(0, count - 1) / 2
+    :mirror(:between_beads) => count / 2
+    else => count
+  }
+}
+
+// The beads for a strand that reaches this far, or none if the jar has too few.
 pub fn batch_for(rule: Rule, reach: Size, jar: Jar) -> Batch? {
   claim if result is some(batch) { accounts_for(batch, jar, 1) }
   claim if rule.manner is :mirror(_) and result is some(batch) { is_paired(batch.slots) }
   claim if result is some(batch) { replaces_only_what_ran_out(batch, rule.beads_at_a_time()) }
   claim if result is some(batch) { follows(rule, batch) }
+  claim if result is some(batch) { reach_of(rule, batch.slots.size) == reach }
+  claim if result is none {
+    reach + (if rule.manner == :mirror(:on_a_bead) { 1 } else { 0 })
+      > jar.servings(rule.beads_at_a_time())
+  }
 
   match rule.manner {
     :repeat => supply(jar, centered_repeats(rule.motif, reach), 1)

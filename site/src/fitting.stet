@@ -1,6 +1,6 @@
 // Finds where beads lie along a curve. Round beads touch in a straight line from center to center,
 // so they take up more thread on a bend than on a straight.
-import ./bead { Bead }
+import ./bead { Bead, widest }
 import ./curve { Curve, Point }
 
 // In a hairpin, a bead can bump into one that's this many places away.
@@ -22,6 +22,9 @@ pub fn Fit.empty(curve: Curve) -> Fit {
 
 pub fn Fit.bare(self) -> F64 { @before + @after }
 
+// The upper limit, a kilometer, is only there to bound the rounding.
+pub spec fn holds_any_bead(curve: Curve) -> Bool { F64(widest) <= curve.length <= 1e6 }
+
 // Puts the middle of the beads at the middle of the curve, and works outward. It returns none if
 // they don't all fit.
 pub fn fit_centered(curve: Curve, beads: [Bead]) -> Fit? {
@@ -36,6 +39,7 @@ pub fn fit_centered(curve: Curve, beads: [Bead]) -> Fit? {
 // the start of the curve that don't from its middle.
 pub fn fit_anywhere(curve: Curve, beads: [Bead]) -> Fit? {
   claim if result is some(fit) { fit.centers.size == beads.size }
+  claim if beads.size == 1 and holds_any_bead(curve) { result is not none }
 
   first = beads.first() else return Fit.empty(curve)
   if F64(beads.sum(bead => Int(bead.width))) > curve.length + 2.0 * tolerance { return none }

@@ -18,8 +18,15 @@ pub fn Jar.amount(self, bead: Bead) -> Amount { @amounts.get(bead) else 0 }
 
 pub fn Jar.total(self) -> Int { @amounts.values().sum(amount => Int(amount)) }
 
+// How many times `copies` beads of one kind could be taken out.
+pub spec fn Jar.servings(self, copies: Int) -> Int {
+  @amounts.values().sum(amount => if copies == 2 { amount / 2 } else { amount })
+}
+
 // The listed beads in rainbow order, and from small to large within a color.
 pub fn Jar.beads(self) -> List<Bead> {
+  claim every bead: Bead { @amount(bead) == 0 or result.has(bead) }
+
   @amounts.keys().sorted_by(bead => (Int(bead.color), bead.width))
 }
 
@@ -34,10 +41,20 @@ pub fn Jar.take_out(edit self, bead: Bead, count: Size) -> Bool {
     @amount(other) == old @amount(other) - (if result and other == bead { count } else { 0 })
   }
 
+  claim if 1 <= count <= 2 {
+    @servings(count) == old @servings(count) - (if result { 1 } else { 0 })
+  }
+
   amount = @amount(bead)
   if amount < count { return false }
   @amounts[bead] = amount - count
   true
+}
+
+pub proof fn serves_while_any_bead_lasts(jar: Jar, copies: Int) {
+  require 1 <= copies <= 2
+  claim jar.servings(copies) >= 0
+  claim (jar.servings(copies) > 0) == any bead: Bead { jar.amount(bead) >= copies }
 }
 
 // An assortment as it might come from a shop: many small beads, and a few large ones.

@@ -6,8 +6,8 @@ import ./curve { Curve, Point }
 import ./design { Design, Strand }
 import ./jar { Jar }
 import ./rule { Rule }
-import ./stringing { Strung }
-import ./supply { Slot, accounts_for, is_paired, replaces_only_what_ran_out }
+import ./stringing { Strung, fills, is_never_left_bare, is_supplied }
+import ./supply { Slot, is_paired, replaces_only_what_ran_out }
 
 pub data Planned { strand: Strand, curve: Curve, strung: Strung }
 
@@ -43,9 +43,24 @@ pub fn Plan.new(design: Design) -> Plan {
   // Each strand is a centered stretch of its own rule's pattern.
   claim every planned in result.strands { follows(planned.rule(), planned.strung.batch) }
 
+  // Each strand fills the curve of its own stroke, for as long as the jar lasts.
+  claim every i, planned in result.strands {
+    identical(planned.curve, board.curve_of(planned.strand.stroke))
+      and fills(
+        planned.strung,
+        planned.rule(),
+        planned.curve,
+        jar_before(result.strands, i, design.jar),
+      )
+  }
+
+  claim every planned in result.strands {
+    is_never_left_bare(planned.strung, planned.rule(), planned.curve)
+  }
+
   // Earlier strands get first pick: each takes its beads from what the one before it left.
   claim every i, planned in result.strands {
-    accounts_for(planned.strung.batch, jar_before(result.strands, i, design.jar), 1)
+    is_supplied(planned.strung, planned.rule(), jar_before(result.strands, i, design.jar))
   }
 
   // A bead is only replaced once it has run out, or on a mirrored strand, once there's no pair of

@@ -1,6 +1,6 @@
 // Takes a strand's beads out of the jar, and plans substitutes for those that run short.
 import ./bead { Bead }
-import ./jar { Jar }
+import ./jar { Jar, serves_while_any_bead_lasts }
 
 // A place on a strand: the bead that the pattern asks for, and the one that goes there.
 pub data Slot { wanted: Bead, used: Bead }
@@ -43,6 +43,7 @@ pub spec fn replaces_only_what_ran_out(batch: Batch, copies: Int) -> Bool {
 // The earlier places get the real beads.
 pub fn supply(jar: Jar, wanted: [Bead], copies: Size) -> Batch? {
   require 1 <= copies <= 2
+  claim (result is none) == (wanted.size > jar.servings(copies))
   claim if result is some(batch) { accounts_for(batch, jar, copies) }
   claim if result is some(batch) { batch.slots.map(slot => slot.wanted) == wanted }
   claim if result is some(batch) { replaces_only_what_ran_out(batch, copies) }
@@ -77,6 +78,11 @@ pub fn supply(jar: Jar, wanted: [Bead], copies: Size) -> Batch? {
       }
     }
 
+    invariant left.servings(copies) + i + reserved[i..].count(it => it is not none)
+      == jar.servings(copies)
+
+    proof serves_while_any_bead_lasts(left, copies)
+
     if reserved[i] is some(real) {
       slots.push(Slot { wanted: bead, used: real })
       continue
@@ -87,6 +93,7 @@ pub fn supply(jar: Jar, wanted: [Bead], copies: Size) -> Batch? {
     slots.push(Slot { wanted: bead, used })
   }
 
+  proof serves_while_any_bead_lasts(left, copies)
   Batch { slots, left }
 }
 
@@ -97,6 +104,7 @@ pub fn set_aside(edit jar: Jar, wanted: [Bead], copies: Size) -> List<Bead?> {
     jar.amount(kind) + copies * result.count(it => it == some(kind)) == old jar.amount(kind)
   }
 
+  claim jar.servings(copies) + result.count(it => it is not none) == old jar.servings(copies)
   claim result.size == wanted.size
   claim every i, bead in wanted {
     result[i] == some(bead) or (result[i] is none and jar.amount(bead) < copies)
@@ -115,6 +123,11 @@ pub fn set_aside(edit jar: Jar, wanted: [Bead], copies: Size) -> List<Bead?> {
 pub fn supply_mirrored(jar: Jar, middle: Bead?, outward: [Bead]) -> Batch? {
   claim if result is some(batch) { accounts_for(batch, jar, 1) and is_paired(batch.slots) }
   claim if result is some(batch) { replaces_only_what_ran_out(batch, 2) }
+
+  // The middle takes up at most one pair.
+  claim if result is none {
+    outward.size + (if middle is none { 0 } else { 1 }) > jar.servings(2)
+  }
 
   // The middle bead is doubled only if the jar has none of it.
   spec center_size = if middle is some(bead) {
@@ -151,6 +164,13 @@ const blur_penalty = 200.0
 
 // Keeps to the same substitute for as long as it lasts, and then finds the next most alike.
 fn StandIns.choose(edit self, wanted: Bead, jar: Jar, copies: Size) -> Bead? {
+  require copies > 0
+  claim if result is some(bead) {
+    jar.amount(bead) >= copies
+  } else {
+    every bead: Bead { jar.amount(bead) < copies }
+  }
+
   if @latest.get(wanted) is some(bead) and jar.amount(bead) >= copies { return bead }
 
   spare = jar.beads().filter(bead => jar.amount(bead) >= copies)
