@@ -35,6 +35,9 @@ pub data Bead { color: Color, width: Width }
 
 pub fn Bead.name(self) -> Text { "{@color.label} {@width} mm" }
 
+// Beads are listed in rainbow order, and from small to large within a color.
+pub fn Bead.rank(self) -> (Int, Int) { (Int(@color), @width) }
+
 pub fn Bead.radius(self) -> F64 { F64(@width) / 2.0 }
 
 // A millimeter of size is about as noticeable as this much of `Color.distance`.

@@ -23,11 +23,10 @@ pub spec fn Jar.servings(self, copies: Int) -> Int {
   @amounts.values().sum(amount => if copies == 2 { amount / 2 } else { amount })
 }
 
-// The listed beads in rainbow order, and from small to large within a color.
 pub fn Jar.beads(self) -> List<Bead> {
   claim every bead: Bead { @amount(bead) == 0 or result.has(bead) }
 
-  @amounts.keys().sorted_by(bead => (Int(bead.color), bead.width))
+  @amounts.keys().sorted_by(bead => bead.rank())
 }
 
 pub fn Jar.set(edit self, bead: Bead, amount: Amount) { @amounts[bead] = amount }

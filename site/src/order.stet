@@ -1,7 +1,7 @@
 // The threading order of a whole picture, in words.
 import fields
 import ./bead { Bead }
-import ./plan { Plan, Planned }
+import ./plan { Plan, Planned, on_strands }
 import ./threading { Run, Step }
 import ./wording
 
@@ -12,8 +12,27 @@ const tail = 10
 pub data Line { step: Step, first: Int, last: Int }
 
 pub fn lines_for(planned: Planned) -> List<Line> {
+  // Each line threads just the beads that it's numbered for.
+  claim every line in result {
+    line.step.has_no_zeros()
+      and 1 <= line.first <= line.last <= planned.slots().size
+      and line.step.beads() == planned.slots()[line.first - 1..line.last]
+  }
+
+  // The numbers run from the strand's first bead to its last, with none skipped or repeated.
+  claim every i, line in result {
+    line.first == (if i == 0 { 0 } else { result[i - 1].last }) + 1
+  }
+
+  claim (result.last()?.last else 0) == planned.slots().size
+
   var lines = List<Line>(), threaded = 0
-  for step in threading.steps_for(planned.slots()) {
+  steps = threading.steps_for(planned.slots())
+  for at, step in steps {
+    invariant threaded == (lines.last()?.last else 0)
+    invariant 0 <= threaded <= planned.slots().size
+      and steps[at..].flat_map(it => it.beads()) == planned.slots()[threaded..]
+
     lines.push(Line { step, first: threaded + 1, last: threaded + step.bead_count() })
     threaded += step.bead_count()
   }
@@ -41,14 +60,40 @@ pub data Need { kind: Bead, name: Text, needed: Int, spare: Int }
 pub Need is fields.Fields
 
 pub fn needs(plan: Plan) -> List<Need> {
-  all = plan.spare.beads().map(kind => Need {
+  // Every bead that's on a strand is listed just once, with its true count, and no other is.
+  claim every bead: Bead {
+    (on_strands(plan.strands, bead) > 0) == any need in result { need.kind == bead }
+  }
+
+  claim every i in 0..result.size {
+    every j in 0..i { result[j].kind != result[i].kind }
+  }
+
+  claim every need in result {
+    need.needed == on_strands(plan.strands, need.kind)
+      and need.spare == plan.spare.amount(need.kind)
+      and need.name == need.kind.name()
+  }
+
+  counts = count_beads(plan.strands)
+  counts.keys().sorted_by(kind => kind.rank()).map(kind => Need {
     kind,
     name: kind.name(),
-    needed: plan.strands.sum(planned => planned.slots().count(slot => slot.used == kind)),
+    needed: counts.get(kind) else 0,
     spare: plan.spare.amount(kind),
   })
+}
 
-  all.filter(need => need.needed > 0)
+fn count_beads(strands: [Planned]) -> Map<Bead, Int> {
+  claim every bead: Bead { (result.get(bead) else 0) == on_strands(strands, bead) }
+  claim every _, count in result { count > 0 }
+
+  var counts = Map<Bead, Int>()
+  for planned in strands {
+    for slot in planned.slots() { counts.get_or_insert(slot.used, 0) += 1 }
+  }
+
+  counts
 }
 
 pub fn as_text(plan: Plan) -> Text {

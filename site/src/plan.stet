@@ -106,7 +106,7 @@ spec fn jar_before(strands: [Planned], place: Int, jar: Jar) -> Jar {
   if 0 < place <= strands.size { strands[place - 1].strung.batch.left } else { jar }
 }
 
-spec fn on_strands(strands: [Planned], bead: Bead) -> Int {
+pub spec fn on_strands(strands: [Planned], bead: Bead) -> Int {
   strands.sum(planned => planned.strung.batch.slots.count(slot => slot.used == bead))
 }
 

@@ -4,7 +4,20 @@ import ./supply { Slot }
 pub data Run { slot: Slot, count: Size }
 pub data Step { runs: List<Run>, times: Size }
 
-pub fn Step.bead_count(self) -> Int { @times * @runs.sum(run => run.count) }
+// What a beader threads when she follows the step.
+pub spec fn Step.beads(self) -> [Slot] { beads_in(@runs).repeat(@times) }
+
+// The order leaves out "1 times", so a step that's to be done no times would be misread.
+pub spec fn Step.has_no_zeros(self) -> Bool {
+  @times > 0 and @runs.size > 0 and every run in @runs { run.count > 0 }
+}
+
+pub fn Step.bead_count(self) -> Int {
+  claim result == @beads().size
+  claim if @has_no_zeros() { result > 0 }
+
+  @times * @runs.sum(run => run.count)
+}
 
 // No pattern has more runs than this before it comes around.
 const longest_round = 32
@@ -15,6 +28,8 @@ const longest_line = 4
 pub fn steps_for(slots: [Slot]) -> List<Step> {
   // Following the steps threads exactly the strand's beads, in order.
   claim beads_in(runs_in(result)) == slots
+  claim result.flat_map(step => step.beads()) == slots
+  claim every step in result { step.has_no_zeros() }
 
   runs = runs_of(slots)
   var steps = List<Step>(), done = 0
@@ -27,6 +42,7 @@ pub fn steps_for(slots: [Slot]) -> List<Step> {
     done += size * times
   }
 
+  proof step_by_step(steps)
   steps
 }
 
@@ -34,8 +50,23 @@ spec fn runs_in(steps: [Step]) -> [Run] { steps.flat_map(step => step.runs.repea
 
 spec fn beads_in(runs: [Run]) -> [Slot] { runs.flat_map(run => [run.slot].repeat(run.count)) }
 
+proof fn step_by_step(steps: [Step]) {
+  claim steps.flat_map(step => step.beads()) == beads_in(runs_in(steps))
+
+  last = steps.last() else return
+  step_by_step(steps[..steps.size - 1])
+  round_by_round(last.runs, last.times)
+}
+
+proof fn round_by_round(runs: [Run], times: Size) {
+  claim beads_in(runs.repeat(times)) == beads_in(runs).repeat(times)
+
+  if times > 0 { round_by_round(runs, times - 1) }
+}
+
 fn runs_of(slots: [Slot]) -> List<Run> {
   claim beads_in(result) == slots
+  claim every run in result { run.count > 0 }
 
   var runs = List<Run>(), done = 0
   while done < slots.size {
