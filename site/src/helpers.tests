@@ -82,3 +82,15 @@ pub fn strokes_from(seed: Int) -> List<Stroke> {
     List.filled_by(2 + rng.below(5), _ => Dot { x: rng.below(800), y: rng.below(800) }),
   ]
 }
+
+// Three strands that compete for one scarce jar.
+pub fn scarce_design(seed: Int) -> Design {
+  (jar, rule) = scarce_jar_and_rule(seed)
+  var design = Design { jar }
+  for i, stroke in strokes_from(seed) {
+    for bead in rule.first(16 - 5 * i) { design.place(bead) }
+    design.draw(stroke)
+  }
+
+  design
+}

@@ -2,11 +2,14 @@
 import fields
 import ./bead { Bead }
 import ./plan { Plan, Planned, on_strands }
+import ./supply { Slot }
 import ./threading { Run, Step }
 import ./wording
 
 // Centimeters of thread to leave at each end, for a knot or a clasp.
 const tail = 10
+
+const heading = "From the Bead Jar: threading order\n\nBeads to set out\n"
 
 // A step, with the numbers of the first and last beads that it threads.
 pub data Line { step: Step, first: Int, last: Int }
@@ -45,6 +48,8 @@ pub fn Line.span_text(self) -> Text {
 }
 
 pub fn run_text(run: Run) -> Text {
+  claim result.bytes == written_run(run)
+
   instead = if run.slot.is_substitute() { " (for {run.slot.wanted.name()})" } else { "" }
   "{run.count} × {run.slot.used.name()}{instead}"
 }
@@ -97,18 +102,67 @@ fn count_beads(strands: [Planned]) -> Map<Bead, Int> {
 }
 
 pub fn as_text(plan: Plan) -> Text {
-  var text = "From the Bead Jar: threading order\n\nBeads to set out\n"
+  // The file has every bead to set out, and then every strand under its own number.
+  claim result.bytes
+    == heading.bytes
+      + needs(plan).flat_map(need => "  {need.needed} × {need.name}\n".bytes)
+      + range_list(0, plan.strands.size).flat_map(i => strand_text(i + 1, plan.strands[i]).bytes)
+
+  var text: Text = heading
   for need in needs(plan) { text.add("  {need.needed} × {need.name}\n") }
+  spec opening = text.bytes
   for i, planned in plan.strands {
-    text.add("\nStrand {i + 1}\n{summary_text(planned)}\n")
-    shortages = wording.shortages_text(planned)
-    if not shortages.is_empty() { text.add("{shortages}\n") }
-    for line in lines_for(planned) {
-      runs = line.step.runs.map(run_text).join(", ")
-      times = if line.step.times > 1 { "{line.step.times} times: " } else { "" }
-      text.add("  {line.span_text()}: {times}{runs}\n")
-    }
+    invariant text.bytes
+      == opening + range_list(0, i).flat_map(at => strand_text(at + 1, plan.strands[at]).bytes)
+
+    text.add(strand_text(i + 1, planned))
   }
 
   text
+}
+
+fn strand_text(number: Int, planned: Planned) -> Text {
+  // Under the strand's number and its notes, it has each of its lines, in order.
+  claim result.bytes
+    == "\nStrand {number}\n{notes_text(planned)}".bytes + lines_for(planned).flat_map(written)
+
+  var text = "\nStrand {number}\n{notes_text(planned)}"
+  for line in lines_for(planned) { text.add(line_text(line)) }
+  text
+}
+
+fn notes_text(planned: Planned) -> Text {
+  shortages = wording.shortages_text(planned)
+  "{summary_text(planned)}\n{shortages}{if shortages.is_empty() { "" } else { "\n" }}"
+}
+
+fn line_text(line: Line) -> Text {
+  claim result.bytes == written(line)
+
+  times = if line.step.times > 1 { "{line.step.times} times: " } else { "" }
+  var text = "  {line.span_text()}: {times}"
+  for i, run in line.step.runs {
+    if i > 0 { text.add(", ") }
+    text.add(run_text(run))
+  }
+
+  text + "\n"
+}
+
+// As in "  2–5: 2 times: 1 × Pearl 4 mm, 1 × Fuchsia 4 mm (for Ruby 4 mm)".
+spec fn written(line: Line) -> [u8] {
+  runs = line.step.runs
+  "  {line.first}".bytes
+    + (if line.last != line.first { "–{line.last}".bytes } else { [] })
+    + ": ".bytes
+    + (if line.step.times > 1 { "{line.step.times} times: ".bytes } else { [] })
+    + range_list(0, runs.size)
+      .flat_map(i => (if i > 0 { ", ".bytes } else { [] }) + written_run(runs[i]))
+    + "\n".bytes
+}
+
+spec fn written_run(run: Run) -> [u8] {
+  Slot { wanted, used } = run.slot
+  "{run.count} × {used.color.label} {used.width} mm".bytes
+    + (if used != wanted { " (for {wanted.color.label} {wanted.width} mm)".bytes } else { [] })
 }

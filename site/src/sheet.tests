@@ -2,8 +2,10 @@ import json
 import test_tabs { BrowserTab, css, wait }
 import ./bead { Bead, Color }
 import ./design { Design }
-import ./helpers { level_stroke }
+import ./helpers { level_stroke, scarce_design }
 import ./jar { Jar }
+import ./order
+import ./plan { Plan }
 import ./page_helpers { draw_line, open_with, pick }
 
 with test_tabs
@@ -80,6 +82,28 @@ test "the order and the picture can be saved" {
       6–7: 1 × Pearl 4 mm, 1 × Fuchsia 4 mm (for Ruby 4 mm)
 
     """
+}
+
+test "the sheet shows the same lines as the saved order, each under its own strand" {
+  design = scarce_design(each(1..5))
+  tab = open_with([])
+  tab.store(:local, "design", json.encode(design))
+  tab.click("Threading order")
+  plan = Plan(design)
+  expect tab.texts(css(".needs tbody td"))
+    == order.needs(plan).flat_map(it => [it.name, "{it.needed}", "{it.spare}"].list())
+
+  for i, section in order.as_text(plan).split_text("\n\n").list()[2..] {
+    article = ".order:nth-child({i + 1})"
+    expect tab.texts(css("{article} h2")) == [section.lines()[0]]
+
+    // The sheet has no punctuation, and puts the number of times last.
+    expect tab.texts(css("{article} li"))
+      == section.lines().filter(it => it.starts_with("  ")).map(line => {
+        parts = line.trim().replace(",", "").split_text(": ").map(part => "{part}")
+        if parts.size == 3 { "{parts[0]} {parts[2]} {parts[1]}" } else { parts.join(" ") }
+      })
+  }
 }
 
 test "with no strands there's nothing to thread, and the board's keys do nothing here" {
