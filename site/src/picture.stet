@@ -1,8 +1,9 @@
 // Paints the cloth and the strands. Once a pen is prepared, it measures in millimeters.
 import browser
 import ./board
-import ./curve { Curve, Point }
+import ./curve { Curve }
 import ./glass
+import ./markers { Marker }
 import ./plan { Plan, Planned }
 
 // Wipes the canvas, and gives it this many pixels across.
@@ -82,11 +83,9 @@ pub fn paint_finished(
   pen
 }
 
-// A numbered drop, just short of the strand's start, whose tip points along the thread.
-pub fn paint_marker(pen: CanvasRenderingContext2D, curve: Curve, number: Int) {
-  (start, ahead) = (curve.at(0.0), curve.at(3.0))
-  heading = (ahead.y - start.y).atan2(ahead.x - start.x)
-  (x, y) = (start.x - 2.5 * heading.cos(), start.y - 2.5 * heading.sin())
+// A numbered drop, whose tip points along the thread.
+pub fn paint_marker(pen: CanvasRenderingContext2D, marker: Marker) {
+  (x, y, heading) = (marker.center.x, marker.center.y, marker.heading)
   pen.begin_path()
   pen.arc(x, y, 2.4, heading + 0.9, heading - 0.9)
   pen.line_to(x + 4.0 * heading.cos(), y + 4.0 * heading.sin())
@@ -101,5 +100,5 @@ pub fn paint_marker(pen: CanvasRenderingContext2D, curve: Curve, number: Int) {
   pen.text_align = :center
   pen.text_baseline = :middle
   pen.fill_style = "#101b27"
-  pen.fill_text("{number}", x, y + 0.2)
+  pen.fill_text("{marker.number}", x, y + 0.2)
 }

@@ -3,6 +3,7 @@ import browser
 import icons { Icon }
 import extra/data_table
 import extra/zoomable { Zoomable }
+import ./markers
 import ./order { Line }
 import ./picture
 import ./plan { Planned }
@@ -52,7 +53,7 @@ view FinishedPicture() {
     restart on @canvas is none, studio.design
 
     pen = picture.paint_finished(@canvas else return, picture_pixels, studio.plan) else return
-    for i, planned in studio.plan.strands { picture.paint_marker(pen, planned.curve, i + 1) }
+    for marker in markers.markers_for(studio.plan.strands) { picture.paint_marker(pen, marker) }
   }
 
   <canvas

@@ -2,8 +2,9 @@ import json
 import test_tabs { BrowserTab, css, wait }
 import ./bead { Bead, Color }
 import ./design { Design }
-import ./helpers { level_stroke, scarce_design }
+import ./helpers { draw_with, jar_of, level_stroke, scarce_design }
 import ./jar { Jar }
+import ./numeral_helpers { numeral_at }
 import ./order
 import ./plan { Plan }
 import ./page_helpers { draw_line, open_with, pick }
@@ -51,6 +52,40 @@ test "the picture has each strand, with a marker at the end where its stroke beg
   expect ruby.r > 150 and ruby.g < 90
   expect tab.color_at(css("#finished"), 154.3 * scale, 140.0 * scale).r == 255
   expect tab.color_at(css("#finished"), 116.7 * scale, 140.0 * scale).r < 60
+}
+
+test "the numeral on each strand leads to that strand's threading order" {
+  set_time_limit(120s)
+
+  // The lower a strand is, the more beads it has. Then one is unstrung and another moved to the
+  // front, so that a number is neither a strand's id nor its place on the board.
+  var design = Design { jar: jar_of([(:r, 999)]) }
+  for row in 1..=13 {
+    draw_with(edit design, "r", level_stroke(4 * row + 9, 10 * row))
+  }
+
+  design.unstring(3)
+  design.strands.insert(0, design.strands.remove(6))
+  tab = open_with([])
+  tab.store(:local, "design", json.encode(design))
+  tab.click("Threading order")
+  wait(100ms)
+
+  rows = [8, 1, 2, 4, 5, 6, 7, 9, 10, 11, 12, 13]
+  numerals = rows.map(row => numeral_at(tab, css("#finished"), 7.5, F64(10 * row)))
+  expect numerals.join(" ") == "1 2 3 4 5 6 7 8 9 10 11 12"
+  expect tab.texts(css(".order h2")) == numerals.map(numeral => "Strand {numeral}")
+  expect tab.texts(css(".order .run")) == rows.map(row => "{row + 2} × Ruby 4 mm")
+}
+
+test "two strands that start at one place can both be told by their numerals" {
+  var design = Design { jar: jar_of([(:r, 99)]) }
+  for length in [21, 41] { draw_with(edit design, "r", level_stroke(length)) }
+  tab = open_with([])
+  tab.store(:local, "design", json.encode(design))
+  tab.click("Threading order")
+  wait(100ms)
+  expect [7.5, 13.5].map(x => numeral_at(tab, css("#finished"), x, 50.0)) == ["1", "2"]
 }
 
 test "the order and the picture can be saved" {
