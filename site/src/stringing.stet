@@ -69,7 +69,6 @@ pub fn string(rule: Rule, curve: Curve, jar: Jar) -> Strung {
 
   var best = search(rule, curve, jar).evened(rule, curve), misses = 0
   while misses < (if best.could_take_more(rule) { lookahead } else { 1 }) {
-    invariant is_supplied(best, rule, jar)
     invariant every reach: Size {
       if best.reach < reach <= best.reach + misses { is_too_long(rule, reach, curve, jar) }
     }

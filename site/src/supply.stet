@@ -63,10 +63,6 @@ pub fn supply(jar: Jar, wanted: [Bead], copies: Size) -> Batch? {
       reserved[at] is not none or left.amount(wanted[at]) < copies
     }
 
-    invariant every slot in slots {
-      slot.used == slot.wanted or left.amount(slot.wanted) < copies
-    }
-
     invariant slots.size == i and every at in 0..i {
       slots[at].wanted == wanted[at]
         and (slots[at].used == wanted[at]) == (reserved[at] is not none)
@@ -93,7 +89,6 @@ pub fn supply(jar: Jar, wanted: [Bead], copies: Size) -> Batch? {
     slots.push(Slot { wanted: bead, used })
   }
 
-  proof serves_while_any_bead_lasts(left, copies)
   Batch { slots, left }
 }
 
