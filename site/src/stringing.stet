@@ -1,4 +1,4 @@
-// Strings one strand: the longest stretch of its pattern that both the curve and the jar allow.
+// Strings one strand: a stretch of its pattern, for as far as the curve and the jar allow.
 import ./bead { Bead, narrowest, widest }
 import ./centering { batch_for, follows, reach_of }
 import ./curve { Curve }

@@ -48,6 +48,12 @@ test "a curve that bends more in one half is still filled to both ends" {
   expect fit.centers.size == 17 and fit.before < 10.0 and fit.after < 10.0
 }
 
+test "when the jar runs out on such a curve, both ends share the bare thread" {
+  manner = each(Manner.repeat, :grow(Growth { marks: 1, step: 1 }))
+  fit = string(Rule { motif: beads("g"), manner }, lopsided(), jar_of([(:g, 10)])).fit
+  expect fit.centers.size == 10 and fit.before.is_near(fit.after, 1.0)
+}
+
 test "a mirror turns at the middle of such a curve too, so only its more bent half is filled" {
   curve = lopsided()
   fit = string(Rule { motif: beads("g"), manner: :mirror(:on_a_bead) }, curve, plenty()).fit

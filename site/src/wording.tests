@@ -1,5 +1,7 @@
-import ./helpers { beads }
+import ./design { Design }
+import ./helpers { beads, draw_with, jar_of, level_stroke }
 import ./inference
+import ./plan { Plan }
 
 fn said(start: Str) -> Text {
   rule = inference.offers(beads(start))[0]
@@ -12,3 +14,11 @@ expect said("rcpc") == "Mirrors around bead 3"
 expect said("rccr") == "Mirrors after bead 2"
 expect said("rcrccc") == "Grows by 2 cobalt each round"
 expect said("rcrrcc") == "Grows by 1 ruby and 1 cobalt each round"
+
+test "each kind of substitute is counted apart" {
+  var design = Design { jar: jar_of([(:r, 1), (:c, 1), (:f, 3), (:s, 2), (:p, 1)]) }
+  draw_with(edit design, "rc", level_stroke(100))
+  expect shortages_text(Plan(design).strands[0])
+    == "Substitutes: 3 × Fuchsia 4 mm for Ruby 4 mm, 2 × Sky 6 mm for Cobalt 6 mm, "
+      + "1 × Pearl 4 mm for Cobalt 6 mm. The jar ran out before the thread was full."
+}
