@@ -25,27 +25,45 @@ stroke. The design is saved in your browser.
 
 ## The rules that it keeps
 
-These are proved for every design.
+These are proved for every design. The proofs cover calls that return, and don't rule out a panic.
 
 - **It never uses more of a bead than the jar holds.** The beads on strands, those lying loose and
-  those left in the jar add up to just what the jar held (`Plan.new`).
-- **The shortest rule that explains your beads is offered first.** Every offer explains them, no
-  rule of the three kinds is shorter than the first, and the rest are in order of length (`offers`).
+  those left in the jar add up to just what the jar held. Each strand takes from what the earlier
+  ones left (`Plan.new`).
+- **The shortest rule that explains your beads is offered first.** Each of the three kinds is offered
+  once, by its shortest rule that explains them, in order of length (`offers`). Placing or taking back
+  a bead chooses the first offer, and no pattern has a rule that doesn't explain its start (`Pattern`,
+  `Design.place`). What repeating and mirroring make is proved too. What growing makes, and how a
+  rule's length is counted, are only tested.
 - **Substitutes on a mirrored strand come in matching pairs.** Such a strand reads the same from
   both ends, and never has a lone substitute in the middle (`Plan.new`, `is_paired`).
+- **Each strand is a stretch of its own rule's pattern,** with its whole repeats or its turn in the
+  middle of its beads (`Plan.new`, `follows`). Where they lie on the curve is only tested.
 - **A bead is only replaced once it has run out,** or on a mirrored strand, once there's no pair of
-  it (`supply`).
-- **A strand's threading steps give exactly its beads, in order** (`steps_for`).
+  it. A strand never uses a bead as a substitute while that bead's own places go without (`Plan.new`,
+  `replaces_only_what_ran_out`). Which substitute is chosen is only tested.
+- **A strand only stops where one more bead, or pair, can't be strung:** the jar has too few in all,
+  or those beads don't fit the curve. If there are beads to spare and over 12 mm of bare thread (at
+  each end, for a mirror), none of the next 16 lengths can be strung either (`Plan.new`, `fills`).
+  Whether beads fit, and how much thread is bare, are only tested, except that one bead is proved to
+  fit on 12 mm or more. So there, a repeating or growing strand is only empty if the jar is.
+- **The threading order gives exactly a strand's beads, in order.** Its lines are numbered from the
+  first bead to the last, and each threads just the beads that it's numbered for (`lines_for`). The
+  beads to set out are those on the strands, each listed once with its true count (`needs`). The
+  saved text spells out those beads and lines, under each strand's number (`as_text`), and that's
+  the number of its marker (`markers_for`). The notes on length and substitutes are only tested.
 
 These are only tested.
 
-- What pattern each rule makes, and how its length is counted. The proof takes both as given.
-- That a strand follows its rule, is centered, and fills its thread while the jar lasts. The proofs
-  alone would allow an empty strand.
-- That beads lie on the curve without overlapping their near neighbors, and which substitute is chosen.
+- That beads lie on the curve, touch, and don't overlap their near neighbors, on generated curves.
+- That a strand fills its thread, with scarce jars of mixed sizes, on straight lines, the ready-made
+  shapes and scribbles. Where it leaves room, a search of every length finds none longer.
 - The preview of a stroke that's still being drawn, and what the page draws, says, saves and exports.
+  No claim covers a view. Tests follow the saved order as a beader would, compare the sheet with it,
+  and read the numerals from the finished picture's pixels.
 
-The numerals painted on the finished picture, and the look of a printout, were only checked by eye.
+A saved design is checked when it's read. If a number is out of range, or a rule doesn't explain its
+start, the page opens on the sample. The look of a printout was only checked by eye.
 
 ## What the brief left open
 
@@ -55,11 +73,17 @@ The numerals painted on the finished picture, and the look of a printout, were o
   the motif's first eight beads each gain the same one, two or three copies in every round.
 - **Centering** happens when you let go, so your first bead may slide along. A mirror turns at the
   middle of the curve. Whole repeats sit in the middle, and the ends share the rest. A growing pattern
-  has no middle, so it keeps its first bead first. Both ends share any bare thread.
+  has no middle, so it keeps its first bead first. Both ends share any bare thread, as evenly as the
+  bends allow. If one half of a curve bends more, it holds fewer beads. A repeating or growing strand
+  then slides along, but a mirror keeps its turn at the middle, and leaves the straighter end bare.
+- **Thread can stay bare** though the jar has beads, where the next bead can't get around a hairpin.
+  Rarely, it's because one more bead would change the strand's substitutes to wider ones.
 - **A substitute** is the spare bead that's nearest in color and size, favoring one that isn't
   already on the strand. If a mirror's middle bead has run out, a pair takes its place.
 - **Earlier strands get first pick** of the jar. Changing the jar or their order strings them all
   again, and a strand that the jar can't fill is left short.
+- **A strand's marker** is just short of its start. If another is there, it moves along its own strand.
+  The markers are on the sheet and its printout, but not in the saved picture.
 - **The board** is 24 by 16 cm, and a stroke stops at 5 m. Strands may cross. Beads come in 20 colors,
   from 2 to 12 mm, and the jar holds up to 9,999 of each.
 
@@ -73,7 +97,7 @@ It's all in site/src.
 | Beads and the jar | bead, jar, supply |
 | Geometry | curve, fitting, board, draft, shapes |
 | A whole design | design, stringing, plan, sample |
-| Words and the threading order | wording, threading, order |
+| Words and the threading order | wording, threading, order, markers |
 | State | studio, commands |
 | Painting | glass, picture, guides, jar_picture |
 | Views | app, easel, jar_panel, jar_editor, pattern_panel, strand_list, sheet, swatch |
