@@ -1,4 +1,6 @@
+import json
 import test_tabs { open_tab, wait }
+import ./helpers { draw_with, jar_of, level_stroke }
 import ./page_helpers {
   begin_line, chosen, draw_line, left, offers, open_with, pick, strand_count, tap_board,
 }
@@ -58,6 +60,20 @@ test "the design outlasts a reload, and another tab's work can't be undone" {
   expect strand_count(tab) == "0 strands" and tab.is_disabled("Undo")
   tab.reload()
   expect left(tab, "Pearl 4 mm") == "30"
+}
+
+test "a tab that slept through another's work doesn't save over it" {
+  tab = open_with([(:r, 30), (:p, 30)])
+  pick(tab, "r")
+  var newer = Design { jar: jar_of([(:r, 30), (:p, 30)]) }
+  draw_with(edit newer, "p", level_stroke(41))
+  tab.store(:local, "design", json.encode(newer), is_heard: false)
+
+  // These are a change, a step back, and a key that's neither.
+  (target, key) = each(("Place Ruby 4 mm", "enter"), ("Undo", "enter"), ("Undo", "escape"))
+  tab.press_in(target, key)
+  kept = json.decode<Design>(tab.stored(:local, "design") else "")
+  expect kept.strands == newer.strands and strand_count(tab) == "1 strand"
 }
 
 test "the page goes on working when nothing can be saved" {
