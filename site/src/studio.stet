@@ -32,9 +32,15 @@ pub live offers: List<Rule> = if @design.pattern is some(it) {
   []
 }
 
+// A tab that was frozen hasn't heard what the others saved meanwhile, and mustn't save over that.
+fn newest_design() -> Design {
+  @saved.read_again()
+  @design
+}
+
 // Saves a change, as one step that can be undone.
 fn change(make_change: fn(edit Design)) {
-  var next = copy @design
+  var next = newest_design()
   make_change(edit next)
   if next == @design { return }
   @history.record(@design)
@@ -43,7 +49,7 @@ fn change(make_change: fn(edit Design)) {
 
 // Saves a change that isn't a step of its own.
 fn adjust(make_change: fn(edit Design)) {
-  var next = copy @design
+  var next = newest_design()
   make_change(edit next)
   @saved.set(next)
 }
