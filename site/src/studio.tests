@@ -90,6 +90,23 @@ test "a saved design that's damaged gives way to the sample" {
   expect strand_count(tab) == "12 strands"
 }
 
+test "the page says when the sample stands in for a design that it couldn't read" {
+  warning = "Your saved design couldn't be read, so this is the sample."
+  tab = open_tab("/")
+  expect not tab.is_visible(warning)
+  damaged = each("", `{"jar":`, `{"jar":{"amounts":[[{"color":"teal","width":4},5]]}}`)
+  tab.store(:local, "design", damaged)
+  tab.reload()
+  expect tab.is_visible(warning)
+  tab.click("Threading order")
+  expect tab.is_visible(warning)
+
+  // Her next change is saved, and the text that couldn't be read is put aside.
+  tab.click("Design")
+  tab.click("Clear board")
+  expect not tab.is_visible(warning) and tab.stored(:local, "design.unread") == damaged
+}
+
 test "a saved strand is read back, unless its rule doesn't explain its start" {
   tab = open_with([])
   for (start, expected) in [("ruby", "1 strand"), ("pearl", "12 strands")] {
