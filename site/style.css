@@ -25,6 +25,7 @@
 .masthead p { margin: 0 auto 0 0; color: var(--muted-foreground); font-style: italic }
 .masthead [role="tablist"] { margin: 0 }
 .studio [role="tabpanel"] { margin: 0; padding: 0 }
+.unreadable { margin: 0 0 0.7rem }
 
 .workbench {
   display: grid;

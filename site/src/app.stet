@@ -35,6 +35,11 @@ view Page() {
       </tabs.Tabs>
     </header>
     <main>
+      if studio.is_unreadable {
+        <p class="alert warning unreadable" role="alert">
+          "Your saved design couldn't be read, so this is the sample."
+        </p>
+      }
       <tabs.Panel id="screens">
         if @screen == :design { <Workbench/> } else { <Sheet/> }
       </tabs.Panel>

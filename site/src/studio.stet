@@ -22,6 +22,7 @@ pub var history = undo.History<Design>.new(max_steps: 200)
 live saved = storage.slot("design", sample.design(), on.outside_change: @history.clear())
 
 pub live design = @saved.value
+pub live is_unreadable = @saved.is_unreadable
 pub live plan = Plan(@design)
 
 pub live selected: Planned? = @design.selected().map(at => @plan.strands[at])
