@@ -1,6 +1,7 @@
 import json
 import test_tabs { BrowserTab, css, wait }
 import ./bead { Bead, Color }
+import ./board { Stroke }
 import ./design { Design }
 import ./helpers { draw_with, jar_of, level_stroke, scarce_design }
 import ./jar { Jar }
@@ -117,6 +118,27 @@ test "the order and the picture can be saved" {
       6–7: 1 × Pearl 4 mm, 1 × Fuchsia 4 mm (for Ruby 4 mm)
 
     """
+}
+
+// Saves the picture of some strands that are all ruby, and returns the file.
+fn picture_of(tab: BrowserTab, strokes: [Stroke]) -> List<u8> {
+  var design = Design { jar: jar_of([(:r, 99)]) }
+  for stroke in strokes { draw_with(edit design, "r", stroke) }
+  tab.store(:local, "design", json.encode(design))
+  earlier = tab.downloads().size
+  tab.click("Threading order")
+  tab.click("Save picture")
+  while tab.downloads().size == earlier { wait(100ms) }
+  tab.downloads()[earlier].body
+}
+
+test "the saved picture shows which strand is which" {
+  tab = open_with([])
+  (upper, lower) = (level_stroke(21, 20), level_stroke(21, 60))
+  picture = picture_of(tab, [upper, lower])
+  is_same = picture_of(tab, [upper, lower]) == picture
+  is_same_renumbered = picture_of(tab, [lower, upper]) == picture
+  expect is_same and not is_same_renumbered
 }
 
 test "the sheet shows the same lines as the saved order, each under its own strand" {
