@@ -141,6 +141,17 @@ test "the saved picture shows which strand is which" {
   expect is_same and not is_same_renumbered
 }
 
+test "each way of numbering the same strands has its own saved picture" {
+  set_time_limit(120s)
+  tab = open_with([])
+  var pictures = Set<List<u8>>()
+  for rows in [[1, 2, 3], [1, 3, 2], [2, 1, 3], [2, 3, 1], [3, 1, 2], [3, 2, 1]] {
+    pictures.add(picture_of(tab, rows.map(row => level_stroke(21, 40 * row))))
+  }
+
+  expect pictures.size == 6
+}
+
 test "the sheet shows the same lines as the saved order, each under its own strand" {
   design = scarce_design(each(1..5))
   tab = open_with([])
