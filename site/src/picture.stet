@@ -71,20 +71,16 @@ pub fn paint_line(pen: CanvasRenderingContext2D, curve: Curve, color: Str, width
   pen.stroke()
 }
 
-// Paints the strands alone, with nothing that's still being worked on.
-pub fn paint_finished(
-  canvas: HTMLCanvasElement,
-  pixels: F64,
-  plan: Plan,
-) -> CanvasRenderingContext2D? {
-  pen = try prepare(canvas, pixels)
+// Paints the strands and their markers, with nothing that's still being worked on.
+pub fn paint_finished(canvas: HTMLCanvasElement, pixels: F64, plan: Plan) {
+  pen = prepare(canvas, pixels) else return
   paint_cloth(pen)
   for planned in plan.strands { paint_strand(pen, planned) }
-  pen
+  for marker in markers.markers_for(plan.strands) { paint_marker(pen, marker) }
 }
 
 // A numbered drop, whose tip points along the thread.
-pub fn paint_marker(pen: CanvasRenderingContext2D, marker: Marker) {
+fn paint_marker(pen: CanvasRenderingContext2D, marker: Marker) {
   (x, y, heading) = (marker.center.x, marker.center.y, marker.heading)
   pen.begin_path()
   pen.arc(x, y, 2.4, heading + 0.9, heading - 0.9)

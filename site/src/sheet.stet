@@ -3,7 +3,6 @@ import browser
 import icons { Icon }
 import extra/data_table
 import extra/zoomable { Zoomable }
-import ./markers
 import ./order { Line }
 import ./picture
 import ./plan { Planned }
@@ -52,8 +51,7 @@ view FinishedPicture() {
   task repaint {
     restart on @canvas is none, studio.design
 
-    pen = picture.paint_finished(@canvas else return, picture_pixels, studio.plan) else return
-    for marker in markers.markers_for(studio.plan.strands) { picture.paint_marker(pen, marker) }
+    picture.paint_finished(@canvas else return, picture_pixels, studio.plan)
   }
 
   <canvas
@@ -66,7 +64,7 @@ view FinishedPicture() {
 
 fn save_picture() {
   canvas = document.create_element("canvas")
-  _ = picture.paint_finished(canvas, picture_pixels, studio.plan)
+  picture.paint_finished(canvas, picture_pixels, studio.plan)
   png = await canvas.blob("image/png") else return
   Files.download(File([png], "bead-picture.png", type: "image/png"))
 }
