@@ -199,3 +199,21 @@ test "a printout lists every kind of bead, however many there are" {
   wait(1s)
   expect tab.count(css(".needs .named")) == 80
 }
+
+// Whether the printed picture lies inside its frame, so that none of it is cut off.
+fn prints_whole_picture(tab: BrowserTab) -> Bool {
+  tab.set_printing(true)
+  wait(50ms)
+  (picture, frame) = (tab.bounding_box(css("#finished")), tab.bounding_box(css("figure")))
+  picture.x.is_near(frame.x, 1.0)
+    and picture.y.is_near(frame.y, 1.0)
+    and picture.width.is_near(frame.width, 1.0)
+}
+
+test "a printout has the whole picture, though it's zoomed in on the screen" {
+  tab = two_strands()
+  tab.click("Zoom in")
+  wait(1s)
+  expect tab.bounding_box(css("#finished")).width > 1.9 * tab.bounding_box(css("figure")).width
+  expect prints_whole_picture(tab)
+}
