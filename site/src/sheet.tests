@@ -217,3 +217,11 @@ test "a printout has the whole picture, though it's zoomed in on the screen" {
   expect tab.bounding_box(css("#finished")).width > 1.9 * tab.bounding_box(css("figure")).width
   expect prints_whole_picture(tab)
 }
+
+test "a printout has the whole picture, wherever it has been panned to" {
+  tab = two_strands()
+  for _ in 0..each(1, 3) { tab.click("Zoom in") }
+  for key in each(["left", "up"], ["right", "down"]) { tab.press_in(css(".zoomable-frame"), key) }
+  wait(1s)
+  expect prints_whole_picture(tab)
+}
