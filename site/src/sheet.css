@@ -47,4 +47,7 @@ li {
   .overview { grid-template-columns: minmax(0, 1fr) }
   .exports, figure :global(button) { display: none }
   .orders { columns: 2 }
+
+  /* Paper can't be panned, so it gets the whole picture. */
+  figure :global(.zoomable-picture) { translate: none !important; scale: none !important; transition: none !important }
 }
