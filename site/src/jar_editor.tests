@@ -62,3 +62,11 @@ test "shaking swaps the jar for an assortment, and can be undone" {
   tab.click("Undo")
   expect tab.count(css(".tile")) == 1 and left(tab, "Ruby 4 mm") == "29"
 }
+
+test "an amount that has been typed is kept when Escape closes the list" {
+  tab = open_with([(:r, 30)])
+  tab.click("List my beads")
+  tab.type("Amount of Ruby 4 mm", "12")
+  tab.press("escape")
+  expect tab.count(css("dialog")) == 0 and left(tab, "Ruby 4 mm") == "12"
+}
