@@ -70,3 +70,24 @@ test "an amount that has been typed is kept when Escape closes the list" {
   tab.press("escape")
   expect tab.count(css("dialog")) == 0 and left(tab, "Ruby 4 mm") == "12"
 }
+
+type Exit = done | escape | outside
+
+test "however the list is closed, the jar holds what it showed" {
+  tab = open_with([(:r, 30), (:p, 30)])
+  tab.click("List my beads")
+  tab.type("Amount of Ruby 4 mm", "12")
+  tab.type("Amount of Pearl 4 mm", "7")
+  match each(Exit.all) {
+    :done => tab.click("Done")
+    :escape => tab.press("escape")
+    :outside => {
+      tab.point_at(css("dialog"), -10.0, -10.0)
+      tab.pointer_down()
+      tab.pointer_up()
+    }
+  }
+
+  expect tab.count(css("dialog")) == 0 and tab.is_focused("List my beads")
+  expect tab.texts(css(".tile .left")) == ["12", "7"]
+}
