@@ -11,7 +11,16 @@ import ./swatch { NamedSwatch, Swatch }
 type Handful = Int where 1 <= it <= max_amount, "Enter a number from 1 to 9999."
 
 pub view JarEditor(on.close) {
-  <dialog.Dialog class="jar-editor" aria-labelledby="editor-title" on.close={on.close()}>
+  // An amount that's being typed is only taken once its field has lost the focus.
+  action close() {
+    skip if running
+
+    Window.focus("editor-done")
+    await next_draw()
+    await on.close()
+  }
+
+  <dialog.Dialog class="jar-editor" aria-labelledby="editor-title" on.close={close()}>
     <h2 id="editor-title">"What's in your jar?"</h2>
     <div class="halves">
       <AddBeads/>
@@ -25,7 +34,7 @@ pub view JarEditor(on.close) {
       >
         "Empty the jar"
       </button>
-      <button on.click={on.close()}>"Done"</button>
+      <button id="editor-done" on.click={close()}>"Done"</button>
     </footer>
   </dialog.Dialog>
 }
