@@ -19,3 +19,9 @@ test "every marker of the sample is at the start of its strand" {
     expect marker.center.distance(strands[i].curve.at(0.0)).is_near(2.5, 0.001)
   }
 }
+
+test "strands that are too short to move a marker along still get a place each" {
+  var design = Design { jar: jar_of([(:r, 99)]) }
+  for _ in 0..3 { draw_with(edit design, "r", level_stroke(9)) }
+  expect Set.of(centers(design).map(it => "{it.0} {it.1}")).size == 3
+}
