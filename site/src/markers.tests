@@ -1,3 +1,4 @@
+import ./board { Dot }
 import ./design { Design }
 import ./helpers { draw_with, jar_of, level_stroke }
 import ./plan { Plan }
@@ -24,4 +25,27 @@ test "strands that are too short to move a marker along still get a place each" 
   var design = Design { jar: jar_of([(:r, 99)]) }
   for _ in 0..3 { draw_with(edit design, "r", level_stroke(9)) }
   expect Set.of(centers(design).map(it => "{it.0} {it.1}")).size == 3
+}
+
+type Few = Int where 0 <= it <= 150
+type Bunch = List<(Few, Few, Few, Few)> where it.size <= 12
+
+test "every numeral is on the board, near its own strand and clear of the others" (bunch: Bunch) {
+  // The strands are crowded into 15 mm, at a corner of the board or in its middle.
+  (left, top) = each((70, 70), (1100, 700), (2180, 1380))
+  var design = Design { jar: jar_of([(:r, 99)]) }
+  for (x, y, to_x, to_y) in bunch {
+    stroke = [Dot { x: left + x, y: top + y }, Dot { x: left + to_x, y: top + to_y }]
+    draw_with(edit design, "r", stroke)
+  }
+
+  strands = Plan(design).strands
+  found = markers_for(strands)
+  for i, marker in found {
+    expect 2.0 <= marker.center.x <= 238.0 and 2.0 <= marker.center.y <= 158.0
+    expect strands[i].curve.distance_from(marker.center) < 25.0
+
+    // A marker's tip is 4 mm from its center, and a numeral of two digits is about 3 mm wide.
+    expect found[..i].all(other => other.center.distance(marker.center) > 5.5)
+  }
 }
