@@ -1,4 +1,6 @@
 // The numbered markers that tie each strand in the finished picture to its threading order.
+import math { pi, tau }
+import ./board
 import ./curve { Curve, Point }
 import ./plan { Planned }
 
@@ -7,9 +9,14 @@ pub data Marker { number: Int, center: Point, heading: F64 }
 
 // In millimeters. A marker that's any nearer to another could cover its numeral.
 const clearance = 6.0
+pub const radius = 2.4
+
+// Further than this many millimeters from its strand, a marker wouldn't be taken for that strand's.
+const farthest = 30
+const directions = 12
 
 pub fn markers_for(strands: [Planned]) -> List<Marker> {
-  // Each strand has the number that it has in the threading order, on its own curve.
+  // Each strand has the number that it has in the threading order, placed by its own curve.
   claim result.size == strands.size
   claim every i, marker in result {
     marker.number == i + 1 and identical(marker, place(i + 1, strands[i].curve, result[..i]))
@@ -20,14 +27,38 @@ pub fn markers_for(strands: [Planned]) -> List<Marker> {
   markers
 }
 
-// A marker goes just short of its strand's start, or if that's taken, a little way along.
+// A marker goes just short of its strand's start, or if that's taken, a little way along. If all of
+// the strand is taken, it goes in the nearest free place around the start.
 fn place(number: Int, curve: Curve, earlier: [Marker]) -> Marker {
-  for distance in 0..curve.length.to_int_clamped() {
+  for distance in 0..=curve.length.to_int_clamped() {
     marker = marker_at(number, curve, F64(distance))
-    if earlier.all(it => it.center.distance(marker.center) >= clearance) { return marker }
+    if marker.is_free(earlier) { return marker }
   }
 
-  marker_at(number, curve, 0.0)
+  home = marker_at(number, curve, 0.0)
+  for distance in 1..=farthest {
+    for turn in 0..directions {
+      marker = home.moved(F64(distance), pi + tau * F64(turn) / F64(directions))
+      if marker.is_free(earlier) { return marker }
+    }
+  }
+
+  home
+}
+
+fn Marker.is_free(self, others: [Marker]) -> Bool {
+  radius <= @center.x <= board.width - radius
+    and radius <= @center.y <= board.height - radius
+    and others.all(it => it.center.distance(@center) >= clearance)
+}
+
+// The angle is measured from the way that the marker points, which doesn't change.
+fn Marker.moved(self, distance: F64, angle: F64) -> Marker {
+  (across, down) = ((@heading + angle).cos(), (@heading + angle).sin())
+  Marker {
+    ..self,
+    center: Point { x: @center.x + distance * across, y: @center.y + distance * down },
+  }
 }
 
 fn marker_at(number: Int, curve: Curve, distance: F64) -> Marker {

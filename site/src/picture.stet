@@ -83,7 +83,7 @@ pub fn paint_finished(canvas: HTMLCanvasElement, pixels: F64, plan: Plan) {
 fn paint_marker(pen: CanvasRenderingContext2D, marker: Marker) {
   (x, y, heading) = (marker.center.x, marker.center.y, marker.heading)
   pen.begin_path()
-  pen.arc(x, y, 2.4, heading + 0.9, heading - 0.9)
+  pen.arc(x, y, markers.radius, heading + 0.9, heading - 0.9)
   pen.line_to(x + 4.0 * heading.cos(), y + 4.0 * heading.sin())
   pen.close_path()
   pen.fill_style = "#ffe6a8"
