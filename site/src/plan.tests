@@ -1,4 +1,4 @@
-import ./helpers { Letter, draw_with, jar_of, level_stroke, spelled }
+import ./helpers { Letter, draw_with, jar_of, level_stroke, scarce_jar_and_rule, spelled }
 
 fn strands(plan: Plan) -> List<Text> {
   plan.strands.map(planned => spelled(planned.slots().map(slot => slot.used)))
@@ -23,4 +23,29 @@ test "loose beads come out of the jar, after the strands have had theirs" {
   plan = Plan(design)
   expect plan.loose == [some(Letter.r.bead), none]
   expect (plan.spare.total(), plan.left.total()) == (1, 0)
+}
+
+test "a strand is said to be cut short just when more beads would make it longer" (
+  seed: Int,
+  length: u8,
+) {
+  var (plenty, rule) = scarce_jar_and_rule(seed)
+  for bead in plenty.beads() { plenty.set(bead, 999) }
+  var design = Design { jar: plenty }
+  for bead in rule.motif { design.place(bead) }
+  design.choose(rule)
+  design.draw(level_stroke(length / 2))
+  full = Plan(design).strands[0]
+  expect not full.is_cut_short()
+
+  // Each of these jars has just the beads for a strand of one reach.
+  for reach in 0..=full.strung.reach {
+    batch = centering.batch_for(rule, reach, plenty) else panic("there are plenty")
+    for bead in plenty.beads() { design.jar.set(bead, 999 - batch.left.amount(bead)) }
+    planned = Plan(design).strands[0]
+    expect planned.is_cut_short() == (planned.slots().size < full.slots().size)
+  }
+
+  design.jar = Jar()
+  expect Plan(design).strands[0].is_cut_short() == (full.slots().size > 0)
 }
