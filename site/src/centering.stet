@@ -59,6 +59,26 @@ pub fn batch_for(rule: Rule, reach: Size, jar: Jar) -> Batch? {
   }
 }
 
+// The beads of a strand that reaches this far, with the bead or the pair that its rule asks for next.
+pub fn with_one_more(rule: Rule, reach: Size, beads: [Bead]) -> List<Bead> {
+  match rule.manner {
+    :repeat => beads.list() + [next_repeated(rule.motif, reach)]
+    :grow(_) => beads.list() + [rule.bead_at(reach)]
+    :mirror(turn) => {
+      if beads.is_empty() and middle_of(rule, turn) is some(middle) { return [middle] }
+      next = rule.bead_at(rule.motif.size + reach)
+      [next] + beads.list() + [next]
+    }
+  }
+}
+
+// The ends take turns to gain a bead, so it's found by comparing the two lengths.
+fn next_repeated(motif: [Bead], count: Size) -> Bead {
+  (shorter, longer) = (centered_repeats(motif, count), centered_repeats(motif, count + 1))
+  motif.first_where(bead => longer.count(it => it == bead) > shorter.count(it => it == bead))
+    else panic("a longer strand has more of some bead")
+}
+
 // The whole repeats go in the middle, and the two ends share what's left over.
 fn centered_repeats(motif: [Bead], count: Size) -> List<Bead> {
   require motif.size > 0

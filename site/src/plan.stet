@@ -17,7 +17,7 @@ pub fn Planned.slots(self) -> [Slot] { @strung.batch.slots }
 
 pub fn Planned.substitutes(self) -> Int { @slots().count(slot => slot.is_substitute()) }
 
-pub fn Planned.is_cut_short(self) -> Bool { @strung.is_cut_short(@rule()) }
+pub fn Planned.is_cut_short(self) -> Bool { @strung.is_cut_short(@rule(), @curve) }
 
 // `spare` is what the strands leave in the jar, and `left` is what the loose beads leave of that.
 // A loose bead is none if the strands have since taken it.

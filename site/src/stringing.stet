@@ -1,6 +1,6 @@
 // Strings one strand: a stretch of its pattern, for as far as the curve and the jar allow.
 import ./bead { Bead, narrowest, widest }
-import ./centering { batch_for, follows, reach_of }
+import ./centering { batch_for, follows, reach_of, with_one_more }
 import ./curve { Curve }
 import ./fitting { Fit, fit_anywhere, fit_centered, holds_any_bead }
 import ./jar { Jar, serves_while_any_bead_lasts }
@@ -86,19 +86,17 @@ pub fn string(rule: Rule, curve: Curve, jar: Jar) -> Strung {
   best
 }
 
+// There are beads to spare, and the bare thread is longer than the widest. A mirror needs that much
+// at each end.
 fn Strung.could_take_more(self, rule: Rule) -> Bool {
-  @has_room(rule) and not has_run_out(@batch.left, rule)
+  bare = if rule.kind() == :mirror { min(@fit.before, @fit.after) } else { @fit.bare() }
+  bare > F64(widest) and not has_run_out(@batch.left, rule)
 }
 
 // Whether it's the jar that stops the strand from being any longer, rather than the curve.
-pub fn Strung.is_cut_short(self, rule: Rule) -> Bool {
-  @has_room(rule) and has_run_out(@batch.left, rule)
-}
-
-// The bare thread is longer than the widest bead. A mirror needs that much at each end.
-fn Strung.has_room(self, rule: Rule) -> Bool {
-  bare = if rule.kind() == :mirror { min(@fit.before, @fit.after) } else { @fit.bare() }
-  bare > F64(widest)
+pub fn Strung.is_cut_short(self, rule: Rule, curve: Curve) -> Bool {
+  has_run_out(@batch.left, rule)
+    and fit_for(rule, curve, with_one_more(rule, @reach, @batch.beads())) is not none
 }
 
 // A jar of odd beads has run out for a mirrored strand, though it isn't empty.

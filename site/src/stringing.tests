@@ -71,15 +71,15 @@ test "a thread too short for its first bead, or an empty jar, gives an empty str
 
 test "a strand is cut short only when the jar has nothing more to give it" {
   (rule, curve) = (Rule { motif: beads("r"), manner: :repeat }, straight(42.0))
-  expect string(rule, curve, jar_of([(:r, 5)])).is_cut_short(rule)
-  expect not string(rule, curve, jar_of([(:r, 10)])).is_cut_short(rule)
-  expect not string(rule, curve, plenty()).is_cut_short(rule)
+  expect string(rule, curve, jar_of([(:r, 5)])).is_cut_short(rule, curve)
+  expect not string(rule, curve, jar_of([(:r, 10)])).is_cut_short(rule, curve)
+  expect not string(rule, curve, plenty()).is_cut_short(rule, curve)
 }
 
 test "a strand that fills a bent thread with the jar's last beads isn't cut short" {
   rule = Rule { motif: beads("g"), manner: :mirror(:on_a_bead) }
-  expect not string(rule, lopsided(), jar_of([(:g, 15)])).is_cut_short(rule)
-  expect string(rule, lopsided(), jar_of([(:g, 13)])).is_cut_short(rule)
+  expect not string(rule, lopsided(), jar_of([(:g, 15)])).is_cut_short(rule, lopsided())
+  expect string(rule, lopsided(), jar_of([(:g, 13)])).is_cut_short(rule, lopsided())
 }
 
 type Few = List<Letter> where 1 <= it.size <= 4
