@@ -12,3 +12,10 @@ test "a second shape keeps clear of the first" {
     expect shape.stroke([ring]).all(dot => curve.distance_from(dot.point()) > 10.0)
   }
 }
+
+test "a sixth ring doesn't land on top of the first" {
+  var rings = List<Stroke>()
+  for _ in 0..5 { rings.push(Shape.ring.stroke(rings)) }
+  is_hidden = rings.has(Shape.ring.stroke(rings))
+  expect not is_hidden
+}
