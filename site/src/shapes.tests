@@ -19,3 +19,18 @@ test "a sixth ring doesn't land on top of the first" {
   is_hidden = rings.has(Shape.ring.stroke(rings))
   expect not is_hidden
 }
+
+test "of a dozen shapes, none hides as much as half of another" {
+  menu = [each(Shape.all), each(Shape.all)]
+  var strokes = List<Stroke>()
+  for i in 0..12 {
+    stroke = menu[i % menu.size].stroke(strokes)
+    curve = board.curve_of(stroke)
+    for earlier in strokes {
+      places = List.filled_by(20, at => earlier[at * earlier.size / 20].point())
+      expect places.count(place => curve.distance_from(place) < 2.0) < 10
+    }
+
+    strokes.push(stroke)
+  }
+}
