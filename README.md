@@ -85,6 +85,7 @@ start, the page opens on the sample. The look of a printout was only checked by 
 - **A strand's marker** is just short of its start. If another is there, it moves along its own strand,
   or failing that, up to 3 cm aside. Only if that's all taken too does it cover another.
   The markers are on the sheet, its printout and the saved picture.
+- **A ready-made shape** goes in whichever of 25 places has the most room along its outline.
 - **The board** is 24 by 16 cm, and a stroke stops at 5 m. Strands may cross. Beads come in 20 colors,
   from 2 to 12 mm, and the jar holds up to 9,999 of each.
 

@@ -45,16 +45,17 @@ pub fn clear_spot(strokes: [Stroke]) -> Dot {
     for y in [80, 60, 100, 40, 120, 20, 140] { middles.push(Point { x: F64(x), y: F64(y) }) }
   }
 
-  middle = first_clear(middles, strokes, 35.0)
+  middle = first_clear(middles, [Point { x: 0.0, y: 0.0 }], strokes, 35.0)
   Dot.near(Point { x: middle.x - 20.0, y: middle.y })
 }
 
-// Where a shape of this radius would be clear of the strokes. On an empty board, that's the middle.
-pub fn roomiest_center(strokes: [Stroke], radius: F64) -> Point {
+// Where a shape of this radius would have the most room along its outline, whose points are measured
+// from its center. On an empty board, that's the middle.
+pub fn roomiest_center(strokes: [Stroke], radius: F64, outline: [Point]) -> Point {
   inset = margin + radius
   var centers = List<Point>()
   for across in [0.5, 0.25, 0.75, 0.0, 1.0] {
-    for down in [0.5, 0.0, 1.0] {
+    for down in [0.5, 0.0, 1.0, 0.25, 0.75] {
       centers.push(Point {
         x: inset + across * (width - 2.0 * inset),
         y: inset + down * (height - 2.0 * inset),
@@ -62,12 +63,15 @@ pub fn roomiest_center(strokes: [Stroke], radius: F64) -> Point {
     }
   }
 
-  first_clear(centers, strokes, radius + 12.0)
+  first_clear(centers, outline, strokes, 12.0)
 }
 
-// The first point that has enough room around it, or else the one with the most.
-fn first_clear(points: [Point], strokes: [Stroke], enough: F64) -> Point {
-  points.min_by(point => -min(enough, clearance(point, strokes))) else panic("there are points")
+// The first center that has enough room around every point of the outline, or else the one with the
+// most.
+fn first_clear(centers: [Point], outline: [Point], strokes: [Stroke], enough: F64) -> Point {
+  centers.min_by(center => -outline.sum(offset => {
+    min(enough, clearance(Point { x: center.x + offset.x, y: center.y + offset.y }, strokes))
+  })) else panic("there are centers")
 }
 
 fn clearance(point: Point, strokes: [Stroke]) -> F64 {

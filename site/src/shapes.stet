@@ -41,13 +41,20 @@ pub table Shape | label: Str {
 // Every shape fits in a square that reaches this far from its center.
 const reach = 36.0
 
+// This many steps along a shape are enough to tell whether it has room.
+const rough_steps = 24
+
 // The shape, in the emptiest part of the board.
 pub fn Shape.stroke(self, others: [Stroke]) -> Stroke {
-  center = board.roomiest_center(others, reach)
-  trace(t => {
-    (x, y) = @outline(t)
-    Point { x: center.x + reach * x, y: center.y + reach * y }
-  })
+  origin = Point { x: 0.0, y: 0.0 }
+  outline = List.filled_by(rough_steps + 1, i => @point_at(F64(i) / F64(rough_steps), origin))
+  center = board.roomiest_center(others, reach, outline)
+  trace(t => @point_at(t, center))
+}
+
+fn Shape.point_at(self, t: F64, center: Point) -> Point {
+  (x, y) = @outline(t)
+  Point { x: center.x + reach * x, y: center.y + reach * y }
 }
 
 // Both coordinates are from -1 to 1. A closed shape opens at the top, so a mirror centers at its
