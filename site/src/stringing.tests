@@ -1,4 +1,5 @@
-import ./board
+import ./board { Dot }
+import ./curve { Point }
 import ./helpers {
   Letter, beads, jar_of, lopsided, scarce_jar_and_rule, spelled, straight, strokes_from,
 }
@@ -148,4 +149,21 @@ test "if a strand leaves room and beads to spare, no longer one would fit, howev
       expect attempt(rule, reach, curve, jar) is none
     }
   }
+}
+
+// How far any bead is from the mirror image of its partner, across the middle of the board.
+fn skew(fit: Fit) -> F64 {
+  var worst = 0.0
+  for i, center in fit.centers {
+    partner = fit.centers[fit.centers.size - 1 - i]
+    worst = max(worst, center.distance(Point { x: board.width - partner.x, y: partner.y }))
+  }
+
+  worst
+}
+
+test "a mirror that turns between two beads lies evenly on the heart" {
+  rule = Rule { motif: beads("gc"), manner: :mirror(:between_beads) }
+  fit = string(rule, board.curve_of(Shape.heart.stroke([])), plenty()).fit
+  expect fit.centers.size > 20 and skew(fit) < 0.1
 }
