@@ -167,3 +167,22 @@ test "a mirror that turns between two beads lies evenly on the heart" {
   fit = string(rule, board.curve_of(Shape.heart.stroke([])), plenty()).fit
   expect fit.centers.size > 20 and skew(fit) < 0.1
 }
+
+// How far each arm of a V spreads in its first 6 cm. At the least, they're 30 degrees apart.
+type Spread = Int where 160 <= it <= 1100
+type Corners = List<(u8, u8)> where it.size <= 4
+
+test "on any curve whose halves are mirror images, so are a mirrored strand's" (
+  seed: Int,
+  spread: Spread,
+  corners: Corners,
+) {
+  arm = [Dot { x: 1200 + spread, y: 900 }].list()
+    + corners.map(((x, y)) => Dot { x: 1400 + 3 * Int(x), y: 100 + 3 * Int(y) })
+  other_arm = arm.reversed().map(dot => Dot { x: 2400 - dot.x, y: dot.y })
+  curve = board.curve_of(other_arm + [Dot { x: 1200, y: 1500 }] + arm)
+  (jar, any_rule) = scarce_jar_and_rule(seed)
+  for manner in [Manner.mirror(:on_a_bead), :mirror(:between_beads)] {
+    expect skew(string(Rule { motif: any_rule.motif, manner }, curve, jar).fit) < 0.1
+  }
+}
