@@ -76,6 +76,8 @@ start, the page opens on the sample. The look of a printout was only checked by 
   has no middle, so it keeps its first bead first. Both ends share any bare thread, as evenly as the
   bends allow. If one half of a curve bends more, it holds fewer beads. A repeating or growing strand
   then slides along, but a mirror keeps its turn at the middle, and leaves the straighter end bare.
+- **On a symmetrical curve, a mirror's halves lie alike.** In a sharp tip, that leaves a little thread
+  bare beside the turn. If a pair would have to go 3 cm up a hairpin, one side gives way instead.
 - **Thread can stay bare** though the jar has beads, where the next bead can't get around a hairpin.
   Rarely, it's because one more bead would change the strand's substitutes to wider ones.
 - **A substitute** is the spare bead that's nearest in color and size, favoring one that isn't

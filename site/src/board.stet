@@ -49,8 +49,8 @@ pub fn clear_spot(strokes: [Stroke]) -> Dot {
   Dot.near(Point { x: middle.x - 20.0, y: middle.y })
 }
 
-// Where a shape of this radius would have the most room along its outline, whose points are measured
-// from its center. On an empty board, that's the middle.
+// Where a shape of this radius would have the most room along its outline, whose points are
+// measured from its center. On an empty board, that's the middle.
 pub fn roomiest_center(strokes: [Stroke], radius: F64, outline: [Point]) -> Point {
   inset = margin + radius
   var centers = List<Point>()

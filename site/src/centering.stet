@@ -59,7 +59,8 @@ pub fn batch_for(rule: Rule, reach: Size, jar: Jar) -> Batch? {
   }
 }
 
-// The beads of a strand that reaches this far, with the bead or the pair that its rule asks for next.
+// The beads of a strand that reaches this far, with the bead or the pair that its rule asks for
+// next.
 pub fn with_one_more(rule: Rule, reach: Size, beads: [Bead]) -> List<Bead> {
   match rule.manner {
     :repeat => beads.list() + [next_repeated(rule.motif, reach)]

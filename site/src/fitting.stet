@@ -6,6 +6,9 @@ import ./curve { Curve, Point }
 // In a hairpin, a bead can bump into one that's this many places away.
 const crowding = 4
 
+// A bend counts as a hairpin if a pair has to go this many millimeters up it to lie side by side.
+const hairpin = 30.0
+
 // Lengths that differ by less than this many millimeters count as equal.
 const tolerance = 0.01
 
@@ -33,6 +36,27 @@ pub fn fit_centered(curve: Curve, beads: [Bead]) -> Fit? {
   if beads.is_empty() { return Fit.empty(curve) }
   (middle, offset) = find_middle(beads)
   fit_around(curve, beads, middle, curve.length / 2.0 + offset)
+}
+
+// The same for beads that read alike from both ends, so that they lie alike on a symmetrical curve.
+// A hairpin has no room for a pair side by side, so there one side has to give way to the other.
+pub fn fit_mirrored(curve: Curve, beads: [Bead]) -> Fit? {
+  claim if result is some(fit) { fit.centers.size == beads.size }
+
+  if beads.is_empty() { return Fit.empty(curve) }
+  var start = beads.size / 2, seats = List<Seat>()
+  if beads.size % 2 == 1 {
+    seats.push(Seat { distance: curve.length / 2.0, radius: beads[start].radius() })
+  }
+
+  // Only the pairs near the turn can bump into each other.
+  while start > 0 and seats.size < crowding {
+    start -= 1
+    (left, right) = next_pair(curve, seats, beads[start]) else return fit_centered(curve, beads)
+    seats = [left] + seats + [right]
+  }
+
+  fit_outward(curve, beads, start, seats)
 }
 
 // If one half of the curve bends more than the other it holds fewer beads, and so some may fit from
@@ -72,11 +96,18 @@ fn Fit.lean(self) -> F64 { @after - @before }
 fn fit_around(curve: Curve, beads: [Bead], anchor: Size, distance: F64) -> Fit? {
   claim if result is some(fit) { fit.centers.size == beads.size }
 
-  var seats: List<Seat> = [Seat { distance, radius: beads[anchor].radius() }]
-  if not seats[0].is_on(curve) { return none }
-  for bead in beads[anchor + 1..] { seats.push(try next_seat(curve, seats, bead, 1.0)) }
+  fit_outward(curve, beads, anchor, [Seat { distance, radius: beads[anchor].radius() }])
+}
+
+// Some beads from `start` on have their seats already, and the others go on either side of them.
+fn fit_outward(curve: Curve, beads: [Bead], start: Size, seated: [Seat]) -> Fit? {
+  claim if result is some(fit) { fit.centers.size == beads.size }
+
+  if not seated.all(seat => seat.is_on(curve)) { return none }
+  var seats = seated.list()
+  for bead in beads[start + seated.size..] { seats.push(try next_seat(curve, seats, bead, 1.0)) }
   seats.reverse()
-  for bead in reverse beads[..anchor] { seats.push(try next_seat(curve, seats, bead, -1.0)) }
+  for bead in reverse beads[..start] { seats.push(try next_seat(curve, seats, bead, -1.0)) }
   seats.reverse()
 
   (first, last) = (seats[0], seats[seats.size - 1])
@@ -128,6 +159,25 @@ fn next_seat(curve: Curve, seats: [Seat], bead: Bead, direction: F64) -> Seat? {
     overlap = deepest_overlap(curve, seat, seats.last_items(crowding))
     if overlap < tolerance { return seat }
     seat.distance += direction * overlap
+  }
+
+  none
+}
+
+// Slides a pair away from the seats between them, until they're clear of those and of each other.
+// That may be off the curve. It returns none in a hairpin.
+fn next_pair(curve: Curve, seats: [Seat], bead: Bead) -> (Seat, Seat)? {
+  (middle, radius) = (curve.length / 2.0, bead.radius())
+  from = seats.first().map(seat => seat.distance - seat.radius) else middle
+  to = seats.last().map(seat => seat.distance + seat.radius) else middle
+  var left = Seat { distance: from - radius, radius }
+  var right = Seat { distance: to + radius, radius }
+  while from - left.distance < hairpin and right.distance - to < hairpin {
+    (back, on) = (deepest_overlap(curve, left, seats), deepest_overlap(curve, right, seats))
+    apart = deepest_overlap(curve, left, [right])
+    if max(apart, max(back, on)) < tolerance { return (left, right) }
+    left.distance -= max(back, apart / 2.0)
+    right.distance += max(on, apart / 2.0)
   }
 
   none

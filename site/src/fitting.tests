@@ -44,8 +44,9 @@ fn fits(curve: Curve, strand: [Bead]) -> List<Fit> {
   found + found.map(fit => fit.evened(curve, strand))
 }
 
-// Each bead is on the thread, overlaps none of its near neighbors, and touches one of them.
-fn expect_strung(curve: Curve, strand: [Bead], centers: [Point]) {
+// Each bead is on the thread, overlaps none of its near neighbors, and touches one of them. A bend
+// can part a few at a mirror's turn.
+fn expect_strung(curve: Curve, strand: [Bead], centers: [Point], loose_in_middle: Int = 0) {
   for i, center in centers {
     expect curve.distance_from(center) < 0.8
     var gaps = List<F64>()
@@ -55,7 +56,10 @@ fn expect_strung(curve: Curve, strand: [Bead], centers: [Point]) {
       }
     }
 
-    expect gaps.all(gap => gap > -0.02) and (gaps.is_empty() or gaps.any(gap => gap < 0.02))
+    expect gaps.all(gap => gap > -0.02)
+    if (2 * i + 1 - centers.size).abs() >= loose_in_middle {
+      expect gaps.is_empty() or gaps.any(gap => gap < 0.02)
+    }
   }
 }
 
@@ -68,16 +72,18 @@ test "beads stay on the thread, touch, and never overlap their near neighbors" (
   for fit in fits(curve, strand) { expect_strung(curve, strand, fit.centers) }
 }
 
-test "a fit tells the truth about its bare ends" (corners: List<(u8, u8)>, letters: List<Letter>) {
-  (curve, strand) = (curve_through(corners), letters.map(it => it.bead))
+fn expect_true_ends(curve: Curve, strand: [Bead], fit: Fit) {
   if strand.is_empty() { return }
   last = strand.size - 1
-  for fit in fits(curve, strand) {
-    expect fit.before > -0.02 and fit.after > -0.02
-    expect curve.at(fit.before + strand[0].radius()).distance(fit.centers[0]) < 0.001
-    expect curve.at(curve.length - fit.after - strand[last].radius()).distance(fit.centers[last])
-      < 0.001
-  }
+  expect fit.before > -0.02 and fit.after > -0.02
+  expect curve.at(fit.before + strand[0].radius()).distance(fit.centers[0]) < 0.001
+  expect curve.at(curve.length - fit.after - strand[last].radius()).distance(fit.centers[last])
+    < 0.001
+}
+
+test "a fit tells the truth about its bare ends" (corners: List<(u8, u8)>, letters: List<Letter>) {
+  (curve, strand) = (curve_through(corners), letters.map(it => it.bead))
+  for fit in fits(curve, strand) { expect_true_ends(curve, strand, fit) }
 }
 
 test "beads that fit from the middle or from the start are never refused" (
@@ -88,4 +94,22 @@ test "beads that fit from the middle or from the start are never refused" (
   most = fit_from_start(curve, strand).size
   expect fit_anywhere(curve, strand[..most]) is not none
   expect fit_centered(curve, strand) is none or fit_anywhere(curve, strand) is not none
+}
+
+test "a mirror's beads never overlap their near neighbors, and away from its turn they touch" (
+  corners: List<(u8, u8)>,
+  letters: List<Letter>,
+  middle: Letter?,
+) {
+  side = letters.map(it => it.bead)
+  strand = side.reversed() + [middle].filter_map(it => it?.bead) + side
+  curve = curve_through(corners)
+  fit = fit_mirrored(curve, strand) else return
+  expect_strung(curve, strand, fit.centers, loose_in_middle: 5)
+  expect_true_ends(curve, strand, fit)
+}
+
+test "a mirror on a thread that doubles back on itself is still strung" {
+  gold = beads("g".repeat(each(8, 9)))
+  expect fit_mirrored(curve_through([(100, 0), (0, 0)]), gold) is not none
 }

@@ -2,7 +2,7 @@
 import ./bead { Bead, narrowest, widest }
 import ./centering { batch_for, follows, reach_of, with_one_more }
 import ./curve { Curve }
-import ./fitting { Fit, fit_anywhere, fit_centered, holds_any_bead }
+import ./fitting { Fit, fit_anywhere, fit_mirrored, holds_any_bead }
 import ./jar { Jar, serves_while_any_bead_lasts }
 import ./rule { Rule, longest_run }
 import ./supply { Batch, accounts_for, is_paired, replaces_only_what_ran_out }
@@ -52,7 +52,7 @@ pub spec fn is_never_left_bare(strung: Strung, rule: Rule, curve: Curve) -> Bool
 spec fn is_too_long(rule: Rule, reach: Size, curve: Curve, jar: Jar) -> Bool {
   batch = batch_for(rule, reach, jar) else return true
   if rule.manner is :mirror(_) {
-    fit_centered(curve, batch.beads()) is none
+    fit_mirrored(curve, batch.beads()) is none
   } else {
     fit_anywhere(curve, batch.beads()) is none
   }
@@ -134,7 +134,7 @@ fn attempt(rule: Rule, reach: Size, curve: Curve, jar: Jar) -> Strung? {
 
 // A mirror has to turn at the middle of the curve, so its beads can't slide.
 fn fit_for(rule: Rule, curve: Curve, beads: [Bead]) -> Fit? {
-  if rule.kind() == :mirror { fit_centered(curve, beads) } else { fit_anywhere(curve, beads) }
+  if rule.kind() == :mirror { fit_mirrored(curve, beads) } else { fit_anywhere(curve, beads) }
 }
 
 fn Strung.evened(take self, rule: Rule, curve: Curve) -> Strung {
