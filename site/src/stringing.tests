@@ -186,3 +186,21 @@ test "on any curve whose halves are mirror images, so are a mirrored strand's" (
     expect skew(string(Rule { motif: any_rule.motif, manner }, curve, jar).fit) < 0.1
   }
 }
+
+// How deep any bead lies in any other, however far apart they are on the thread.
+fn worst_overlap(found: Strung) -> F64 {
+  (strand, centers) = (found.batch.beads(), found.fit.centers)
+  var worst = 0.0
+  for i, bead in strand {
+    for j in 0..i {
+      worst = max(worst, bead.radius() + strand[j].radius() - centers[i].distance(centers[j]))
+    }
+  }
+
+  worst
+}
+
+test "the beads at the two ends of the heart don't lie on top of each other" {
+  rule = Rule { motif: beads("r"), manner: :repeat }
+  expect worst_overlap(string(rule, board.curve_of(Shape.heart.stroke([])), plenty())) < 0.5
+}
