@@ -204,3 +204,11 @@ test "the beads at the two ends of the heart don't lie on top of each other" {
   rule = Rule { motif: beads("r"), manner: :repeat }
   expect worst_overlap(string(rule, board.curve_of(Shape.heart.stroke([])), plenty())) < 0.5
 }
+
+test "on a ready-made shape, no bead lies on any other" (seed: Int) {
+  var (jar, rule) = scarce_jar_and_rule(seed)
+  for bead in jar.beads() { jar.set(bead, 999) }
+  for shape in Shape.all {
+    expect worst_overlap(string(rule, board.curve_of(shape.stroke([])), jar)) < 0.5
+  }
+}
