@@ -65,16 +65,20 @@ fn Shape.outline(self, t: F64) -> (F64, F64) {
     :swag => (-(pi * t).cos(), 1.2 * (pi * t).sin() - 0.6)
     :wave => (2.0 * t - 1.0, 0.3 * (1.5 * angle).sin())
     :ring => (angle.sin(), -angle.cos())
-    :heart => {
-      rise = 13.0 * angle.cos()
-        - 5.0 * (2.0 * angle).cos()
-        - 2.0 * (3.0 * angle).cos()
-        - (4.0 * angle).cos()
-      (angle.sin().powi(3), -(rise + 2.5) / 16.0)
-    }
+    :heart => heart(notch_gap + (tau - 2.0 * notch_gap) * t)
     :spiral => {
       radius = 0.18 + 0.82 * t
       (radius * (2.5 * angle).sin(), radius * (2.5 * angle).cos())
     }
   }
+}
+
+// A whole heart's ends would run side by side, with no room for their beads, so each stops short by
+// this angle.
+const notch_gap = 0.42
+
+fn heart(angle: F64) -> (F64, F64) {
+  rise =
+    13.0 * angle.cos() - 5.0 * (2.0 * angle).cos() - 2.0 * (3.0 * angle).cos() - (4.0 * angle).cos()
+  (angle.sin().powi(3), -(rise + 2.5) / 16.0)
 }
