@@ -3,7 +3,8 @@ import ./bead { Bead }
 import ./jar { Jar }
 import ./rule { Rule, Turn }
 import ./supply {
-  Batch, accounts_for, is_paired, replaces_only_what_ran_out, supply, supply_mirrored,
+  Batch, accounts_for, is_paired, pairs_for_middle, replaces_only_what_ran_out, supply,
+  supply_mirrored,
 }
 
 // Each place on the strand asks for the bead that the rule has there, once it's centered.
@@ -44,11 +45,12 @@ pub fn batch_for(rule: Rule, reach: Size, jar: Jar) -> Batch? {
   claim if rule.manner is :mirror(_) and result is some(batch) { is_paired(batch.slots) }
   claim if result is some(batch) { replaces_only_what_ran_out(batch, rule.beads_at_a_time()) }
   claim if result is some(batch) { follows(rule, batch) }
+  claim if rule.manner == :mirror(:on_a_bead) and result is some(batch) { batch.slots.size > 0 }
   claim if result is some(batch) { reach_of(rule, batch.slots.size) == reach }
-  claim if result is none {
-    reach + (if rule.manner == :mirror(:on_a_bead) { 1 } else { 0 })
-      > jar.servings(rule.beads_at_a_time())
-  }
+
+  spec middle = if rule.manner == :mirror(:on_a_bead) { rule.motif.last() } else { none }
+  claim (result is none)
+    == (reach + pairs_for_middle(jar, middle) > jar.servings(rule.beads_at_a_time()))
 
   match rule.manner {
     :repeat => supply(jar, centered_repeats(rule.motif, reach), 1)

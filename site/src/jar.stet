@@ -44,6 +44,11 @@ pub fn Jar.take_out(edit self, bead: Bead, count: Size) -> Bool {
     @servings(count) == old @servings(count) - (if result { 1 } else { 0 })
   }
 
+  // Taking one bead only breaks a pair if there wasn't an odd one.
+  claim if result and count == 1 {
+    @servings(2) == old @servings(2) - (1 - old @amount(bead) % 2)
+  }
+
   amount = @amount(bead)
   if amount < count { return false }
   @amounts[bead] = amount - count

@@ -6,7 +6,7 @@ import ./curve { Curve, Point }
 import ./design { Design, Strand }
 import ./jar { Jar }
 import ./rule { Rule }
-import ./stringing { Strung, fills, is_never_left_bare, is_supplied }
+import ./stringing { Strung, fills, is_never_left_bare, is_supplied, keeps_its_middle }
 import ./supply { Slot, is_paired, replaces_only_what_ran_out }
 
 pub data Planned { strand: Strand, curve: Curve, strung: Strung }
@@ -56,6 +56,15 @@ pub fn Plan.new(design: Design) -> Plan {
 
   claim every planned in result.strands {
     is_never_left_bare(planned.strung, planned.rule(), planned.curve)
+  }
+
+  claim every i, planned in result.strands {
+    keeps_its_middle(
+      planned.strung,
+      planned.rule(),
+      planned.curve,
+      jar_before(result.strands, i, design.jar),
+    )
   }
 
   // Earlier strands get first pick: each takes its beads from what the one before it left.

@@ -39,6 +39,13 @@ pub spec fn fills(strung: Strung, rule: Rule, curve: Curve, jar: Jar) -> Bool {
   }
 }
 
+// A mirror's middle is a bead by itself, which is strung even if no pair can go beside it.
+pub spec fn keeps_its_middle(strung: Strung, rule: Rule, curve: Curve, jar: Jar) -> Bool {
+  rule.manner != :mirror(:on_a_bead)
+    or strung.batch.slots.size > 0
+    or is_too_long(rule, 0, curve, jar)
+}
+
 // A strand that could hold any one bead is only empty if the jar is. A mirror may need two, and
 // whether those fit is only tested.
 pub spec fn is_never_left_bare(strung: Strung, rule: Rule, curve: Curve) -> Bool {
@@ -66,6 +73,7 @@ pub fn string(rule: Rule, curve: Curve, jar: Jar) -> Strung {
   claim is_supplied(result, rule, jar)
   claim fills(result, rule, curve, jar)
   claim is_never_left_bare(result, rule, curve)
+  claim keeps_its_middle(result, rule, curve, jar)
 
   var best = search(rule, curve, jar).evened(rule, curve), misses = 0
   while misses < (if best.could_take_more(rule) { lookahead } else { 1 }) {
@@ -110,7 +118,7 @@ pub fn has_run_out(jar: Jar, rule: Rule) -> Bool {
 // before they can be measured. This tries a reach, and halves the range that's left. It can stop
 // short of a longer strand, so `string` looks further.
 fn search(rule: Rule, curve: Curve, jar: Jar) -> Strung {
-  claim is_supplied(result, rule, jar)
+  claim is_supplied(result, rule, jar) and keeps_its_middle(result, rule, curve, jar)
 
   var best = attempt(rule, 0, curve, jar)
     else Strung { reach: 0, batch: Batch { slots: [], left: jar }, fit: Fit.empty(curve) }
@@ -126,6 +134,10 @@ fn search(rule: Rule, curve: Curve, jar: Jar) -> Strung {
 fn attempt(rule: Rule, reach: Size, curve: Curve, jar: Jar) -> Strung? {
   claim (result is none) == is_too_long(rule, reach, curve, jar)
   claim if result is some(strung) { strung.reach == reach and is_supplied(strung, rule, jar) }
+  claim if rule.manner == :mirror(:on_a_bead) and result is some(strung) {
+    strung.batch.slots.size > 0
+  }
+
   claim if reach == 1 and must_take_one(rule, curve, jar) { result is not none }
 
   batch = try batch_for(rule, reach, jar)

@@ -113,16 +113,18 @@ pub fn set_aside(edit jar: Jar, wanted: [Bead], copies: Size) -> List<Bead?> {
   reserved
 }
 
+// A strand's middle costs the jar a pair, unless there's an odd bead of that kind.
+pub spec fn pairs_for_middle(jar: Jar, middle: Bead?) -> Int {
+  if middle is some(bead) and jar.amount(bead) % 2 == 0 { 1 } else { 0 }
+}
+
 // Supplies a strand that has `middle` in its center, and `outward` on each side of that. The real
 // beads stay near the center, and the substitutes go toward the ends.
 pub fn supply_mirrored(jar: Jar, middle: Bead?, outward: [Bead]) -> Batch? {
   claim if result is some(batch) { accounts_for(batch, jar, 1) and is_paired(batch.slots) }
   claim if result is some(batch) { replaces_only_what_ran_out(batch, 2) }
 
-  // The middle takes up at most one pair.
-  claim if result is none {
-    outward.size + (if middle is none { 0 } else { 1 }) > jar.servings(2)
-  }
+  claim (result is none) == (outward.size + pairs_for_middle(jar, middle) > jar.servings(2))
 
   // The middle bead is doubled only if the jar has none of it.
   spec center_size = if middle is some(bead) {
