@@ -53,8 +53,15 @@ pub fn Design.loose_row(self) -> Row? {
 // The selected strand's place in the list.
 pub fn Design.selected(self) -> Int? { @strands.find_where(strand => @focus == :strand(strand.id)) }
 
+// What a beader would least like to lose: her list of beads, and the strands that she has drawn.
+spec fn Design.has_work_of(self, before: Design) -> Bool {
+  identical(@jar, before.jar) and @strands == before.strands
+}
+
 // Adds to the loose beads, or starts a new row of them.
 pub fn Design.place(edit self, bead: Bead) {
+  claim @has_work_of(old self)
+
   spec row = old @loose_beads() + [bead]
   claim if row.size <= longest_run {
     @loose_beads() == row and @takes_first_offer()
@@ -72,6 +79,8 @@ pub fn Design.place(edit self, bead: Bead) {
 
 // Puts the last loose bead back in the jar.
 pub fn Design.take_back(edit self) {
+  claim @has_work_of(old self)
+
   spec row = old @loose_beads()
   claim if row.size > 0 { @loose_beads() == row[..row.size - 1] }
   claim if row.size > 1 { @takes_first_offer() }
@@ -87,7 +96,11 @@ spec fn Design.takes_first_offer(self) -> Bool {
     and pattern.is_shortest()
 }
 
-pub fn Design.restart_pattern(edit self) { (@pattern, @focus) = (none, :nothing) }
+pub fn Design.restart_pattern(edit self) {
+  claim @has_work_of(old self)
+
+  (@pattern, @focus) = (none, :nothing)
+}
 
 // The rule applies to the selected strand, and to the strokes that follow. One that doesn't explain
 // the start is ignored.
@@ -96,6 +109,11 @@ pub fn Design.choose(edit self, rule: Rule) {
     @pattern?.rule == rule and @pattern?.start == it.start
   } else {
     identical(self, old self)
+  }
+
+  claim identical(@jar, old @jar) and @strands.size == old @strands.size
+  claim every i, strand in old @strands {
+    @strands[i].stroke == strand.stroke and (@strands[i] == strand or @focus == :strand(strand.id))
   }
 
   start = @pattern?.start else return
@@ -107,6 +125,7 @@ pub fn Design.choose(edit self, rule: Rule) {
 
 // Turns a stroke into a strand, which takes up any loose beads, and selects it.
 pub fn Design.draw(edit self, stroke: Stroke) {
+  claim identical(@jar, old @jar) and (old @pattern is not none or identical(self, old self))
   claim if old @pattern is some(pattern) {
     @strands.last() is some(last)
       and last.pattern == pattern
@@ -122,22 +141,36 @@ pub fn Design.draw(edit self, stroke: Stroke) {
 
 // Selecting a strand also picks up its pattern, to draw more like it.
 pub fn Design.select(edit self, id: Int) {
+  claim @has_work_of(old self)
+
   strand = @strands.first_where(it => it.id == id) else return
   @pattern = strand.pattern
   @focus = :strand(id)
 }
 
 pub fn Design.deselect(edit self) {
+  claim @has_work_of(old self)
+
   if @focus is :strand(_) { @focus = :nothing }
 }
 
 // Puts every bead back in the jar.
-pub fn Design.clear(edit self) { self = Design { jar: @jar } }
+pub fn Design.clear(edit self) {
+  claim identical(@jar, old @jar)
+
+  self = Design { jar: @jar }
+}
 
 // The strands are strung again from the new jar. The current pattern's beads went with the old one.
-pub fn Design.replace_jar(edit self, take jar: Jar) { self = Design { jar, strands: @strands } }
+pub fn Design.replace_jar(edit self, take jar: Jar) {
+  claim @strands == old @strands
+
+  self = Design { jar, strands: @strands }
+}
 
 pub fn Design.unstring(edit self, id: Int) {
+  claim identical(@jar, old @jar) and @strands == (old @strands).filter(it => it.id != id)
+
   @strands.retain(strand => strand.id != id)
   if @focus == :strand(id) { @focus = :nothing }
 }

@@ -34,6 +34,12 @@ pub fn Plan.new(design: Design) -> Plan {
     on_strands(result.strands, bead) + result.spare.amount(bead) == design.jar.amount(bead)
   }
 
+  // Each bead that she has placed is counted as loose, unless the jar has none left for it.
+  claim result.loose.size == design.loose_beads().size
+  claim every i, bead in design.loose_beads() {
+    result.loose[i] == some(bead) or (result.loose[i] is none and result.left.amount(bead) == 0)
+  }
+
   // Substitutions on a mirrored strand always come in matching pairs.
   claim result.strands.map(planned => planned.strand) == design.strands
   claim every planned in result.strands {
