@@ -132,8 +132,20 @@ test "substitutes of any size fill a straight thread for as long as the jar last
     spare = jar.beads().filter(bead => batch.left.amount(bead) >= copies)
     bare = length - batch.beads().sum(bead => Int(bead.width))
     expect bare >= 0
-    expect spare.is_empty() or spare.any(bead => copies * bead.width > bare)
+
+    // A middle bead that's in the jar isn't replaced, even if it's too wide for the thread.
+    middle = rule.motif[0]
+    if manner == :mirror(:on_a_bead) and jar.amount(middle) > 0 and middle.width > length {
+      expect batch.slots.is_empty()
+    } else {
+      expect spare.is_empty() or spare.any(bead => copies * bead.width > bare)
+    }
   }
+}
+
+test "a middle bead that's too wide isn't replaced by a pair that would fit" {
+  expect strung("g", :mirror(:on_a_bead), 8.0, jar_of([(:g, 1), (:r, 2)])) == ""
+  expect strung("g", :mirror(:on_a_bead), 8.0, jar_of([(:r, 2)])) == "rr"
 }
 
 test "if a strand leaves room and beads to spare, no longer one would fit, however long" (
