@@ -21,7 +21,23 @@ It's written in Stet, whose pages are experimental, and has only been tried in C
 
 Tap a strand to see its substitutes, change its rule, draw more like it or unstring it. Ctrl+Z and
 Ctrl+Shift+Z undo and redo, Backspace takes back a bead or unstrings a strand, and Escape drops a
-stroke. The design is saved in your browser.
+stroke. The design is saved in your browser, but what can be undone isn't.
+
+## Questions for the owner
+
+- **Should Shake and "Empty the jar" ask first?** They replace a list that may have been typed by hand.
+  Undo brings it back, but not after a reload, or once another tab has saved, even just a selection.
+- **Should a design outlast a crash?** A browser that's killed can lose its last minute of saves.
+  Storage's `:unsent` area prevents that, but today's saves would have to be moved there.
+- **Should a mirror slide on a lopsided curve?** It keeps its turn at the middle, so the straighter end
+  is left bare, by several centimeters on a sharp scribble. Sliding would fill it, off center.
+- **May a strand's own beads overlap?** Each keeps clear of the four on either side of it, which can
+  leave a hairpin bare. Beads further apart can overlap where a stroke crosses or runs beside itself.
+  Keeping them all clear would leave more thread bare.
+- **Should a substitute be chosen to fit?** It's chosen by its looks, so one that's too wide can leave a
+  strand short, or a 2 cm mirror empty, though a less alike bead would fit.
+- **Is "grows" only about numbers?** Beads that get larger, as in 4, 6 and 8 mm, aren't seen as growing.
+- **Are five shapes enough for a keyboard?** It can't place or resize one, or draw a line of its own.
 
 ## The rules that it keeps
 
@@ -29,7 +45,7 @@ These are proved for every design. The proofs cover calls that return, and don't
 
 - **It never uses more of a bead than the jar holds.** The beads on strands, those lying loose and
   those left in the jar add up to just what the jar held. Each strand takes from what the earlier
-  ones left (`Plan.new`).
+  ones left, and a bead that's placed is counted unless there's none left for it (`Plan.new`).
 - **The shortest rule that explains your beads is offered first.** Each of the three kinds is offered
   once, by its shortest rule that explains them, in order of length (`offers`). Placing or taking back
   a bead chooses the first offer, and no pattern has a rule that doesn't explain its start (`Pattern`,
@@ -47,15 +63,22 @@ These are proved for every design. The proofs cover calls that return, and don't
   each end, for a mirror), none of the next 16 lengths can be strung either (`Plan.new`, `fills`).
   Whether beads fit, and how much thread is bare, are only tested, except that one bead is proved to
   fit on 12 mm or more. So there, a repeating or growing strand is only empty if the jar is.
+  A mirror that turns on a bead is only empty if its middle alone can't be strung.
 - **The threading order gives exactly a strand's beads, in order.** Its lines are numbered from the
   first bead to the last, and each threads just the beads that it's numbered for (`lines_for`). The
   beads to set out are those on the strands, each listed once with its true count (`needs`). The
   saved text spells out those beads and lines, under each strand's number (`as_text`), and that's
   the number of its marker (`markers_for`). The notes on length and substitutes are only tested.
+- **An edit loses no other work.** Placing beads, drawing, selecting, choosing a rule and unstringing
+  leave the jar and the other strands as they were. Clearing the board keeps the jar, and swapping
+  the jar keeps the strands (`Design`). Reordering, undoing and saving are only tested.
 
 These are only tested.
 
-- That beads lie on the curve, touch, and don't overlap their near neighbors, on generated curves.
+- That beads lie on the curve, touch, and don't overlap their near neighbors, on generated curves. A
+  mirror's beads needn't touch at its turn. On a ready-made shape, no two overlap by half a millimeter.
+- That a mirror lies evenly on a symmetrical curve, and that a strand says the jar ran out just when
+  more beads would make it longer.
 - That a strand fills its thread, with scarce jars of mixed sizes, on straight lines, the ready-made
   shapes and scribbles. Where it leaves room, a search of every length finds none longer.
 - The preview of a stroke that's still being drawn, and what the page draws, says, saves and exports.
@@ -63,7 +86,8 @@ These are only tested.
   and read the numerals from the finished picture's pixels.
 
 A saved design is checked when it's read. If a number is out of range, or a rule doesn't explain its
-start, the page opens on the sample. The look of a printout was only checked by eye.
+start, the page opens on the sample and says so. A test checks that a printout has the whole picture,
+and the rest of its look was only checked by eye.
 
 ## What the brief left open
 
