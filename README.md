@@ -70,15 +70,16 @@ These are proved for every design. The proofs cover calls that return, and don't
   saved text spells out those beads and lines, under each strand's number (`as_text`), and that's
   the number of its marker (`markers_for`). The notes on length and substitutes are only tested.
 - **An edit loses no other work.** Placing beads, drawing, selecting, choosing a rule and unstringing
-  leave the jar and the other strands as they were. Clearing the board keeps the jar, and swapping
-  the jar keeps the strands (`Design`). Reordering, undoing and saving are only tested.
+  leave the jar's list, and the other strands' strokes and rules, as they were. Clearing the board
+  keeps the jar, and swapping the jar keeps the strands (`Design`). Changing an amount, reordering,
+  undoing and saving are only tested.
 
 These are only tested.
 
 - That beads lie on the curve, touch, and don't overlap their near neighbors, on generated curves. A
   mirror's beads needn't touch at its turn. On a ready-made shape, no two overlap by half a millimeter.
-- That a mirror lies evenly on a symmetrical curve, and that a strand says the jar ran out just when
-  more beads would make it longer.
+- That a mirror lies evenly on a symmetrical curve, and that a straight strand says the jar ran out just
+  when more beads would make it longer.
 - That a strand fills its thread, with scarce jars of mixed sizes, on straight lines, the ready-made
   shapes and scribbles. Where it leaves room, a search of every length finds none longer.
 - The preview of a stroke that's still being drawn, and what the page draws, says, saves and exports.

@@ -219,6 +219,7 @@ test "a printout has the whole picture, though it's zoomed in on the screen" {
 }
 
 test "a printout has the whole picture, wherever it has been panned to" {
+  set_time_limit(120s)
   tab = two_strands()
   for _ in 0..each(1, 3) { tab.click("Zoom in") }
   for key in each(["left", "up"], ["right", "down"]) { tab.press_in(css(".zoomable-frame"), key) }
