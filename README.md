@@ -21,23 +21,8 @@ It's written in Stet, whose pages are experimental, and has only been tried in C
 
 Tap a strand to see its substitutes, change its rule, draw more like it or unstring it. Ctrl+Z and
 Ctrl+Shift+Z undo and redo, Backspace takes back a bead or unstrings a strand, and Escape drops a
-stroke. The design is saved in your browser, but what can be undone isn't.
-
-## Questions for the owner
-
-- **Should Shake and "Empty the jar" ask first?** They replace a list that may have been typed by hand.
-  Undo brings it back, but not after a reload, or once another tab has saved, even just a selection.
-- **Should a design outlast a crash?** A browser that's killed can lose its last minute of saves.
-  Storage's `:unsent` area prevents that, but today's saves would have to be moved there.
-- **Should a mirror slide on a lopsided curve?** It keeps its turn at the middle, so the straighter end
-  is left bare, by several centimeters on a sharp scribble. Sliding would fill it, off center.
-- **May a strand's own beads overlap?** Each keeps clear of the four on either side of it, which can
-  leave a hairpin bare. Beads further apart can overlap where a stroke crosses or runs beside itself.
-  Keeping them all clear would leave more thread bare.
-- **Should a substitute be chosen to fit?** It's chosen by its looks, so one that's too wide can leave a
-  strand short, or a 2 cm mirror empty, though a less alike bead would fit.
-- **Is "grows" only about numbers?** Beads that get larger, as in 4, 6 and 8 mm, aren't seen as growing.
-- **Are five shapes enough for a keyboard?** It can't place or resize one, or draw a line of its own.
+stroke. The design is saved in your browser, but what can be undone isn't. A browser that's killed may
+lose its last minute of saves.
 
 ## The rules that it keeps
 
@@ -90,29 +75,40 @@ A saved design is checked when it's read. If a number is out of range, or a rule
 start, the page opens on the sample and says so. A test checks that a printout has the whole picture,
 and the rest of its look was only checked by eye.
 
-## What the brief left open
+## Other rules and limits
 
 - **A rule's length** is the number of beads that it names: its motif, and any that it adds in each
   round. In a tie, repeating comes before mirroring, and mirroring before growing.
 - **A start** has up to 16 beads. A mirror turns on a bead or between two. In a growing rule, some of
   the motif's first eight beads each gain the same one, two or three copies in every round.
+- **"Grows"** is about how many beads there are, and not their size, so 4, 6 and 8 mm in a row don't
+  grow. The offer names what grows by its color, in the motif's order. Where the motif has that color
+  in more than one size, it gives the size too, and counts each size apart.
 - **Centering** happens when you let go, so your first bead may slide along. A mirror turns at the
   middle of the curve. Whole repeats sit in the middle, and the ends share the rest. A growing pattern
   has no middle, so it keeps its first bead first. Both ends share any bare thread, as evenly as the
   bends allow. If one half of a curve bends more, it holds fewer beads. A repeating or growing strand
-  then slides along, but a mirror keeps its turn at the middle, and leaves the straighter end bare.
+  then slides along.
+- **A mirror doesn't slide.** Its turn stays at the curve's middle, where a necklace's center bead
+  hangs. So on a lopsided curve, it leaves the straighter end bare.
 - **On a symmetrical curve, a mirror's halves lie alike.** In a sharp tip, that leaves a little thread
   bare beside the turn. If a pair would have to go 3 cm up a hairpin, one side gives way instead.
 - **Thread can stay bare** though the jar has beads, where the next bead can't get around a hairpin.
   Rarely, it's because one more bead would change the strand's substitutes to wider ones.
+- **A bead keeps clear of the four on either side of it.** Beads five or more apart may overlap where a
+  stroke crosses or runs beside itself.
 - **A substitute** is the spare bead that's nearest in color and size, favoring one that isn't
-  already on the strand. If a mirror's middle bead has run out, a pair takes its place.
+  already on the strand. It's chosen by its looks, even if that leaves a strand short. If a mirror's
+  middle bead has run out, a pair takes its place.
 - **Earlier strands get first pick** of the jar. Changing the jar or their order strings them all
   again, and a strand that the jar can't fill is left short.
 - **A strand's marker** is just short of its start. If another is there, it moves along its own strand,
   or failing that, up to 3 cm aside. Only if that's all taken too does it cover another.
-  The markers are on the sheet, its printout and the saved picture.
-- **A ready-made shape** goes in whichever of 25 places has the most room along its outline.
+- **"Show numbers"** puts the markers on the finished picture, its printout and the saved picture, or
+  takes them off all three, along with their caption. It's ticked whenever the page loads, and keeps its
+  state between the two screens. It's no part of the design, and isn't a step to undo.
+- **A ready-made shape** goes in whichever of 25 places has the most room along its outline. The five
+  shapes are all that a keyboard can draw, and it can't place or resize them.
 - **The board** is 24 by 16 cm, and a stroke stops at 5 m. Strands may cross. Beads come in 20 colors,
   from 2 to 12 mm, and the jar holds up to 9,999 of each.
 
