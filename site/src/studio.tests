@@ -119,3 +119,50 @@ test "a saved strand is read back, unless its rule doesn't explain its start" {
     expect strand_count(tab) == expected
   }
 }
+
+// Beaders have designs like this one in their browsers, so leave its text as it is.
+const early_design = `{"jar":{"amounts":[[RUBY,9],[PEARL,12],[{"color":"fuchsia","width":4},4]]},`
+  + `"strands":[{"id":1,"pattern":{"start":[RUBY,PEARL,RUBY,PEARL,PEARL],`
+  + `"rule":{"motif":[RUBY,PEARL],"manner":{"grow":{"marks":2,"step":1}}}},`
+  + `"stroke":[{"x":100,"y":200},{"x":510,"y":200}]},`
+  + `{"id":2,"pattern":{"start":[RUBY,PEARL],`
+  + `"rule":{"motif":[RUBY,PEARL],"manner":{"mirror":"on_a_bead"}}},`
+  + `"stroke":[{"x":100,"y":600},{"x":250,"y":700},{"x":400,"y":600}]},`
+  + `{"id":3,"pattern":{"start":[RUBY],"rule":{"motif":[RUBY],"manner":"repeat"}},`
+  + `"stroke":[{"x":100,"y":900},{"x":510,"y":900}]}],`
+  + `"pattern":{"start":[RUBY],"rule":{"motif":[RUBY],"manner":"repeat"}},"focus":{"strand":3}}`
+
+test "a design that an earlier version saved gives the same strands and threading order" {
+  tab = open_with([])
+  text = early_design
+    .replace("RUBY", `{"color":"ruby","width":4}`)
+    .replace("PEARL", `{"color":"pearl","width":4}`)
+  tab.store(:local, "design", text)
+  tab.reload()
+  tab.click("Threading order")
+  tab.click("Save order")
+  expect tab.downloads()[0].text() == """
+    From the Bead Jar: threading order
+
+    Beads to set out
+      9 × Ruby 4 mm
+      4 × Fuchsia 4 mm
+      12 × Pearl 4 mm
+
+    Strand 1
+    Grows, with 10 beads along 4.1 cm. Cut 25 cm of thread.
+      1–5: 1 × Ruby 4 mm, 1 × Pearl 4 mm, 1 × Ruby 4 mm, 2 × Pearl 4 mm
+      6–10: 1 × Ruby 4 mm, 3 × Pearl 4 mm, 1 × Ruby 4 mm
+
+    Strand 2
+    Mirrors, with 7 beads along 3.5 cm. Cut 24 cm of thread.
+      1–6: 3 times: 1 × Ruby 4 mm, 1 × Pearl 4 mm
+      7: 1 × Ruby 4 mm
+
+    Strand 3
+    Repeats, with 8 beads along 4.1 cm. Cut 25 cm of thread.
+    Substitutes: 4 × Fuchsia 4 mm for Ruby 4 mm, 3 × Pearl 4 mm for Ruby 4 mm. The jar ran out before the thread was full.
+      1–8: 1 × Ruby 4 mm, 4 × Fuchsia 4 mm (for Ruby 4 mm), 3 × Pearl 4 mm (for Ruby 4 mm)
+
+    """
+}
