@@ -3,7 +3,7 @@ import json { Json }
 import ./bead { Bead }
 import ./board { Dot, Row, Stroke }
 import ./inference
-import ./jar { Jar }
+import ./jar { Amount, Jar }
 import ./rule { Beads, Rule, longest_run }
 
 // The beads that were placed by hand, and the rule that continues them.
@@ -33,6 +33,8 @@ pub type Focus = nothing | loose(Dot) | strand(Int)
 // `pattern` is what the next stroke will continue. Earlier strands get first pick of the jar.
 pub data Design {
   jar: Jar,
+  // Whether she has worked on the jar's list. A saved design that doesn't say is taken to be hers.
+  is_list_own: Bool = true,
   strands: List<Strand> = [],
   pattern: Pattern? = none,
   focus: Focus = :nothing,
@@ -53,9 +55,20 @@ pub fn Design.loose_row(self) -> Row? {
 // The selected strand's place in the list.
 pub fn Design.selected(self) -> Int? { @strands.find_where(strand => @focus == :strand(strand.id)) }
 
+// Whether replacing the jar would lose a list that she has worked on.
+pub fn Design.has_own_list(self) -> Bool {
+  claim result == (@is_list_own and any bead: Bead { @jar.lists(bead) })
+
+  @is_list_own and not @jar.beads().is_empty()
+}
+
+spec fn Design.has_list_of(self, before: Design) -> Bool {
+  identical(@jar, before.jar) and @is_list_own == before.is_list_own
+}
+
 // What a beader would least like to lose: her list of beads, and the strands that she has drawn.
 spec fn Design.has_work_of(self, before: Design) -> Bool {
-  identical(@jar, before.jar) and @strands == before.strands
+  @has_list_of(before) and @strands == before.strands
 }
 
 // Adds to the loose beads, or starts a new row of them.
@@ -111,7 +124,7 @@ pub fn Design.choose(edit self, rule: Rule) {
     identical(self, old self)
   }
 
-  claim identical(@jar, old @jar) and @strands.size == old @strands.size
+  claim @has_list_of(old self) and @strands.size == old @strands.size
   claim every i, strand in old @strands {
     @strands[i].stroke == strand.stroke and (@strands[i] == strand or @focus == :strand(strand.id))
   }
@@ -125,7 +138,7 @@ pub fn Design.choose(edit self, rule: Rule) {
 
 // Turns a stroke into a strand, which takes up any loose beads, and selects it.
 pub fn Design.draw(edit self, stroke: Stroke) {
-  claim identical(@jar, old @jar) and (old @pattern is not none or identical(self, old self))
+  claim @has_list_of(old self) and (old @pattern is not none or identical(self, old self))
   claim if old @pattern is some(pattern) {
     @strands.last() is some(last)
       and last.pattern == pattern
@@ -156,20 +169,52 @@ pub fn Design.deselect(edit self) {
 
 // Puts every bead back in the jar.
 pub fn Design.clear(edit self) {
-  claim identical(@jar, old @jar)
+  claim @has_list_of(old self)
 
-  self = Design { jar: @jar }
+  self = Design { jar: @jar, is_list_own: @is_list_own }
+}
+
+// Adding a bead or changing an amount makes the list hers. Typing the same amount again doesn't.
+pub fn Design.set_amount(edit self, bead: Bead, amount: Amount) {
+  claim @jar.lists(bead) and @jar.amount(bead) == amount and @differs_only_in(bead, old self)
+  claim if old @jar.lists(bead) and old @jar.amount(bead) == amount {
+    identical(self, old self)
+  } else {
+    @has_own_list()
+  }
+
+  if @jar.lists(bead) and @jar.amount(bead) == amount { return }
+  @jar.set(bead, amount)
+  @is_list_own = true
+}
+
+pub fn Design.unlist(edit self, bead: Bead) {
+  claim not @jar.lists(bead) and @differs_only_in(bead, old self)
+  claim if old @jar.lists(bead) { @is_list_own } else { identical(self, old self) }
+
+  if not @jar.lists(bead) { return }
+  @jar.unlist(bead)
+  @is_list_own = true
+}
+
+spec fn Design.differs_only_in(self, bead: Bead, before: Design) -> Bool {
+  @strands == before.strands and every other: Bead {
+    if other != bead {
+      @jar.lists(other) == before.jar.lists(other)
+        and @jar.amount(other) == before.jar.amount(other)
+    }
+  }
 }
 
 // The strands are strung again from the new jar. The current pattern's beads went with the old one.
 pub fn Design.replace_jar(edit self, take jar: Jar) {
-  claim @strands == old @strands
+  claim @strands == old @strands and not @has_own_list()
 
-  self = Design { jar, strands: @strands }
+  self = Design { jar, is_list_own: false, strands: @strands }
 }
 
 pub fn Design.unstring(edit self, id: Int) {
-  claim identical(@jar, old @jar) and @strands == (old @strands).filter(it => it.id != id)
+  claim @has_list_of(old self) and @strands == (old @strands).filter(it => it.id != id)
 
   @strands.retain(strand => strand.id != id)
   if @focus == :strand(id) { @focus = :nothing }

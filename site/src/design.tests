@@ -1,4 +1,4 @@
-import ./helpers { Letter, beads, draw_with, level_stroke, spelled }
+import ./helpers { Letter, beads, draw_with, jar_of, level_stroke, spelled }
 
 fn kinds(design: Design) -> List<Text> { design.strands.map(it => "{it.pattern.rule.kind().name}") }
 
@@ -42,4 +42,30 @@ test "choosing a rule changes only the selected strand, and those drawn afterwar
 test "a row of loose beads stays on the board" {
   row = board.row_at(Dot { x: 2300, y: 500 }, beads("g".repeat(16)))
   expect row.from.x == 61.0 and row.to.x == 221.0
+}
+
+test "a list is hers once she has added a bead, changed an amount or removed a bead" {
+  var design = Design { jar: Jar() }
+  design.replace_jar(jar_of([(:r, 5), (:p, 0)]))
+  design.set_amount(Letter.r.bead, 5)
+  design.unlist(Letter.c.bead)
+  design.clear()
+  expect not design.has_own_list()
+
+  match each("add", "change", "remove") {
+    "add" => design.set_amount(Letter.c.bead, 0)
+    "change" => design.set_amount(Letter.r.bead, 6)
+    else => design.unlist(Letter.r.bead)
+  }
+
+  design.clear()
+  expect design.has_own_list()
+}
+
+test "a saved list is hers unless the design says otherwise, or it lists nothing" {
+  listed = `"jar":{"amounts":[[{"color":"ruby","width":4},0]]}`
+  expect json.decode<Design>("\{{listed}}").has_own_list()
+  expect not json.decode<Design>(`{"jar":{"amounts":[]}}`).has_own_list()
+  shaken = Design { jar: jar_of([(:r, 5)]), is_list_own: false }
+  expect json.decode<Design>(json.encode(shaken)) == shaken
 }

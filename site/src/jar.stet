@@ -16,6 +16,8 @@ pub fn Jar.new() -> Jar { Jar {} }
 
 pub fn Jar.amount(self, bead: Bead) -> Amount { @amounts.get(bead) else 0 }
 
+pub fn Jar.lists(self, bead: Bead) -> Bool { @amounts.has(bead) }
+
 pub fn Jar.total(self) -> Int { @amounts.values().sum(amount => Int(amount)) }
 
 // How many times `copies` beads of one kind could be taken out.

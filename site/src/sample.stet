@@ -20,7 +20,7 @@ const rose = Bead { color: :rose, width: 4 }
 const pearl = Bead { color: :pearl, width: 4 }
 
 pub fn design() -> Design {
-  var design = Design { jar: sample_jar() }
+  var design = Design { jar: sample_jar(), is_list_own: false }
   add_bell(edit design)
   add_tentacles(edit design)
   for bead in [turquoise, gold, cobalt, emerald, cobalt] { design.place(bead) }

@@ -121,9 +121,9 @@ pub fn unstring_selected() {
 
 pub fn clear_board() { change(it => it.clear()) }
 
-pub fn set_amount(bead: Bead, amount: Amount) { change(it => it.jar.set(bead, amount)) }
+pub fn set_amount(bead: Bead, amount: Amount) { change(it => it.set_amount(bead, amount)) }
 
-pub fn unlist(bead: Bead) { change(it => it.jar.unlist(bead)) }
+pub fn unlist(bead: Bead) { change(it => it.unlist(bead)) }
 
 pub fn empty_jar() { change(it => it.replace_jar(Jar())) }
 
