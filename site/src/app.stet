@@ -1,8 +1,10 @@
 import icons { Icon }
+import widgets/dialog
 import widgets/menus
 import widgets/tabs
 import widgets/toasts
 import widgets/tooltips
+import ./design { Design }
 import ./shapes { Shape }
 import ./studio
 import ./sheet { Sheet }
@@ -11,6 +13,11 @@ import ./commands { CommandButton }
 import ./easel { Easel }
 import ./jar_panel { JarPanel }
 import ./pattern_panel { PatternPanel }
+
+// A list that's the beader's own is only replaced once she has agreed.
+claim before Design.replace_jar(design, _) {
+  not design.has_own_list() or dialog.confirm returned true
+}
 
 table Screen | label: Str {
   design     | "Design"

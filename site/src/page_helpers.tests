@@ -79,3 +79,6 @@ fn color_name(pixel: TestColor, among: [Color]) -> Text {
 }
 
 pub fn status(tab: BrowserTab) -> Text { tab.texts(css("#status")).join("") }
+
+// What the open question says would be lost. It's empty if nothing is being asked.
+pub fn question(tab: BrowserTab) -> Text { tab.texts(css("dialog.confirm p")).join(" ") }

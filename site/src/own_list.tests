@@ -1,0 +1,152 @@
+// Takes the page through generated steps, beside a plain model of whose list is in the jar.
+import json
+import test_tabs { BrowserTab, css }
+import ./design { Design }
+import ./helpers { Letter }
+import ./page_helpers { open_with, question }
+
+with test_tabs
+
+type Answer = keep | escape | go_ahead
+
+// When another tab types an amount, which this one doesn't hear of.
+type OtherTab = idle | before_the_click | during_the_question
+
+type Step =
+  | add
+  | remove
+  | clear_board
+  | undo
+  | redo
+  | reload
+  | shake(Answer, OtherTab)
+  | empty(Answer, OtherTab)
+
+data Listed { amounts: Map<Text, Int> = Map(), is_own: Bool = false }
+
+data Model { now: Listed = Listed {}, past: List<Listed> = [], future: List<Listed> = [] }
+
+fn Model.record(edit self, take next: Listed) { self = Model { now: next, past: @past + [@now] } }
+
+fn saved(tab: BrowserTab) -> Design { json.decode<Design>(tab.stored(:local, "design") else "") }
+
+fn amounts_in(tab: BrowserTab) -> Map<Text, Int> {
+  jar = saved(tab).jar
+  Map.of(jar.beads(), bead => (bead.name(), Int(jar.amount(bead))))
+}
+
+fn type_elsewhere(tab: BrowserTab, edit model: Model) {
+  var design = saved(tab), amounts = model.now.amounts
+  amounts.get_or_insert("Ruby 4 mm", 0) += 7
+  design.set_amount(Letter.r.bead, amounts.get("Ruby 4 mm") else 0)
+  tab.store(:local, "design", json.encode(design), is_heard: false)
+  model = Model { now: Listed { amounts, is_own: true } }
+}
+
+fn expect_question(tab: BrowserTab, model: Model) {
+  size = model.now.amounts.size
+  kinds = if size == 1 { "1 kind" } else { "{size} kinds" }
+  expect question(tab) == "You'd lose the {kinds} of bead in your list."
+}
+
+// Clicks a button that replaces the list, and returns whether it should have gone ahead.
+fn try_replacing(
+  tab: BrowserTab,
+  edit model: Model,
+  button: Str,
+  accept: Str,
+  answer: Answer,
+  other: OtherTab,
+) -> Bool {
+  if other == :before_the_click { type_elsewhere(tab, edit model) }
+  tab.click(button)
+  if not model.now.is_own or model.now.amounts.is_empty() { return true }
+  expect_question(tab, model)
+
+  // What she agreed to lose isn't what's there now.
+  if other == :during_the_question {
+    type_elsewhere(tab, edit model)
+    tab.click(accept)
+    expect_question(tab, model)
+  }
+
+  match answer {
+    :keep => tab.click("Keep my list")
+    :escape => tab.press("escape")
+    :go_ahead => tab.click(accept)
+  }
+
+  answer == :go_ahead
+}
+
+fn take_step(tab: BrowserTab, edit model: Model, step: Step) {
+  var amounts = model.now.amounts
+  match step {
+    :add => {
+      for button in ["List my beads", "Add Ruby 4 mm", "Done"] { tab.click(button) }
+      amounts.get_or_insert("Ruby 4 mm", 0) += 50
+      model.record(Listed { amounts, is_own: true })
+    }
+    :remove => {
+      name = copy amounts.keys().first() else return
+      for button in ["List my beads", "Remove {name}", "Done"] { tab.click(button) }
+      amounts.swap_remove(name)
+      model.record(Listed { amounts, is_own: true })
+    }
+    :clear_board => {
+      name = copy amounts.keys().first() else return
+      for button in ["Place {name}", "Clear board"] {
+        tab.click(button)
+        model.record(model.now)
+      }
+    }
+    :undo => {
+      earlier = model.past.pop() else return
+      tab.click("Undo")
+      model.future.push(replace(edit model.now, earlier))
+    }
+    :redo => {
+      later = model.future.pop() else return
+      tab.click("Redo")
+      model.past.push(replace(edit model.now, later))
+    }
+    :reload => {
+      tab.reload()
+      model = Model { now: model.now }
+    }
+    :shake(answer, other) => if try_replacing(
+      tab,
+      edit model,
+      "Shake",
+      "Replace it",
+      answer,
+      other,
+    ) {
+      expect amounts_in(tab).size == 12 and amounts_in(tab) != model.now.amounts
+      model.record(Listed { amounts: amounts_in(tab) })
+    }
+    :empty(answer, other) => {
+      if amounts.is_empty() { return }
+      tab.click("List my beads")
+      if try_replacing(tab, edit model, "Empty the jar", "Empty it", answer, other) {
+        model.record(Listed {})
+      }
+
+      tab.click("Done")
+    }
+  }
+}
+
+test "a list is only replaced unasked if it isn't hers, and is kept unless she agrees" (
+  steps: [Step; 10],
+) {
+  set_time_limit(120s)
+  tab = open_with([])
+  var model = Model {}
+  for step in steps {
+    take_step(tab, edit model, step)
+    expect question(tab) == "" and amounts_in(tab) == model.now.amounts
+    expect tab.is_disabled("Undo") == model.past.is_empty()
+    expect tab.is_disabled("Redo") == model.future.is_empty()
+  }
+}
