@@ -14,9 +14,9 @@ import ./easel { Easel }
 import ./jar_panel { JarPanel }
 import ./pattern_panel { PatternPanel }
 
-// A list that's the beader's own is only replaced once she has agreed.
+// A list that's the beader's own is only replaced once she has agreed to lose that very list.
 claim before Design.replace_jar(design, _) {
-  not design.has_own_list() or dialog.confirm returned true
+  not design.has_own_list() or any studio.agrees_to_lose(list) returned true { list == design.jar }
 }
 
 table Screen | label: Str {
@@ -51,6 +51,7 @@ view Page() {
         if @screen == :design { <Workbench/> } else { <Sheet/> }
       </tabs.Panel>
     </main>
+    <dialog.ConfirmDialog/>
     <toasts.ToastList/>
     <tooltips.Tooltips/>
   </div>

@@ -50,6 +50,7 @@ test "lowering an amount restrings the picture with substitutes, and removing a 
   tab.click("Remove Ruby 4 mm")
   expect tab.texts(css("tbody .used")) == ["5"]
   tab.click("Empty the jar")
+  tab.click("Empty it")
   tab.click("Done")
   expect tab.texts(css("#jar-total")) == ["0 beads left of 0"] and tab.count(css(".tile")) == 0
 }
@@ -58,6 +59,7 @@ test "shaking swaps the jar for an assortment, and can be undone" {
   tab = open_with([(:r, 30)])
   pick(tab, "r")
   tab.click("Shake")
+  tab.click("Replace it")
   expect tab.count(css(".tile")) == 12 and offers(tab).is_empty()
   tab.click("Undo")
   expect tab.count(css(".tile")) == 1 and left(tab, "Ruby 4 mm") == "29"

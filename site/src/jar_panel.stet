@@ -29,16 +29,21 @@ pub view JarPanel() {
 }
 
 view JarBar(on.edit) {
-  // The jar rattles for as long as this runs.
   action shake() {
+    skip if running
+
+    if await studio.shake_jar() { rattle() }
+  }
+
+  // The jar rattles for as long as this runs.
+  action rattle() {
     restart if running
 
-    studio.shake_jar()
     await sleep(500ms)
   }
 
   <div class="jar-bar">
-    <div class="jar" class.rattling={shake.running}><JarPicture/></div>
+    <div class="jar" class.rattling={rattle.running}><JarPicture/></div>
     <p id="jar-total">
       <strong>{wording.beads_text(studio.plan.left.total())}</strong>
       " left of {studio.design.jar.total().with_commas()}"

@@ -1,5 +1,6 @@
 // Takes the page through generated steps, beside a plain model of whose list is in the jar.
 import json
+import random
 import test_tabs { BrowserTab, css }
 import ./design { Design }
 import ./helpers { Letter }
@@ -137,13 +138,26 @@ fn take_step(tab: BrowserTab, edit model: Model, step: Step) {
   }
 }
 
-test "a list is only replaced unasked if it isn't hers, and is kept unless she agrees" (
-  steps: [Step; 10],
-) {
+// Every way of asking and answering, in any order, each after up to two other steps.
+fn steps_from(seed: Int) -> List<Step> {
+  var rng = random.new(seed), replacing = List<Step>(), steps = List<Step>()
+  for answer in Answer.all {
+    for other in OtherTab.all {
+      replacing.extend([:shake(answer, other), :empty(answer, other)])
+    }
+  }
+
+  rng.shuffle(edit replacing)
+  others: List<Step> = [:add, :remove, :clear_board, :undo, :undo, :redo, :reload]
+  for step in replacing { steps.extend(rng.sample(others, rng.below(3)) + [step]) }
+  steps
+}
+
+test "a list is only replaced unasked if it isn't hers, and is kept unless she agrees" {
   set_time_limit(120s)
   tab = open_with([])
   var model = Model {}
-  for step in steps {
+  for step in steps_from(each(1..=6)) {
     take_step(tab, edit model, step)
     expect question(tab) == "" and amounts_in(tab) == model.now.amounts
     expect tab.is_disabled("Undo") == model.past.is_empty()

@@ -2,6 +2,7 @@
 import storage
 import extra/sortable
 import extra/undo
+import widgets/dialog
 import widgets/toasts
 import ./bead { Bead }
 import ./board { Dot, Stroke }
@@ -43,6 +44,10 @@ fn newest_design() -> Design {
 fn change(make_change: fn(edit Design)) {
   var next = newest_design()
   make_change(edit next)
+  save_step(next)
+}
+
+fn save_step(next: Design) {
   if next == @design { return }
   @history.record(@design)
   @saved.set(next)
@@ -125,11 +130,43 @@ pub fn set_amount(bead: Bead, amount: Amount) { change(it => it.set_amount(bead,
 
 pub fn unlist(bead: Bead) { change(it => it.unlist(bead)) }
 
-pub fn empty_jar() { change(it => it.replace_jar(Jar())) }
+pub action empty_jar() {
+  skip if running
 
-pub fn shake_jar() {
+  _ = await replace_jar(Jar(), "Empty the jar?", "Empty it")
+}
+
+// Returns false if she chose to keep her list.
+pub fn shake_jar() -> Bool {
   shaken = jar.shake(Random.below(1_000_000_000))
-  change(it => it.replace_jar(shaken))
+  await replace_jar(shaken, "Replace your list with an assortment?", "Replace it")
+}
+
+fn replace_jar(replacement: Jar, title: Str, accept: Str) -> Bool {
+  var next = newest_design(), heading = "{title}"
+  while next.has_own_list() {
+    asked_about = copy next.jar
+    if not await agrees_to_lose(asked_about, heading, accept) { return false }
+    next = newest_design()
+    if next.jar == asked_about { break }
+    heading = "Another tab has changed your list. {title}"
+  }
+
+  next.replace_jar(replacement)
+  save_step(next)
+  true
+}
+
+fn agrees_to_lose(list: Jar, title: Str, accept: Str) -> Bool {
+  claim if result { dialog.confirm returned true }
+
+  await dialog.confirm(
+    title,
+    detail: "You'd lose the {list.beads().size.with_noun("kind", "kinds")} of bead in your list.",
+    accept: accept,
+    decline: "Keep my list",
+    is_destructive: true,
+  )
 }
 
 pub fn reorder(move: sortable.Move<Int>) {
