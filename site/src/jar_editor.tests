@@ -1,5 +1,8 @@
+import json
 import test_tabs { css }
 import ./bead { Color }
+import ./design { Design }
+import ./helpers { jar_of }
 import ./page_helpers { draw_line, left, offers, open_with, pick, seen }
 
 with test_tabs
@@ -16,6 +19,15 @@ test "a beader lists her beads, and adding the same bead again tops it up" {
   expect tab.value("Amount of Jet 8 mm") == "24" and tab.is_visible("The jar has 24 of these.")
   tab.click("Done")
   expect left(tab, "Jet 8 mm") == "24" and tab.texts(css("#jar-total")) == ["24 beads left of 24"]
+}
+
+test "a tab that slept tops up the amount that another tab typed, if there's room" {
+  tab = open_with([(:r, 30)])
+  tab.click("List my beads")
+  (typed, expected) = each((500, "550"), (9949, "9999"), (9950, "9950"))
+  tab.store(:local, "design", json.encode(Design { jar: jar_of([(:r, typed)]) }), is_heard: false)
+  tab.click("Add Ruby 4 mm")
+  expect tab.value("Amount of Ruby 4 mm") == expected
 }
 
 test "an amount that's blank, not a count, or more than the jar can hold changes nothing" {
