@@ -14,8 +14,9 @@ type Answer = keep | escape | go_ahead
 type OtherTab = idle | before_the_click | during_the_question
 
 type Step =
-  | add
-  | remove
+  | add(OtherTab)
+  | retype(OtherTab)
+  | remove(OtherTab)
   | clear_board
   | undo
   | redo
@@ -80,22 +81,37 @@ fn try_replacing(
   answer == :go_ahead
 }
 
-fn take_step(tab: BrowserTab, edit model: Model, step: Step) {
+// Whatever she does in the list applies to the newest one, and makes it hers.
+fn edit_list(tab: BrowserTab, edit model: Model, other: OtherTab, steps: fn(edit Map<Text, Int>)) {
+  tab.click("List my beads")
+  if other != :idle { type_elsewhere(tab, edit model) }
   var amounts = model.now.amounts
+  steps(edit amounts)
+  tab.click("Done")
+  model.record(Listed { amounts, is_own: true })
+}
+
+fn take_step(tab: BrowserTab, edit model: Model, step: Step) {
+  first = copy model.now.amounts.keys().first()
   match step {
-    :add => {
-      for button in ["List my beads", "Add Ruby 4 mm", "Done"] { tab.click(button) }
+    :add(other) => edit_list(tab, edit model, other, amounts => {
+      tab.click("Add Ruby 4 mm")
       amounts.get_or_insert("Ruby 4 mm", 0) += 50
-      model.record(Listed { amounts, is_own: true })
+    })
+    :retype(other) => if first is some(name) {
+      edit_list(tab, edit model, other, amounts => {
+        amounts.get_or_insert(name, 0) += 1
+        tab.type("Amount of {name}", "{amounts.get(name) else 0}")
+      })
     }
-    :remove => {
-      name = copy amounts.keys().first() else return
-      for button in ["List my beads", "Remove {name}", "Done"] { tab.click(button) }
-      amounts.swap_remove(name)
-      model.record(Listed { amounts, is_own: true })
+    :remove(other) => if first is some(name) {
+      edit_list(tab, edit model, other, amounts => {
+        tab.click("Remove {name}")
+        amounts.swap_remove(name)
+      })
     }
     :clear_board => {
-      name = copy amounts.keys().first() else return
+      name = first else return
       for button in ["Place {name}", "Clear board"] {
         tab.click(button)
         model.record(model.now)
@@ -127,7 +143,7 @@ fn take_step(tab: BrowserTab, edit model: Model, step: Step) {
       model.record(Listed { amounts: amounts_in(tab) })
     }
     :empty(answer, other) => {
-      if amounts.is_empty() { return }
+      if first is none { return }
       tab.click("List my beads")
       if try_replacing(tab, edit model, "Empty the jar", "Empty it", answer, other) {
         model.record(Listed {})
@@ -138,7 +154,7 @@ fn take_step(tab: BrowserTab, edit model: Model, step: Step) {
   }
 }
 
-// Every way of asking and answering, in any order, each after up to two other steps.
+// Every way of asking and answering, in any order, each after up to three other steps.
 fn steps_from(seed: Int) -> List<Step> {
   var rng = random.new(seed), replacing = List<Step>(), steps = List<Step>()
   for answer in Answer.all {
@@ -148,12 +164,16 @@ fn steps_from(seed: Int) -> List<Step> {
   }
 
   rng.shuffle(edit replacing)
-  others: List<Step> = [:add, :remove, :clear_board, :undo, :undo, :redo, :reload]
-  for step in replacing { steps.extend(rng.sample(others, rng.below(3)) + [step]) }
+  var others: List<Step> = [:clear_board, :undo, :undo, :undo, :redo, :redo, :reload]
+  for other in [OtherTab.idle, OtherTab.before_the_click] {
+    others.extend([:add(other), :retype(other), :remove(other)])
+  }
+
+  for step in replacing { steps.extend(rng.sample(others, rng.below(4)) + [step]) }
   steps
 }
 
-test "a list is only replaced unasked if it isn't hers, and is kept unless she agrees" {
+test "her list holds what she put in it from any tab, until she agrees to lose it" {
   set_time_limit(120s)
   tab = open_with([])
   var model = Model {}
