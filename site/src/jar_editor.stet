@@ -48,9 +48,7 @@ view AddBeads() {
   live is_too_many = (@count else 0) > @room
 
   fn add() {
-    if @count is some(count) and count <= @room {
-      studio.set_amount(@bead, studio.design.jar.amount(@bead) + count)
-    }
+    if @count is some(count) { studio.add_beads(@bead, count) }
   }
 
   <form on.submit={add()}>

@@ -128,6 +128,13 @@ pub fn clear_board() { change(it => it.clear()) }
 
 pub fn set_amount(bead: Bead, amount: Amount) { change(it => it.set_amount(bead, amount)) }
 
+// Does nothing if the jar has no room for them.
+pub fn add_beads(bead: Bead, count: Amount) {
+  change(it => {
+    if Amount.of(it.jar.amount(bead) + count) is some(total) { it.set_amount(bead, total) }
+  })
+}
+
 pub fn unlist(bead: Bead) { change(it => it.unlist(bead)) }
 
 pub action empty_jar() {
