@@ -74,7 +74,8 @@ These are only tested.
   shapes and scribbles. Where it leaves room, a search of every length finds none longer.
 - The preview of a stroke that's still being drawn, and what the page draws, says, saves and exports.
   No claim covers a view. Tests follow the saved order as a beader would, compare the sheet with it,
-  and read the numerals from the finished picture's pixels.
+  and read the numerals from the finished picture's pixels. That "Show numbers" governs the screen and
+  the printout is read from their pixels too, while saved pictures are compared with one another.
 
 A saved design is checked when it's read. If a number is out of range, or a rule doesn't explain its
 start, the page opens on the sample and says so. A test checks that a printout has the whole picture,

@@ -71,12 +71,14 @@ pub fn paint_line(pen: CanvasRenderingContext2D, curve: Curve, color: Str, width
   pen.stroke()
 }
 
-// Paints the strands and their markers, with nothing that's still being worked on.
-pub fn paint_finished(canvas: HTMLCanvasElement, pixels: F64, plan: Plan) {
+// Paints the strands, and their markers if it's numbered, with nothing that's still being worked on.
+pub fn paint_finished(canvas: HTMLCanvasElement, pixels: F64, plan: Plan, is_numbered: Bool) {
   pen = prepare(canvas, pixels) else return
   paint_cloth(pen)
   for planned in plan.strands { paint_strand(pen, planned) }
-  for marker in markers.markers_for(plan.strands) { paint_marker(pen, marker) }
+  if is_numbered {
+    for marker in markers.markers_for(plan.strands) { paint_marker(pen, marker) }
+  }
 }
 
 // A numbered drop, whose tip points along the thread.

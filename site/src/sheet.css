@@ -1,6 +1,7 @@
 .overview { display: grid; grid-template-columns: minmax(0, 1fr) 23rem; align-items: start; gap: 1.5rem }
 figure { margin: 0 }
 figcaption { margin-top: 0.5rem; color: var(--muted-foreground); font-size: 0.85rem }
+.numbering { float: inline-end; margin: 0.5rem 0 0 1rem; font-size: 0.85rem }
 #finished { display: block; width: 100%; aspect-ratio: 3 / 2; border-radius: 14px }
 .exports { display: flex; flex-wrap: wrap; gap: 6px; margin-bottom: 0.5rem }
 .orders { columns: 23rem; gap: 1rem; margin-top: 1.5rem }
@@ -45,7 +46,7 @@ li {
 
 @media print {
   .overview { grid-template-columns: minmax(0, 1fr) }
-  .exports, figure :global(button) { display: none }
+  .exports, .numbering, figure :global(button) { display: none }
   .orders { columns: 2 }
 
   /* Paper can't be panned, so it gets the whole picture. */

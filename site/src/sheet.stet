@@ -13,6 +13,9 @@ import ./wording
 // This is eight pixels to the millimeter, which is enough to zoom in on or to print.
 const picture_pixels = 1920.0
 
+// This is outside the view, so that it outlasts a visit to Design.
+var shows_numbers = true
+
 pub view Sheet() {
   if studio.plan.strands.is_empty() {
     <p class="empty">"There's nothing to thread yet. Draw a strand, and its order will be here."</p>
@@ -20,9 +23,15 @@ pub view Sheet() {
     <div class="overview">
       <figure>
         <Zoomable label="The finished picture"><FinishedPicture/></Zoomable>
-        <figcaption>
-          "Start each strand at its number, and thread the way that the marker points."
-        </figcaption>
+        <label class="numbering">
+          <input type="checkbox" checked={edit @shows_numbers}/>
+          "Show numbers"
+        </label>
+        if @shows_numbers {
+          <figcaption>
+            "Start each strand at its number, and thread the way that the marker points."
+          </figcaption>
+        }
       </figure>
       <section>
         <div class="exports">
@@ -49,22 +58,29 @@ view FinishedPicture() {
   var canvas: HTMLCanvasElement? = none
 
   task repaint {
-    restart on @canvas is none, studio.design
+    restart on @canvas is none, studio.design, @shows_numbers
 
-    picture.paint_finished(@canvas else return, picture_pixels, studio.plan)
+    paint(@canvas else return)
   }
 
   <canvas
     id="finished"
     role="img"
-    aria-label="The picture, with its strands numbered"
+    aria-label={
+      if @shows_numbers { "The picture, with its strands numbered" } else { "The picture" }
+    }
     on.mount={@canvas = element}
   ></canvas>
 }
 
+// The screen, the printout and the saved picture all come from here, so they're numbered alike.
+fn paint(canvas: HTMLCanvasElement) {
+  picture.paint_finished(canvas, picture_pixels, studio.plan, @shows_numbers)
+}
+
 fn save_picture() {
   canvas = document.create_element("canvas")
-  picture.paint_finished(canvas, picture_pixels, studio.plan)
+  paint(canvas)
   png = await canvas.blob("image/png") else return
   Files.download(File([png], "bead-picture.png", type: "image/png"))
 }

@@ -1,14 +1,17 @@
 import json
-import test_tabs { BrowserTab, css, wait }
+import test_tabs { BrowserTab, TestColor, css, open_tab, wait }
 import ./bead { Bead, Color }
 import ./board { Stroke }
+import ./curve { Point }
 import ./design { Design }
 import ./helpers { draw_with, jar_of, level_stroke, scarce_design }
 import ./jar { Jar }
+import ./markers
 import ./numeral_helpers { numeral_at }
 import ./order
 import ./plan { Plan }
 import ./page_helpers { draw_line, open_with, pick }
+import ./sample
 
 with test_tabs
 
@@ -125,9 +128,13 @@ fn picture_of(tab: BrowserTab, strokes: [Stroke]) -> List<u8> {
   var design = Design { jar: jar_of([(:r, 99)]) }
   for stroke in strokes { draw_with(edit design, "r", stroke) }
   tab.store(:local, "design", json.encode(design))
-  earlier = tab.downloads().size
   tab.click("Threading order")
-  tab.click("Save picture")
+  download(tab, "Save picture")
+}
+
+fn download(tab: BrowserTab, button: Str) -> List<u8> {
+  earlier = tab.downloads().size
+  tab.click(button)
   while tab.downloads().size == earlier { wait(100ms) }
   tab.downloads()[earlier].body
 }
@@ -225,4 +232,83 @@ test "a printout has the whole picture, wherever it has been panned to" {
   for key in each(["left", "up"], ["right", "down"]) { tab.press_in(css(".zoomable-frame"), key) }
   wait(1s)
   expect prints_whole_picture(tab)
+}
+
+fn color_at(tab: BrowserTab, point: Point) -> TestColor {
+  scale = tab.bounding_box(css("#finished")).width / 240.0
+  tab.color_at(css("#finished"), point.x * scale, point.y * scale)
+}
+
+// How many of a plan's markers are painted, and how many of its strands, going by their middle
+// beads.
+fn painted(tab: BrowserTab, plan: Plan) -> (Int, Int) {
+  wait(100ms)
+  marked = markers.markers_for(plan.strands).count(marker => {
+    above_numeral = Point { x: marker.center.x, y: marker.center.y - 1.7 }
+    color_at(tab, above_numeral) == TestColor { r: 255, g: 230, b: 168, a: 255 }
+  })
+
+  strung = plan.strands.count(planned => {
+    pixel = color_at(tab, planned.strung.fit.centers[planned.slots().size / 2])
+    pixel.r + pixel.g + pixel.b > 250
+  })
+
+  (marked, strung)
+}
+
+test "the numbers can be taken off the picture and its printout, until the page is loaded again" {
+  set_time_limit(120s)
+  plan = Plan(sample.design())
+  tab = open_tab("/")
+  tab.click("Threading order")
+  expect tab.is_checked("Show numbers") and painted(tab, plan) == (12, 12)
+  (numbered, text) = (download(tab, "Save picture"), download(tab, "Save order"))
+
+  tab.click("Show numbers")
+  expect painted(tab, plan) == (0, 12) and tab.name_of(css("#finished")) == "The picture"
+  is_same_picture = download(tab, "Save picture") == numbered
+  expect not is_same_picture and download(tab, "Save order") == text
+
+  tab.click("Design")
+  expect tab.is_disabled("Undo") and tab.stored(:local, "design") is none
+  tab.click("Threading order")
+  expect not tab.is_checked("Show numbers") and painted(tab, plan) == (0, 12)
+
+  tab.reload()
+  tab.click("Threading order")
+  expect tab.is_checked("Show numbers") and painted(tab, plan) == (12, 12)
+  is_numbered_again = download(tab, "Save picture") == numbered
+  expect is_numbered_again
+}
+
+test "the screen and the printout have markers and their caption just when the box is ticked" {
+  plan = Plan(sample.design())
+  tab = open_tab("/")
+  tab.click("Threading order")
+  for is_ticked in [false, true] {
+    tab.click("Show numbers")
+    for is_printing in [true, false] {
+      tab.set_printing(is_printing)
+      expect painted(tab, plan) == (if is_ticked { 12 } else { 0 }, 12)
+      expect tab.is_visible(css("figcaption")) == is_ticked
+      expect tab.is_visible("Show numbers") != is_printing
+    }
+  }
+}
+
+test "without numbers, the saved picture has every strand, but not which is first or where it starts" {
+  set_time_limit(120s)
+  tab = open_with([])
+
+  // Each strand has one bead, since the order in which neighbors are painted shows in their edges.
+  (upper, lower) = (level_stroke(5, 20), level_stroke(5, 60))
+  numbered = picture_of(tab, [upper, lower])
+  tab.click("Show numbers")
+  plain = picture_of(tab, [upper, lower])
+  others: List<List<Stroke>> = [[lower, upper], [upper.reversed(), lower], [upper], [lower]]
+  expect others.map(strokes => picture_of(tab, strokes) == plain) == [true, true, false, false]
+
+  tab.click("Show numbers")
+  is_numbered_again = picture_of(tab, [upper, lower]) == numbered
+  expect is_numbered_again
 }
