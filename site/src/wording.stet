@@ -23,11 +23,17 @@ fn gains_text(motif: [Bead], growth: Growth) -> Text {
   var gains = Map<Text, Int>()
   for place, bead in motif {
     if growth.gain(place) > 0 {
-      gains.get_or_insert(bead.color.label.lower_ascii(), 0) += growth.gain(place)
+      gains.get_or_insert(short_name(bead, motif), 0) += growth.gain(place)
     }
   }
 
-  gains.map((color, gain) => "{gain} {color}").join(" and ")
+  gains.map((name, gain) => "{gain} {name}").join(" and ")
+}
+
+// A bead goes by its color alone, unless the motif has that color in another size too.
+fn short_name(bead: Bead, motif: [Bead]) -> Text {
+  has_other_size = motif.any(other => other.color == bead.color and other.width != bead.width)
+  if has_other_size { bead.name().lower_ascii() } else { bead.color.label.lower_ascii() }
 }
 
 pub fn size_text(planned: Planned) -> Text {
