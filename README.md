@@ -59,10 +59,10 @@ These are proved for every design. The proofs cover calls that return, and don't
   the board keeps the list and whose it is, and swapping the jar keeps the strands. Changing an amount
   or removing a bead makes the list yours, and leaves the strands and the other beads alone (`Design`).
   Reordering, undoing and saving are only tested.
-- **A list that's yours is only swapped for another jar after a yes** to a question about that very
-  list (the claim in app.stet, on every call of `Design.replace_jar`). That Shake and "Empty the jar"
-  go by that call, that they look at the newest saved design, that they don't ask needlessly, and what
-  the question says are only tested, mostly against a plain model.
+- **Swapping the jar only loses a list that's yours after a yes** to a question about that very list
+  (the claim in app.stet, on every call of `Design.replace_jar`). Undo and Redo never ask. That Shake
+  and "Empty the jar" go by that call, that they look at the newest saved design, that they don't ask
+  needlessly, and what the question says are only tested, mostly against a plain model.
 
 These are only tested.
 
@@ -83,8 +83,6 @@ and the rest of its look was only checked by eye.
 
 ## Other rules and limits
 
-- **A rule's length** is the number of beads that it names: its motif, and any that it adds in each
-  round. In a tie, repeating comes before mirroring, and mirroring before growing.
 - **Shake and "Empty the jar" ask before they replace a list that's yours,** and say how many kinds of
   bead you'd lose. A list is yours once you've added a bead, changed an amount or removed a bead. The
   sample's and a freshly shaken one aren't until then, and typing the same amount again isn't a change.
@@ -93,6 +91,8 @@ and the rest of its look was only checked by eye.
 - **Whose list it is** is saved with the design, and Undo and Redo restore it. A saved design that
   doesn't say is taken to be yours. With several tabs open, the newest saved design decides. If another
   tab changes the list while the question is open, going ahead asks again, about the new list.
+- **A rule's length** is the number of beads that it names: its motif, and any that it adds in each
+  round. In a tie, repeating comes before mirroring, and mirroring before growing.
 - **A start** has up to 16 beads. A mirror turns on a bead or between two. In a growing rule, some of
   the motif's first eight beads each gain the same one, two or three copies in every round.
 - **"Grows"** is about how many beads there are, and not their size, so 4, 6 and 8 mm in a row don't

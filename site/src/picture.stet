@@ -71,7 +71,8 @@ pub fn paint_line(pen: CanvasRenderingContext2D, curve: Curve, color: Str, width
   pen.stroke()
 }
 
-// Paints the strands, and their markers if it's numbered, with nothing that's still being worked on.
+// Paints the strands, and their markers if it's numbered, with nothing that's still being worked
+// on.
 pub fn paint_finished(canvas: HTMLCanvasElement, pixels: F64, plan: Plan, is_numbered: Bool) {
   pen = prepare(canvas, pixels) else return
   paint_cloth(pen)

@@ -149,6 +149,7 @@ pub fn shake_jar() -> Bool {
   await replace_jar(shaken, "Replace your list with an assortment?", "Replace it")
 }
 
+// Another tab may save while the question is open, so the design is read again after each yes.
 fn replace_jar(replacement: Jar, title: Str, accept: Str) -> Bool {
   var next = newest_design(), heading = "{title}"
   while next.has_own_list() {
