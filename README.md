@@ -15,7 +15,8 @@ It's written in Stet, whose pages are experimental, and has only been tried in C
 1. **Fill the jar.** List your own beads, or shake out an assortment.
 2. **Pick a few beads.** They land on the board in a row, which a tap moves.
 3. **Choose a rule.** The page offers the shortest way that your beads could repeat, mirror or grow.
-4. **Draw onward,** from the end of the row or from anywhere else. "Draw a shape" needs no pointer.
+4. **Draw onward,** from the end of the row or from anywhere else. "Draw a shape" needs no pointer,
+   and "Make a piece" strings a bracelet or a necklace to size.
 5. **Open Threading order** for the picture, the beads to set out and each strand's steps, to print
    or save.
 
@@ -81,6 +82,31 @@ A saved design is checked when it's read. If a number is out of range, or a rule
 start, the page opens on the sample and says so. A test checks that a printout has the whole picture,
 and the rest of its look was only checked by eye.
 
+## Pieces
+
+- **A piece is a strand that's made to size.** You ask for 10 to 55 cm in tenths, and a clasp of 0 to 40
+  whole millimeters, where 0 means knotted elastic. Anything else is refused, with the reason. While
+  it's selected, "Change size" changes both, as one step to undo.
+- **Its finished length** is its clasp plus the widths of the beads that are threaded. Of the sizes that
+  its rule and its share of the jar allow, up to 58 cm, it takes the nearest to what you asked for. In
+  a tie it takes the longer, and then the one with fewer beads. The thread to cut is that length,
+  rounded up to a centimeter, plus 20.
+- **With a clasp, a size is any number of beads,** centered and substituted as on a drawn strand.
+- **With none, the pattern meets itself.** A repeat takes whole repeats from its first bead, and a mirror
+  whole rounds, with its turn at the foot. A mirror of one bead comes around with every bead. A growing
+  pattern takes any number of beads, and the page says that it doesn't meet at the knot.
+- **A mirror's bead at the knot** is threaded last, and has the next pick of the jar after the middle. If
+  it has run out, a pair takes its place, and that's the last pair to be given a substitute.
+- **The jar ran out** just when a piece is shorter than you asked, and the jar can't supply the next
+  size. Its outline then has the length that you asked for, and its beads gather at the foot, with any
+  bead for the knot beside the one before it. If the jar has no size at all, the piece is still made,
+  and waits empty for beads or an earlier turn.
+- **A piece lies at true scale,** in whichever of 25 places has the most room along its outline, and is
+  threaded clockwise from the top. It's a ring up to about 45.8 cm, and an oval beyond that. When its
+  size changes, it moves only to stay on the board, and doesn't move back if it shrinks.
+- **A piece's marker** is beside its first bead, in the nearest free place that's clear of its own beads.
+  If there's none within 3 cm, it covers another marker rather than a bead.
+
 ## Other rules and limits
 
 - **Shake and "Empty the jar" ask before they replace a list that's yours,** and say how many kinds of
@@ -116,7 +142,9 @@ and the rest of its look was only checked by eye.
   middle bead has run out, a pair takes its place.
 - **Earlier strands get first pick** of the jar. Changing the jar or their order strings them all
   again, and a strand that the jar can't fill is left short.
-- **A strand's marker** is just short of its start. If another is there, it moves along its own strand,
+- **A drawn strand's summary** gives the length of its curve, and what its beads measure once they're
+  strung, which is the sum of their widths. Its thread is cut for the curve.
+- **A drawn strand's marker** is just short of its start. If another is there, it moves along its own strand,
   or failing that, up to 3 cm aside. Only if that's all taken too does it cover another.
 - **"Show numbers"** puts the markers on the finished picture, its printout and the saved picture, or
   takes them off all three, along with their caption. It's ticked whenever the page loads, and keeps its
