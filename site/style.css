@@ -23,7 +23,10 @@
 
 .masthead h1 { margin: 0; font-size: 1.6rem; letter-spacing: 0 }
 .masthead p { margin: 0 auto 0 0; color: var(--muted-foreground); font-style: italic }
-.masthead [role="tablist"] { margin: 0 }
+
+/* The list cuts off whatever crosses its edge, and a letter can reach past its tab's box. */
+.masthead [role="tablist"] { margin: 0; padding-inline-end: 3px }
+
 .studio [role="tabpanel"] { margin: 0; padding: 0 }
 .unreadable { margin: 0 0 0.7rem }
 

@@ -49,6 +49,17 @@ test "on a phone, the board comes first and nothing runs off the side" {
     and not tab.overflows_horizontally(css(".needs"))
 }
 
+test "on a narrow phone, the last tab's label has room before the edge that would cut it off" {
+  tab = open_tab("/")
+  tab.resize(360, 740)
+  for screen in ["Design", "Threading order"] {
+    tab.click(screen)
+    (label, list) = (tab.bounding_box("Threading order"), tab.bounding_box(css("[role=tablist]")))
+    expect label.x + label.width + 2.0 <= list.x + list.width <= 360.0
+    expect list.y < 20.0 and not tab.overflows_horizontally(css("[role=tablist]"))
+  }
+}
+
 test "the board's buttons fit in a window that's only just wide enough for two columns" {
   tab = open_tab("/")
   tab.resize(900, 700)
