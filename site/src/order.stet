@@ -56,7 +56,8 @@ pub fn run_text(run: Run) -> Text {
 
 pub fn summary_text(planned: Planned) -> Text {
   thread = (planned.curve.length / 10.0).round_to(1).ceil().to_int_clamped() + 2 * tail
-  "{planned.rule().kind().label}, with {wording.size_text(planned)}. Cut {thread} cm of thread."
+  (size, strung) = (wording.size_text(planned), wording.strung_text(planned))
+  "{planned.rule().kind().label}, with {size}. {strung}. Cut {thread} cm of thread."
 }
 
 // How many of a bead the strands take, and how many that leaves in the jar.

@@ -1,6 +1,7 @@
 import ./bead { Color, narrowest, widest }
 import ./design { Design }
 import ./helpers { beads, draw_with, jar_of, level_stroke, scarce_design, spelled }
+import ./sample
 
 test "the beads to set out are in rainbow order, and leave out those that are only loose" {
   var design = Design { jar: jar_of([(:p, 9), (:c, 9), (:g, 9), (:r, 2)]) }
@@ -10,6 +11,17 @@ test "the beads to set out are in rainbow order, and leave out those that are on
   found = needs(Plan(design))
   expect spelled(found.map(need => need.kind)) == "rcp"
   expect found.map(need => (need.needed, need.spare)) == [(2, 0), (4, 5), (2, 7)]
+}
+
+test "a drawn strand's summary gives the length of its beads once they're strung" {
+  expect summary_text(Plan(sample.design()).strands[0])
+    == "Mirrors, with 33 beads along 16.3 cm. Strung, they measure 16.0 cm. Cut 37 cm of thread."
+
+  // It's the substitute that's measured, and not the 4 mm bead that it replaces.
+  var design = Design { jar: jar_of([(:c, 1)]) }
+  draw_with(edit design, "r", level_stroke(7))
+  expect summary_text(Plan(design).strands[0])
+    == "Repeats, with 1 bead along 0.7 cm. Strung, it measures 0.6 cm. Cut 21 cm of thread."
 }
 
 test "no two beads have the same name" {

@@ -36,8 +36,8 @@ test "the sheet lists the beads to set out, and each strand's steps" {
     "Pearl 4 mm", "5", "15",
   ]
   expect tab.texts(css(".summary")) == [
-    "Repeats, with 7 beads along 2.9 cm. Cut 23 cm of thread.",
-    "Mirrors, with 7 beads along 2.9 cm. Cut 23 cm of thread.",
+    "Repeats, with 7 beads along 2.9 cm. Strung, they measure 2.8 cm. Cut 23 cm of thread.",
+    "Mirrors, with 7 beads along 2.9 cm. Strung, they measure 2.8 cm. Cut 23 cm of thread.",
   ]
   expect tab.texts(css(".order li")) == [
     "1–6 2 × Ruby 4 mm 1 × Pearl 4 mm 2 times",
@@ -109,12 +109,12 @@ test "the order and the picture can be saved" {
       5 × Pearl 4 mm
 
     Strand 1
-    Repeats, with 7 beads along 2.9 cm. Cut 23 cm of thread.
+    Repeats, with 7 beads along 2.9 cm. Strung, they measure 2.8 cm. Cut 23 cm of thread.
       1–6: 2 times: 2 × Ruby 4 mm, 1 × Pearl 4 mm
       7: 1 × Ruby 4 mm
 
     Strand 2
-    Mirrors, with 7 beads along 2.9 cm. Cut 23 cm of thread.
+    Mirrors, with 7 beads along 2.9 cm. Strung, they measure 2.8 cm. Cut 23 cm of thread.
     Substitutes, in pairs: 2 × Fuchsia 4 mm for Ruby 4 mm.
       1: 1 × Fuchsia 4 mm (for Ruby 4 mm)
       2–5: 2 times: 1 × Pearl 4 mm, 1 × Ruby 4 mm

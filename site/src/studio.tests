@@ -132,12 +132,27 @@ const early_design = `{"jar":{"amounts":[[RUBY,9],[PEARL,12],[{"color":"fuchsia"
   + `"stroke":[{"x":100,"y":900},{"x":510,"y":900}]}],`
   + `"pattern":{"start":[RUBY],"rule":{"motif":[RUBY],"manner":"repeat"}},"focus":{"strand":3}}`
 
-test "a design that an earlier version saved gives the same strands and threading order" {
-  tab = open_with([])
-  text = early_design
+fn early_text() -> Text {
+  early_design
     .replace("RUBY", `{"color":"ruby","width":4}`)
     .replace("PEARL", `{"color":"pearl","width":4}`)
-  tab.store(:local, "design", text)
+}
+
+test "a design that an earlier version saved has its beads in the same places" {
+  places = Plan(json.decode_saved<Design>(early_text())).strands.map(planned => {
+    planned.strung.fit.centers.map(it => "{it.x.to_fixed(1)},{it.y.to_fixed(1)}").join(" ")
+  })
+
+  expect places == [
+    "12.5,20.0 16.5,20.0 20.5,20.0 24.5,20.0 28.5,20.0 32.5,20.0 36.5,20.0 40.5,20.0 44.5,20.0 48.5,20.0",
+    "14.6,63.1 17.9,65.3 21.3,67.5 25.0,69.0 28.7,67.5 32.1,65.3 35.4,63.1",
+    "16.5,90.0 20.5,90.0 24.5,90.0 28.5,90.0 32.5,90.0 36.5,90.0 40.5,90.0 44.5,90.0",
+  ]
+}
+
+test "a design that an earlier version saved gives the same strands and threading order" {
+  tab = open_with([])
+  tab.store(:local, "design", early_text())
   tab.reload()
   tab.click("Threading order")
   tab.click("Save order")
@@ -150,17 +165,17 @@ test "a design that an earlier version saved gives the same strands and threadin
       12 × Pearl 4 mm
 
     Strand 1
-    Grows, with 10 beads along 4.1 cm. Cut 25 cm of thread.
+    Grows, with 10 beads along 4.1 cm. Strung, they measure 4.0 cm. Cut 25 cm of thread.
       1–5: 1 × Ruby 4 mm, 1 × Pearl 4 mm, 1 × Ruby 4 mm, 2 × Pearl 4 mm
       6–10: 1 × Ruby 4 mm, 3 × Pearl 4 mm, 1 × Ruby 4 mm
 
     Strand 2
-    Mirrors, with 7 beads along 3.5 cm. Cut 24 cm of thread.
+    Mirrors, with 7 beads along 3.5 cm. Strung, they measure 2.8 cm. Cut 24 cm of thread.
       1–6: 3 times: 1 × Ruby 4 mm, 1 × Pearl 4 mm
       7: 1 × Ruby 4 mm
 
     Strand 3
-    Repeats, with 8 beads along 4.1 cm. Cut 25 cm of thread.
+    Repeats, with 8 beads along 4.1 cm. Strung, they measure 3.2 cm. Cut 25 cm of thread.
     Substitutes: 4 × Fuchsia 4 mm for Ruby 4 mm, 3 × Pearl 4 mm for Ruby 4 mm. The jar ran out before the thread was full.
       1–8: 1 × Ruby 4 mm, 4 × Fuchsia 4 mm (for Ruby 4 mm), 3 × Pearl 4 mm (for Ruby 4 mm)
 

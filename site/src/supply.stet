@@ -12,6 +12,9 @@ pub data Batch { slots: List<Slot>, left: Jar }
 
 pub fn Batch.beads(self) -> List<Bead> { @slots.map(slot => slot.used) }
 
+// What the beads measure once they're strung, in millimeters.
+pub fn Batch.length(self) -> Int { @slots.sum(slot => Int(slot.used.width)) }
+
 // Every bead that was in the jar is now either on the strand or still in the jar.
 pub spec fn accounts_for(batch: Batch, jar: Jar, copies: Int) -> Bool {
   every bead: Bead {

@@ -36,6 +36,13 @@ fn short_name(bead: Bead, motif: [Bead]) -> Text {
   if has_other_size { bead.name().lower_ascii() } else { bead.color.label.lower_ascii() }
 }
 
+pub fn centimeters_text(millimeters: Int) -> Text { "{millimeters / 10}.{millimeters % 10} cm" }
+
+pub fn strung_text(planned: Planned) -> Text {
+  verb = if planned.slots().size == 1 { "it measures" } else { "they measure" }
+  "Strung, {verb} {centimeters_text(planned.strung.batch.length())}"
+}
+
 pub fn size_text(planned: Planned) -> Text {
   "{beads_text(planned.slots().size)} along {(planned.curve.length / 10.0).to_fixed(1)} cm"
 }
