@@ -1,0 +1,41 @@
+// The tests of pieces write beads as the owner's cases do, in capitals.
+import random
+import ./bead { Bead }
+import ./jar { Amount, Jar }
+import ./sizing { Measurements }
+
+pub table Capital | letter: Str | bead: Bead {
+  ruby            | "R"         | Bead { color: :ruby, width: 4 }
+  pearl           | "P"         | Bead { color: :pearl, width: 6 }
+  gold            | "G"         | Bead { color: :gold, width: 8 }
+  amber           | "A"         | Bead { color: :amber, width: 8 }
+  big_amber       | "B"         | Bead { color: :amber, width: 10 }
+}
+
+pub fn capitals(letters: Str) -> List<Bead> {
+  var found = List<Bead>()
+  for char in letters.chars {
+    capital = Capital.all.first_where(it => it.letter == "{char}") else panic("no such letter")
+    found.push(capital.bead)
+  }
+
+  found
+}
+
+pub fn in_capitals(strand: [Bead]) -> Text {
+  strand.map(bead => "{Capital.all.first_where(it => it.bead == bead)?.letter else "?"}").join("")
+}
+
+// A hundred each of R, P and G, apart from these amounts.
+pub fn stock(changes: [(Capital, Amount)]) -> Jar {
+  var jar = Jar()
+  for bead in capitals("RPG") { jar.set(bead, 100) }
+  for (capital, amount) in changes { jar.set(capital.bead, amount) }
+  jar
+}
+
+// Half of these have no clasp.
+pub fn measurements_from(seed: Int) -> Measurements {
+  var rng = random.new(seed)
+  Measurements { length: rng.between(100, 550), clasp: rng.below(2) * rng.between(1, 40) }
+}
