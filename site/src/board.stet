@@ -6,7 +6,7 @@ pub const width = 240.0
 pub const height = 160.0
 
 // Strokes stay this far from the edge, so that the widest bead is still on the board.
-const margin = 7.0
+pub const margin = 7.0
 
 // A place on the board in tenths of a millimeter, which is compact to save.
 pub data Dot { x: Int, y: Int } where 0 <= x <= 2400 and 0 <= y <= 1600
@@ -26,6 +26,8 @@ fn tenths(millimeters: F64) -> Int { (millimeters * 10.0).round().to_int_clamped
 pub type Stroke = List<Dot> where it.size > 0
 
 pub fn curve_of(stroke: Stroke) -> Curve { Curve(stroke.map(dot => dot.point())) }
+
+pub fn stroke_of(curve: Curve) -> Stroke { curve.points.map(point => Dot.near(point)) }
 
 // Loose beads lie in a row that runs to the right, and a stroke carries on from its end.
 pub data Row { from: Point, to: Point }
@@ -49,16 +51,16 @@ pub fn clear_spot(strokes: [Stroke]) -> Dot {
   Dot.near(Point { x: middle.x - 20.0, y: middle.y })
 }
 
-// Where a shape of this radius would have the most room along its outline, whose points are
-// measured from its center. On an empty board, that's the middle.
-pub fn roomiest_center(strokes: [Stroke], radius: F64, outline: [Point]) -> Point {
-  inset = margin + radius
+// Where a shape that reaches this far across and down would have the most room along its outline,
+// whose points are measured from its center. On an empty board, that's the middle.
+pub fn roomiest_center(strokes: [Stroke], reach: Point, outline: [Point]) -> Point {
+  inset = Point { x: margin + reach.x, y: margin + reach.y }
   var centers = List<Point>()
   for across in [0.5, 0.25, 0.75, 0.0, 1.0] {
     for down in [0.5, 0.0, 1.0, 0.25, 0.75] {
       centers.push(Point {
-        x: inset + across * (width - 2.0 * inset),
-        y: inset + down * (height - 2.0 * inset),
+        x: inset.x + across * (width - 2.0 * inset.x),
+        y: inset.y + down * (height - 2.0 * inset.y),
       })
     }
   }

@@ -4,6 +4,8 @@ pub data Point { x: F64, y: F64 }
 
 pub fn Point.distance(self, other: Point) -> F64 { (@x - other.x).hypot(@y - other.y) }
 
+pub fn Point.moved(self, offset: Point) -> Point { Point { x: @x + offset.x, y: @y + offset.y } }
+
 pub fn Point.toward(self, other: Point, share: F64) -> Point {
   Point { x: @x + (other.x - @x) * share, y: @y + (other.y - @y) * share }
 }
@@ -24,6 +26,17 @@ pub fn Curve.new(path: [Point]) -> Curve {
   Curve { points: evenly_spaced(points), length: length_of(points) }
 }
 
+// A path that's smooth already is followed as it is.
+pub fn Curve.through(path: [Point]) -> Curve {
+  require path.size > 0
+
+  Curve { points: evenly_spaced(path), length: length_of(path) }
+}
+
+pub fn Curve.moved(self, offset: Point) -> Curve {
+  Curve { points: @points.map(point => point.moved(offset)), length: @length }
+}
+
 // The point that's this far along. A distance beyond either end gives that end.
 pub fn Curve.at(self, distance: F64) -> Point {
   if @length == 0.0 { return @points[0] }
@@ -31,6 +44,11 @@ pub fn Curve.at(self, distance: F64) -> Point {
   position = (distance / @length).clamp(0.0, 1.0) * F64(last)
   index = position.floor().to_int_clamped(0, last - 1)
   @points[index].toward(@points[index + 1], position - F64(index))
+}
+
+// The same as `at` for a curve that ends where it began, and so goes on around.
+pub fn Curve.around(self, distance: F64) -> Point {
+  @at(distance - @length * (distance / @length).floor())
 }
 
 pub fn Curve.distance_from(self, point: Point) -> F64 {

@@ -48,7 +48,7 @@ const rough_steps = 24
 pub fn Shape.stroke(self, others: [Stroke]) -> Stroke {
   origin = Point { x: 0.0, y: 0.0 }
   outline = List.filled_by(rough_steps + 1, i => @point_at(F64(i) / F64(rough_steps), origin))
-  center = board.roomiest_center(others, reach, outline)
+  center = board.roomiest_center(others, Point { x: reach, y: reach }, outline)
   trace(t => @point_at(t, center))
 }
 
