@@ -4,7 +4,9 @@ import ./bead { Bead }
 import ./board { Dot, Row, Stroke }
 import ./inference
 import ./jar { Amount, Jar }
+import ./ring { Ring }
 import ./rule { Beads, Rule, longest_run }
+import ./sizing { Measurements }
 
 // The beads that were placed by hand, and the rule that continues them.
 pub type Pattern { pub readonly start: Beads, pub readonly rule: Rule }
@@ -25,7 +27,35 @@ spec fn Pattern.is_shortest(self) -> Bool {
   }
 }
 
-pub data Strand { key id: Int, pattern: Pattern, stroke: Stroke }
+// A bracelet or a necklace. It lies around `center`, or as near to that as keeps it on the board.
+pub data Piece { asked: Measurements, center: Dot }
+
+pub type Form = drawn(Stroke) | piece(Piece)
+
+pub data Strand { key id: Int, pattern: Pattern, form: Form }
+
+pub Strand is Json {
+  version = 2
+  fn upgrade(take old: StrandV1) -> Strand {
+    Strand { id: old.id, pattern: old.pattern, form: :drawn(old.stroke) }
+  }
+}
+
+// A strand as it was saved before there were pieces.
+data StrandV1 { id: Int, pattern: Pattern, stroke: Stroke }
+pub StrandV1 is Json
+
+pub fn Strand.piece(self) -> Piece? {
+  if @form is :piece(piece) { piece } else { none }
+}
+
+// About where the strand lies. A piece's own outline depends on its beads, so only a plan has that.
+fn Strand.rough_stroke(self) -> Stroke {
+  match @form {
+    :drawn(stroke) => stroke
+    :piece(piece) => board.stroke_of(Ring.bare(F64(piece.asked.length)).placed(piece.center).curve)
+  }
+}
 
 // What the current pattern belongs to: beads that are lying loose, or a selected strand.
 pub type Focus = nothing | loose(Dot) | strand(Int)
@@ -40,7 +70,7 @@ pub data Design {
   focus: Focus = :nothing,
 }
 
-pub Design is Json
+pub Design is Json { is_saved = true }
 
 // The beads that have been placed, and aren't on a strand yet.
 pub fn Design.loose_beads(self) -> List<Bead> {
@@ -86,7 +116,7 @@ pub fn Design.place(edit self, bead: Bead) {
   if start.size > longest_run { return }
   @pattern = Pattern(start)
   if @focus is not :loose(_) {
-    @focus = :loose(board.clear_spot(@strands.map(it => it.stroke)))
+    @focus = :loose(board.clear_spot(@strands.map(it => it.rough_stroke())))
   }
 }
 
@@ -126,7 +156,7 @@ pub fn Design.choose(edit self, rule: Rule) {
 
   claim @has_list_of(old self) and @strands.size == old @strands.size
   claim every i, strand in old @strands {
-    @strands[i].stroke == strand.stroke and (@strands[i] == strand or @focus == :strand(strand.id))
+    @strands[i].form == strand.form and (@strands[i] == strand or @focus == :strand(strand.id))
   }
 
   start = @pattern?.start else return
@@ -136,19 +166,21 @@ pub fn Design.choose(edit self, rule: Rule) {
   if @selected() is some(at) { @strands[at].pattern = pattern }
 }
 
-// Turns a stroke into a strand, which takes up any loose beads, and selects it.
-pub fn Design.draw(edit self, stroke: Stroke) {
+pub fn Design.draw(edit self, stroke: Stroke) { @add_strand(:drawn(stroke)) }
+
+// The new strand takes up any loose beads, and is selected.
+pub fn Design.add_strand(edit self, form: Form) {
   claim @has_list_of(old self) and (old @pattern is not none or identical(self, old self))
   claim if old @pattern is some(pattern) {
     @strands.last() is some(last)
       and last.pattern == pattern
-      and last.stroke == stroke
+      and last.form == form
       and @strands == old @strands + [last]
   }
 
   pattern = @pattern else return
   id = (@strands.map(strand => strand.id).max() else 0) + 1
-  @strands.push(Strand { id, pattern, stroke })
+  @strands.push(Strand { id, pattern, form })
   @focus = :strand(id)
 }
 

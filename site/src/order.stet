@@ -6,9 +6,6 @@ import ./supply { Slot }
 import ./threading { Run, Step }
 import ./wording
 
-// Centimeters of thread to leave at each end, for a knot or a clasp.
-const tail = 10
-
 const heading = "From the Bead Jar: threading order\n\nBeads to set out\n"
 
 // A step, with the numbers of the first and last beads that it threads.
@@ -55,9 +52,7 @@ pub fn run_text(run: Run) -> Text {
 }
 
 pub fn summary_text(planned: Planned) -> Text {
-  thread = (planned.curve.length / 10.0).round_to(1).ceil().to_int_clamped() + 2 * tail
-  (size, strung) = (wording.size_text(planned), wording.strung_text(planned))
-  "{planned.rule().kind().label}, with {size}. {strung}. Cut {thread} cm of thread."
+  "{planned.rule().kind().label}, with {wording.lengths_text(planned)}"
 }
 
 // How many of a bead the strands take, and how many that leaves in the jar.
@@ -133,8 +128,8 @@ fn strand_text(number: Int, planned: Planned) -> Text {
 }
 
 fn notes_text(planned: Planned) -> Text {
-  shortages = wording.shortages_text(planned)
-  "{summary_text(planned)}\n{shortages}{if shortages.is_empty() { "" } else { "\n" }}"
+  warnings = wording.warnings_text(planned)
+  "{summary_text(planned)}\n{warnings}{if warnings.is_empty() { "" } else { "\n" }}"
 }
 
 fn line_text(line: Line) -> Text {

@@ -1,6 +1,7 @@
 import ./bead { Color, narrowest, widest }
 import ./design { Design }
 import ./helpers { beads, draw_with, jar_of, level_stroke, scarce_design, spelled }
+import ./piece_helpers { make_with, scarce_pieces, stock }
 import ./sample
 
 test "the beads to set out are in rainbow order, and leave out those that are only loose" {
@@ -80,4 +81,29 @@ test "following the saved order threads each strand, and uses up just what was s
   }
 
   expect sections[1].lines()[1..].flat_map(picked).sorted() == used.sorted()
+}
+
+test "a piece's summary gives its finished length, its clasp and the length that was asked for" {
+  (length, clasp, words) = each(
+    (450, 12, "73 beads. Finished length 44.8 cm with a 12 mm clasp (asked for 45.0 cm). Cut 65"),
+    (180, 0, "32 beads. Finished length 19.2 cm with no clasp (asked for 18.0 cm). Cut 40"),
+    (199, 8, "32 beads. Finished length 20.0 cm with an 8 mm clasp (asked for 19.9 cm). Cut 40"),
+    (200, 9, "32 beads. Finished length 20.1 cm with a 9 mm clasp (asked for 20.0 cm). Cut 41"),
+  )
+  var design = Design { jar: stock([]) }
+  make_with(edit design, "RPPGR", length, clasp)
+  expect notes_text(Plan(design).strands[0]) == "Repeats, with {words} cm of thread.\n"
+}
+
+test "a piece's finished length is what its saved order and its clasp add up to" (seed: Int) {
+  design = scarce_pieces(seed)
+  sections = as_text(Plan(design)).split_text("\n\n").list()
+  for i, strand in design.strands {
+    clasp = strand.piece()?.asked.clasp else continue
+    section = sections[2 + i]
+    length = clasp + threaded(section).sum(name => number_in(name.words().list()[1]))
+    expect section.contains("Finished length {(F64(length) / 10.0).to_fixed(1)} cm")
+    cut = number_in((section.cut_text("Cut ").1 else "").cut(' ').0)
+    expect 200 <= 10 * cut - length < 210
+  }
 }

@@ -1,8 +1,12 @@
 // The tests of pieces write beads as the owner's cases do, in capitals.
 import random
 import ./bead { Bead }
+import ./board { Dot }
+import ./design { Design, Piece }
+import ./helpers { scarce_design }
 import ./jar { Amount, Jar }
-import ./sizing { Measurements }
+import ./plan { Plan }
+import ./sizing { Clasp, Length, Measurements }
 
 pub table Capital | letter: Str | bead: Bead {
   ruby            | "R"         | Bead { color: :ruby, width: 4 }
@@ -38,4 +42,22 @@ pub fn stock(changes: [(Capital, Amount)]) -> Jar {
 pub fn measurements_from(seed: Int) -> Measurements {
   var rng = random.new(seed)
   Measurements { length: rng.between(100, 550), clasp: rng.below(2) * rng.between(1, 40) }
+}
+
+// Places the beads, and makes a piece of them in the roomiest part of the board.
+pub fn make_with(edit design: Design, start: Str, length: Length, clasp: Clasp) {
+  for bead in capitals(start) { design.place(bead) }
+  rule = design.pattern?.rule else panic("there's a start")
+  design.add_strand(:piece(Plan(design).next_piece(rule, Measurements { length, clasp })))
+}
+
+// Two pieces with a drawn strand between them, which all compete for one scarce jar.
+pub fn scarce_pieces(seed: Int) -> Design {
+  var design = scarce_design(seed)
+  for at in [0, 2] {
+    asked = measurements_from(seed +% at)
+    design.strands[at].form = :piece(Piece { asked, center: Dot { x: 1000 * at, y: 800 } })
+  }
+
+  design
 }

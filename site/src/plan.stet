@@ -1,15 +1,46 @@
 // Works out every bead of a design. All that the page draws, counts and lists comes from here.
 import ./bead { Bead }
-import ./board
+import ./board { Stroke }
 import ./centering { follows }
 import ./curve { Curve, Point }
-import ./design { Design, Strand }
+import ./design { Design, Piece, Strand }
 import ./jar { Jar }
+import ./ring { Ring }
 import ./rule { Rule }
+import ./sizing { Measurements, Sized }
 import ./stringing { Strung, fills, is_never_left_bare, is_supplied, keeps_its_middle }
-import ./supply { Slot, is_paired, replaces_only_what_ran_out }
+import ./supply { Slot, accounts_for, is_paired, replaces_only_what_ran_out }
 
-pub data Planned { strand: Strand, curve: Curve, strung: Strung }
+// `share` is what the earlier strands left in the jar. A piece's reach is the number of its size.
+pub data Planned { strand: Strand, share: Jar, curve: Curve, strung: Strung }
+
+fn Planned.new(strand: Strand, share: Jar) -> Planned {
+  rule = strand.pattern.rule
+  match strand.form {
+    :drawn(stroke) => {
+      curve = board.curve_of(stroke)
+      Planned { strand, share, curve, strung: stringing.string(rule, curve, share) }
+    }
+    :piece(piece) => {
+      sized = sizing.nearest_size(rule, piece.asked, share)
+      Ring { curve, fit, .. } = ring_for(sized, rule, piece.asked, share).placed(piece.center)
+      Planned {
+        strand,
+        share,
+        curve,
+        strung: Strung { reach: sized.size, batch: sized.batch, fit },
+      }
+    }
+  }
+}
+
+fn ring_for(sized: Sized, rule: Rule, asked: Measurements, share: Jar) -> Ring {
+  at_least = if sized.is_cut_short(rule, asked, share) { asked.length } else { 0 }
+  has_bead_at_knot = sized.has_bead_at_knot(rule, asked, share)
+  Ring(sized.batch.beads(), has_bead_at_knot, F64(asked.clasp), F64(at_least))
+}
+
+fn Planned.sized(self) -> Sized { Sized { size: @strung.reach, batch: @strung.batch } }
 
 pub fn Planned.rule(self) -> read Rule { @strand.pattern.rule }
 
@@ -17,7 +48,17 @@ pub fn Planned.slots(self) -> [Slot] { @strung.batch.slots }
 
 pub fn Planned.substitutes(self) -> Int { @slots().count(slot => slot.is_substitute()) }
 
-pub fn Planned.is_cut_short(self) -> Bool { @strung.is_cut_short(@rule(), @curve) }
+pub fn Planned.is_cut_short(self) -> Bool {
+  match @strand.form {
+    :drawn(_) => @strung.is_cut_short(@rule(), @curve)
+    :piece(piece) => @sized().is_cut_short(@rule(), piece.asked, @share)
+  }
+}
+
+// Where the strand lies, for a new shape to keep clear of.
+pub fn Planned.stroke(self) -> Stroke {
+  if @strand.form is :drawn(stroke) { stroke } else { board.stroke_of(@curve) }
+}
 
 // `spare` is what the strands leave in the jar, and `left` is what the loose beads leave of that.
 // A loose bead is none if the strands have since taken it.
@@ -40,42 +81,15 @@ pub fn Plan.new(design: Design) -> Plan {
     result.loose[i] == some(bead) or (result.loose[i] is none and result.left.amount(bead) == 0)
   }
 
-  // Substitutions on a mirrored strand always come in matching pairs.
-  claim result.strands.map(planned => planned.strand) == design.strands
-  claim every planned in result.strands {
-    if planned.rule().manner is :mirror(_) { is_paired(planned.strung.batch.slots) }
-  }
-
-  // Each strand is a centered stretch of its own rule's pattern.
-  claim every planned in result.strands { follows(planned.rule(), planned.strung.batch) }
-
-  // Each strand fills the curve of its own stroke, for as long as the jar lasts.
-  claim every i, planned in result.strands {
-    identical(planned.curve, board.curve_of(planned.strand.stroke))
-      and fills(
-        planned.strung,
-        planned.rule(),
-        planned.curve,
-        jar_before(result.strands, i, design.jar),
-      )
-  }
-
-  claim every planned in result.strands {
-    is_never_left_bare(planned.strung, planned.rule(), planned.curve)
-  }
-
-  claim every i, planned in result.strands {
-    keeps_its_middle(
-      planned.strung,
-      planned.rule(),
-      planned.curve,
-      jar_before(result.strands, i, design.jar),
-    )
-  }
-
   // Earlier strands get first pick: each takes its beads from what the one before it left.
+  claim result.strands.map(planned => planned.strand) == design.strands
   claim every i, planned in result.strands {
-    is_supplied(planned.strung, planned.rule(), jar_before(result.strands, i, design.jar))
+    identical(planned.share, jar_before(result.strands, i, design.jar))
+      and accounts_for(planned.strung.batch, planned.share, 1)
+  }
+
+  claim every planned in result.strands {
+    if planned.strand.form is :drawn(stroke) { planned.is_strung_along(stroke) }
   }
 
   // A bead is only replaced once it has run out, or on a mirrored strand, once there's no pair of
@@ -100,10 +114,9 @@ pub fn Plan.new(design: Design) -> Plan {
 
     invariant identical(spare, jar_before(strands, strands.size, design.jar))
 
-    curve = board.curve_of(strand.stroke)
-    strung = stringing.string(strand.pattern.rule, curve, spare)
-    spare = strung.batch.left
-    strands.push(Planned { strand, curve, strung })
+    planned = Planned(strand, spare)
+    spare = planned.strung.batch.left
+    strands.push(planned)
   }
 
   var left = spare
@@ -111,10 +124,31 @@ pub fn Plan.new(design: Design) -> Plan {
   Plan { strands, spare, loose, left }
 }
 
+// A piece to follow these strands, in the roomiest part of the board.
+pub fn Plan.next_piece(self, rule: Rule, asked: Measurements) -> Piece {
+  claim result.asked == asked
+
+  ring = ring_for(sizing.nearest_size(rule, asked, @spare), rule, asked, @spare)
+  Piece { asked, center: ring.roomiest_center(@strands.map(it => board.stroke_of(it.curve))) }
+}
+
 // The id of the strand whose thread is nearest to a point, if one is within a large bead's reach.
 pub fn Plan.strand_at(self, point: Point) -> Int? {
   nearest = try @strands.min_by(planned => planned.curve.distance_from(point))
   if nearest.curve.distance_from(point) <= 6.0 { nearest.strand.id } else { none }
+}
+
+spec fn Planned.is_strung_along(self, stroke: Stroke) -> Bool {
+  // Substitutions on a mirrored strand always come in matching pairs.
+  (@rule().manner is not :mirror(_) or is_paired(@strung.batch.slots))
+    // It's a centered stretch of its own rule's pattern.
+    and follows(@rule(), @strung.batch)
+    and is_supplied(@strung, @rule(), @share)
+    // It fills the curve of its own stroke, for as long as the jar lasts.
+    and identical(@curve, board.curve_of(stroke))
+    and fills(@strung, @rule(), @curve, @share)
+    and is_never_left_bare(@strung, @rule(), @curve)
+    and keeps_its_middle(@strung, @rule(), @curve, @share)
 }
 
 spec fn jar_before(strands: [Planned], place: Int, jar: Jar) -> Jar {

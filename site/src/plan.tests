@@ -1,4 +1,6 @@
 import ./helpers { Letter, draw_with, jar_of, level_stroke, scarce_jar_and_rule, spelled }
+import ./piece_helpers { Capital, make_with, scarce_pieces, stock }
+import ./shapes { Shape }
 
 fn strands(plan: Plan) -> List<Text> {
   plan.strands.map(planned => spelled(planned.slots().map(slot => slot.used)))
@@ -48,4 +50,59 @@ test "a strand is said to be cut short just when more beads would make it longer
 
   design.jar = Jar()
   expect Plan(design).strands[0].is_cut_short() == (full.slots().size > 0)
+}
+
+test "pieces and drawn strands together use no more of a bead than the jar holds" (seed: Int) {
+  design = scarce_pieces(seed)
+  plan = Plan(design)
+  used = plan.strands.flat_map(planned => planned.strung.batch.beads())
+  expect used.size + plan.spare.total() == design.jar.total()
+  for bead in used {
+    expect used.count(it => it == bead) <= design.jar.amount(bead)
+  }
+}
+
+test "a piece is on the board, and closed unless the jar ran out" (seed: Int) {
+  for planned in Plan(scarce_pieces(seed)).strands {
+    asked = planned.strand.piece()?.asked else continue
+    (beads, fit) = (planned.strung.batch.beads(), planned.strung.fit)
+    expect planned.curve.points.all(it => 6.9 < it.x < 233.1 and 6.9 < it.y < 153.1)
+    for i in 1..beads.size {
+      apart = beads[i - 1].radius() + beads[i].radius()
+      expect fit.centers[i - 1].distance(fit.centers[i]).is_near(apart, 0.02)
+    }
+
+    // Beads that only just ran out can fill the length that was asked for, by going round a bend.
+    if planned.is_cut_short() and fit.bare() > F64(asked.clasp) + 0.5 {
+      expect planned.curve.length.is_near(F64(asked.length), 0.01)
+    } else {
+      expect F64(asked.clasp) - 0.02 < fit.bare() <= F64(asked.clasp) + 0.5
+    }
+  }
+}
+
+test "each substitute on a mirrored piece faces its match across it" (seed: Int) {
+  for planned in Plan(scarce_pieces(seed)).strands {
+    if planned.strand.piece() is none or planned.rule().kind() != :mirror { continue }
+    (centers, axis) = (planned.strung.fit.centers, planned.curve.at(0.0).x)
+    for i, slot in planned.slots() {
+      if not slot.is_substitute() { continue }
+      opposite = Point { x: 2.0 * axis - centers[i].x, y: centers[i].y }
+      j = centers.find_where(it => it.distance(opposite) < 0.05) else panic("nothing faces it")
+      expect j != i and planned.slots()[j] == slot
+    }
+  }
+}
+
+test "a new piece, a new shape and a new row of beads all keep clear of a piece" {
+  var design = Design { jar: stock([]) }
+  make_with(edit design, "RP", 180, 12)
+  make_with(edit design, "RP", 250, 0)
+  design.place(Capital.gold.bead)
+  (first, second) = (Plan(design).strands[0], Plan(design).strands[1])
+  expect second.curve.points.all(it => first.curve.distance_from(it) > 10.0)
+  heart = Shape.heart.stroke([first.stroke()])
+  expect heart.all(dot => first.curve.distance_from(dot.point()) > 10.0)
+  row = design.loose_row() else panic("a bead is loose")
+  expect [first, second].all(it => it.curve.distance_from(row.to) > 20.0)
 }

@@ -116,12 +116,12 @@ view Needs() {
 }
 
 view StrandOrder(number: Int, planned: Planned) {
-  live shortages = wording.shortages_text(planned)
+  live warnings = wording.warnings_text(planned)
 
   <article class="order">
     <h2>"Strand {number}"</h2>
     <p class="summary muted">{order.summary_text(planned)}</p>
-    if not @shortages.is_empty() { <p class="warning">{@shortages}</p> }
+    if not @warnings.is_empty() { <p class="warning">{@warnings}</p> }
     <ol>
       for line in order.lines_for(planned) key line.first { <OrderLine line={line}/> }
     </ol>

@@ -28,6 +28,16 @@ pub fn Sized.is_cut_short(self, rule: Rule, asked: Measurements, jar: Jar) -> Bo
 
 pub fn Measurements.finished_length(self, batch: Batch) -> Int { @clasp + batch.length() }
 
+// A mirror's beads face each other in pairs, apart from its middle and this one. A middle that has
+// run out is a pair too.
+pub fn Sized.has_bead_at_knot(self, rule: Rule, asked: Measurements, jar: Jar) -> Bool {
+  has_middle = jar.amount(rule.motif[rule.motif.size - 1]) > 0
+  rule.manner == :mirror(:on_a_bead)
+    and asked.clasp == 0
+    and @size > 0
+    and has_middle == (@batch.slots.size % 2 == 0)
+}
+
 // A substitute may be another width than the bead that it replaces, so a larger size can be shorter
 // than a smaller one. Each has to be supplied before it can be measured.
 pub fn nearest_size(rule: Rule, asked: Measurements, jar: Jar) -> Sized {

@@ -1,4 +1,3 @@
-import ./bead { Bead }
 import ./helpers { scarce_jar_and_rule }
 import ./inference
 import ./piece_helpers { capitals, in_capitals, measurements_from, stock }

@@ -8,8 +8,14 @@ import ./wording
 pub view Status() {
   <p id="status" role="status">
     if studio.selected is some(planned) {
-      <strong>"{strand_name(planned)}: {wording.size_text(planned)}."</strong>
-      <span class="warning">" {wording.shortages_text(planned)}"</span>
+      <strong>
+        "{strand_name(planned)}: "
+        match planned.strand.form {
+          :drawn(_) => "{wording.size_text(planned)}."
+          :piece(_) => "{wording.lengths_text(planned)}"
+        }
+      </strong>
+      <span class="warning">" {wording.warnings_text(planned)}"</span>
     } else if studio.design.focus is :loose(_) {
       "Drag from the ring to carry on from your beads, or from anywhere else. A tap moves them."
     } else if studio.design.pattern is not none {

@@ -98,7 +98,7 @@ pub fn draw(stroke: Stroke) {
 }
 
 pub fn draw_shape(shape: Shape) {
-  draw(shape.stroke(@design.strands.map(strand => strand.stroke)))
+  draw(shape.stroke(@plan.strands.map(planned => planned.stroke())))
 }
 
 // A tap moves any loose beads. Otherwise it selects the strand that's there, or none.

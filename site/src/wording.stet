@@ -2,7 +2,11 @@
 import ./bead { Bead }
 import ./plan { Planned }
 import ./rule { Growth, Rule }
+import ./sizing { Clasp }
 import ./supply { Slot }
+
+// Centimeters of thread to leave at each end, for a knot or a clasp.
+const tail = 10
 
 pub fn beads_text(count: Int) -> Text { count.with_noun("bead", "beads") }
 
@@ -36,15 +40,35 @@ fn short_name(bead: Bead, motif: [Bead]) -> Text {
   if has_other_size { bead.name().lower_ascii() } else { bead.color.label.lower_ascii() }
 }
 
-pub fn centimeters_text(millimeters: Int) -> Text { "{millimeters / 10}.{millimeters % 10} cm" }
-
-pub fn strung_text(planned: Planned) -> Text {
-  verb = if planned.slots().size == 1 { "it measures" } else { "they measure" }
-  "Strung, {verb} {centimeters_text(planned.strung.batch.length())}"
-}
+fn centimeters_text(millimeters: Int) -> Text { "{millimeters / 10}.{millimeters % 10} cm" }
 
 pub fn size_text(planned: Planned) -> Text {
   "{beads_text(planned.slots().size)} along {(planned.curve.length / 10.0).to_fixed(1)} cm"
+}
+
+// How many beads a strand has, how long it is, and how much thread to cut for it.
+pub fn lengths_text(planned: Planned) -> Text {
+  batch = planned.strung.batch
+  piece = planned.strand.piece() else {
+    verb = if batch.slots.size == 1 { "it measures" } else { "they measure" }
+    thread = (planned.curve.length / 10.0).round_to(1).ceil().to_int_clamped()
+    return "{size_text(planned)}. Strung, {verb} {centimeters_text(batch.length())}. {cut_text(thread)}"
+  }
+
+  length = piece.asked.finished_length(batch)
+  "{beads_text(batch.slots.size)}. Finished length {centimeters_text(length)} "
+    + "with {clasp_text(piece.asked.clasp)} (asked for {centimeters_text(piece.asked.length)}). "
+    + cut_text(length.ceil_div(10))
+}
+
+fn cut_text(centimeters: Int) -> Text { "Cut {centimeters + 2 * tail} cm of thread." }
+
+fn clasp_text(clasp: Clasp) -> Text {
+  match clasp {
+    0 => "no clasp"
+    8 | 11 | 18 => "an {clasp} mm clasp"
+    else => "a {clasp} mm clasp"
+  }
 }
 
 // This follows "ran out", since a mirrored strand has no use for odd beads.
@@ -52,8 +76,8 @@ pub fn pairs_text(rule: Rule) -> Str {
   if rule.kind() == :mirror { " of pairs" } else { "" }
 }
 
-// This is empty if the jar had all that the strand asked for.
-pub fn shortages_text(planned: Planned) -> Text {
+// This is empty if the jar had all that the strand asked for, and its pattern is unbroken.
+pub fn warnings_text(planned: Planned) -> Text {
   var counts = Map<Slot, Int>()
   for slot in planned.slots() {
     if slot.is_substitute() { counts.get_or_insert(slot, 0) += 1 }
@@ -68,6 +92,10 @@ pub fn shortages_text(planned: Planned) -> Text {
 
   if planned.is_cut_short() {
     sentences.push("The jar ran out{pairs_text(planned.rule())} before the thread was full.")
+  }
+
+  if planned.rule().kind() == :grow and planned.strand.piece()?.asked.clasp == 0 {
+    sentences.push("The pattern doesn't meet at the knot.")
   }
 
   sentences.join(" ")

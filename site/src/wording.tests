@@ -60,7 +60,7 @@ test "the first offer says which size grows, just where the motif has a color in
 test "each kind of substitute is counted apart" {
   var design = Design { jar: jar_of([(:r, 1), (:c, 1), (:f, 3), (:s, 2), (:p, 1)]) }
   draw_with(edit design, "rc", level_stroke(100))
-  expect shortages_text(Plan(design).strands[0])
+  expect warnings_text(Plan(design).strands[0])
     == "Substitutes: 3 × Fuchsia 4 mm for Ruby 4 mm, 2 × Sky 6 mm for Cobalt 6 mm, "
       + "1 × Pearl 4 mm for Cobalt 6 mm. The jar ran out before the thread was full."
 }
@@ -71,10 +71,10 @@ test "a strand of small beads says that the jar ran out, though little thread is
   design.jar.set(seed_bead, 5)
   design.place(seed_bead)
   design.draw(level_stroke(21))
-  expect shortages_text(Plan(design).strands[0]) == "The jar ran out before the thread was full."
+  expect warnings_text(Plan(design).strands[0]) == "The jar ran out before the thread was full."
 
   design.choose(inference.offers([seed_bead])[1])
   design.jar.set(seed_bead, 0)
-  expect shortages_text(Plan(design).strands[0])
+  expect warnings_text(Plan(design).strands[0])
     == "The jar ran out of pairs before the thread was full."
 }
