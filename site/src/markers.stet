@@ -11,6 +11,10 @@ pub data Marker { number: Int, center: Point, heading: F64 }
 const clearance = 6.0
 pub const radius = 2.4
 
+// How far a marker's tip is from its center, and how far a clasp or a knot reaches from the thread.
+pub const tip = 4.0
+const fastening_reach = 4.5
+
 // Further than this many millimeters from its strand, a marker wouldn't be taken for that strand's.
 const farthest = 30
 const directions = 12
@@ -19,31 +23,63 @@ pub fn markers_for(strands: [Planned]) -> List<Marker> {
   // Each strand has the number that it has in the threading order, placed by its own curve.
   claim result.size == strands.size
   claim every i, marker in result {
-    marker.number == i + 1 and identical(marker, place(i + 1, strands[i].curve, result[..i]))
+    marker.number == i + 1 and identical(marker, place(i + 1, strands[i], result[..i]))
   }
 
   var markers = List<Marker>()
-  for i, planned in strands { markers.push(place(i + 1, planned.curve, markers)) }
+  for i, planned in strands { markers.push(place(i + 1, planned, markers)) }
   markers
+}
+
+fn place(number: Int, planned: Planned, earlier: [Marker]) -> Marker {
+  match planned.strand.form {
+    :drawn(_) => place_on_stroke(number, planned.curve, earlier)
+    :piece(_) => place_beside_piece(number, planned, earlier)
+  }
 }
 
 // A marker goes just short of its strand's start, or if that's taken, a little way along. If all of
 // the strand is taken, it goes in the nearest free place around the start.
-fn place(number: Int, curve: Curve, earlier: [Marker]) -> Marker {
+fn place_on_stroke(number: Int, curve: Curve, earlier: [Marker]) -> Marker {
   for distance in 0..=curve.length.to_int_clamped() {
     marker = marker_at(number, curve, F64(distance))
     if marker.is_free(earlier) { return marker }
   }
 
   home = marker_at(number, curve, 0.0)
+  home.nearest_where(it => it.is_free(earlier)) else home
+}
+
+// A ring has no end for a marker to lie beyond, so it goes beside the first bead. It would sooner
+// cover another marker than one of its own beads.
+fn place_beside_piece(number: Int, planned: Planned, earlier: [Marker]) -> Marker {
+  start = if planned.slots().is_empty() { 0.0 } else { planned.strung.fit.before }
+  home = marker_at(number, planned.curve, start + tip)
+  if home.nearest_where(it => it.is_free(earlier) and it.is_clear_of(planned)) is some(marker) {
+    return marker
+  }
+
+  home.nearest_where(it => it.is_free([]) and it.is_clear_of(planned))
+    else panic("there's room inside a ring, or else outside it")
+}
+
+fn Marker.nearest_where(self, suits: fn(Marker) -> Bool) -> Marker? {
   for distance in 1..=farthest {
     for turn in 0..directions {
-      marker = home.moved(F64(distance), pi + tau * F64(turn) / F64(directions))
-      if marker.is_free(earlier) { return marker }
+      marker = @moved(F64(distance), pi + tau * F64(turn) / F64(directions))
+      if suits(marker) { return marker }
     }
   }
 
-  home
+  none
+}
+
+fn Marker.is_clear_of(self, planned: Planned) -> Bool {
+  for i, slot in planned.slots() {
+    if @center.distance(planned.strung.fit.centers[i]) < tip + slot.used.radius() { return false }
+  }
+
+  planned.curve.distance_from(@center) >= radius + fastening_reach
 }
 
 fn Marker.is_free(self, others: [Marker]) -> Bool {

@@ -1,6 +1,7 @@
 import ./board { Dot }
 import ./design { Design }
 import ./helpers { draw_with, jar_of, level_stroke }
+import ./piece_helpers { make_with, scarce_pieces, stock }
 import ./plan { Plan }
 import ./sample
 
@@ -48,4 +49,38 @@ test "every numeral is on the board, near its own strand and clear of the others
     // A marker's tip is 4 mm from its center, and a numeral of two digits is about 3 mm wide.
     expect found[..i].all(other => other.center.distance(marker.center) > 5.5)
   }
+}
+
+test "a piece's marker is near its first bead, points on from it, and hides none" (seed: Int) {
+  strands = Plan(scarce_pieces(seed)).strands
+  for i, marker in markers_for(strands) {
+    if strands[i].strand.piece() is none { continue }
+    expect not hides_a_bead(marker, strands[i])
+    [first, second, ..] = strands[i].strung.fit.centers else continue
+    expect marker.center.distance(first) < 20.0
+    expect (marker.heading - (second.y - first.y).atan2(second.x - first.x)).cos() > 0.7
+  }
+}
+
+test "however many pieces lie in one place, no marker hides a bead" {
+  var design = Design { jar: stock([(:gold, 9999)]) }
+  make_with(edit design, "G", each(100, 550), 0)
+  for _ in 0..70 { design.add_strand(design.strands[0].form) }
+  strands = Plan(design).strands
+  for i, marker in markers_for(strands) {
+    expect 2.0 <= marker.center.y and not hides_a_bead(marker, strands[i])
+  }
+}
+
+fn tip_of(marker: Marker) -> Point { marker.moved(4.0, 0.0).center }
+
+fn hides_a_bead(marker: Marker, planned: Planned) -> Bool {
+  for i, center in planned.strung.fit.centers {
+    edge = planned.slots()[i].used.radius()
+    if center.distance(marker.center) < edge + 2.6 or center.distance(tip_of(marker)) < edge {
+      return true
+    }
+  }
+
+  false
 }

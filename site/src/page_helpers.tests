@@ -9,8 +9,12 @@ import ./jar { Amount }
 
 // Opens the page on an empty board, with this jar.
 pub fn open_with(amounts: [(Letter, Amount)]) -> BrowserTab {
+  open_on(Design { jar: jar_of(amounts) })
+}
+
+pub fn open_on(design: Design) -> BrowserTab {
   tab = open_blank_tab()
-  tab.store(:local, "design", json.encode(Design { jar: jar_of(amounts) }))
+  tab.store(:local, "design", json.encode(design))
   tab.visit("/")
   tab
 }

@@ -2,9 +2,12 @@
 import browser
 import ./board
 import ./curve { Curve }
+import ./fastening
 import ./glass
 import ./markers { Marker }
 import ./plan { Plan, Planned }
+
+const thread_color = "#d9cfba"
 
 // Wipes the canvas, and gives it this many pixels across.
 pub fn prepare(canvas: HTMLCanvasElement, pixels: F64) -> CanvasRenderingContext2D? {
@@ -41,7 +44,14 @@ pub fn paint_cloth(pen: CanvasRenderingContext2D) {
 pub fn paint_strand(pen: CanvasRenderingContext2D, planned: Planned, ripple: F64 = 1.0) {
   (slots, centers) = (planned.slots(), planned.strung.fit.centers)
   for i, slot in slots { glass.paint_shadow(pen, centers[i], slot.used.radius()) }
-  paint_thread(pen, planned.curve)
+  clasp = planned.strand.piece()?.asked.clasp
+  if clasp is some(length) and length > 0 {
+    paint_thread(pen, planned.curve.trimmed(F64(length) / 2.0))
+    fastening.paint_clasp(pen, planned.curve, F64(length))
+  } else {
+    paint_thread(pen, planned.curve)
+  }
+
   for i, slot in slots {
     from_middle = F64(2 * i + 1 - slots.size).abs() / F64(slots.size)
     glass.paint_bead(
@@ -50,6 +60,11 @@ pub fn paint_strand(pen: CanvasRenderingContext2D, planned: Planned, ripple: F64
       centers[i],
       slot.used.radius() * swell(from_middle, ripple),
     )
+  }
+
+  // If the last bead lies across the top, the knot is just past it.
+  if clasp == 0 {
+    fastening.paint_knot(pen, planned.curve.at(max(0.0, -planned.strung.fit.after)), thread_color)
   }
 }
 
@@ -60,7 +75,7 @@ fn swell(from_middle: F64, ripple: F64) -> F64 {
 }
 
 pub fn paint_thread(pen: CanvasRenderingContext2D, curve: Curve) {
-  paint_line(pen, curve, "#d9cfba", 0.4)
+  paint_line(pen, curve, thread_color, 0.4)
 }
 
 pub fn paint_line(pen: CanvasRenderingContext2D, curve: Curve, color: Str, width: F64) {
@@ -87,7 +102,7 @@ fn paint_marker(pen: CanvasRenderingContext2D, marker: Marker) {
   (x, y, heading) = (marker.center.x, marker.center.y, marker.heading)
   pen.begin_path()
   pen.arc(x, y, markers.radius, heading + 0.9, heading - 0.9)
-  pen.line_to(x + 4.0 * heading.cos(), y + 4.0 * heading.sin())
+  pen.line_to(x + markers.tip * heading.cos(), y + markers.tip * heading.sin())
   pen.close_path()
   pen.fill_style = "#ffe6a8"
   pen.fill()
