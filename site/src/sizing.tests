@@ -117,7 +117,22 @@ fn width_of(batch: Batch) -> Int { batch.beads().sum(bead => Int(bead.width)) }
 test "a piece is the nearest of every size, as a plain search finds it" (seed: Int, other: Int) {
   set_time_limit(120s)
   (jar, rule) = scarce_jar_and_rule(seed)
-  asked = measurements_from(other)
+  compare_with_model(rule, measurements_from(other), jar)
+}
+
+// Few generated jars have two sizes of one length, and these do.
+test "of two sizes that are just as long, a piece takes the one with fewer beads" {
+  (jar, rule) = scarce_jar_and_rule(each(324, 380, 608, 1754))
+  lengths =
+    List.filled_by(40, i => model_batch(rule, 40, i + 1, jar)).filter_map(it => it.map(width_of))
+  tied = lengths.filter(length => length >= 60 and lengths.count(it => it == length) > 1)
+  expect not tied.is_empty()
+  for length in tied {
+    compare_with_model(rule, Measurements { length: length + 40, clasp: 40 }, jar)
+  }
+}
+
+fn compare_with_model(rule: Rule, asked: Measurements, jar: Jar) {
   var supplied = List<Batch>()
   for count in 1..=min(330, jar.total()) {
     if model_allows(rule, asked.clasp, count)
