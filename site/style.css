@@ -75,7 +75,14 @@
   touch-action: none;
 }
 
-@media (max-width: 63rem) {
+/* The board's width goes by the window's height too, so its buttons go by the room that they have. */
+.stage > header { container-type: inline-size }
+
+@container (max-width: 44rem) {
+  .stage .command:not(.adds) span { display: none }
+}
+
+@container (max-width: 34rem) {
   .stage .command span { display: none }
 }
 

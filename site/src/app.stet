@@ -8,6 +8,7 @@ import ./design { Design }
 import ./shapes { Shape }
 import ./studio
 import ./sheet { Sheet }
+import ./size_dialog { MakePieceButton }
 import ./strand_list { Status, StrandList }
 import ./commands { CommandButton }
 import ./easel { Easel }
@@ -67,6 +68,7 @@ view Workbench() {
       <header>
         <h2 id="board-title"><span class="step">"3"</span>"Draw onward"</h2>
         <ShapeMenu/>
+        <MakePieceButton/>
         <CommandButton command={:undo}/>
         <CommandButton command={:redo}/>
         <CommandButton command={:clear}/>
@@ -79,7 +81,7 @@ view Workbench() {
 }
 
 view ShapeMenu() {
-  <menus.Menu class="ghost small command" aria-label="Draw a shape">
+  <menus.Menu class="ghost small command adds" aria-label="Draw a shape">
     view label() { <Icon name={icons.shapes}/><span>"Draw a shape"</span> }
     for shape in Shape.all {
       <menus.MenuItem on.click={studio.draw_shape(shape)}>{shape.label}</menus.MenuItem>

@@ -14,6 +14,7 @@ import ./plan { Plan, Planned }
 import ./rule { Rule, longest_run }
 import ./sample
 import ./shapes { Shape }
+import ./sizing { Measurements }
 import ./stringing
 import ./wording
 
@@ -80,17 +81,19 @@ pub fn restart_pattern() { change(it => it.restart_pattern()) }
 
 pub fn choose(rule: Rule) { change(it => it.choose(rule)) }
 
-pub fn draw(stroke: Stroke) {
-  pattern = @design.pattern else {
-    toasts.show("Pick a few beads from the jar first, to start a pattern.")
-    return
-  }
+// If there's no pattern yet, this tells her so.
+pub fn rule_to_continue() -> Rule? {
+  if @design.pattern is none { toasts.show("Pick a few beads from the jar first, to start a pattern.") }
+  @design.pattern?.rule
+}
 
-  if stringing.string(pattern.rule, board.curve_of(stroke), @plan.spare).batch.slots.size > 0 {
+pub fn draw(stroke: Stroke) {
+  rule = rule_to_continue() else return
+  if stringing.string(rule, board.curve_of(stroke), @plan.spare).batch.slots.size > 0 {
     change(it => it.draw(stroke))
-  } else if stringing.has_run_out(@plan.spare, pattern.rule) {
+  } else if stringing.has_run_out(@plan.spare, rule) {
     toasts.show(
-      "The jar has run out{wording.pairs_text(pattern.rule)}. Add some beads, or unstring a strand."
+      "The jar has run out{wording.pairs_text(rule)}. Add some beads, or unstring a strand."
     )
   } else {
     toasts.show("No beads would fit on that stroke.")
@@ -99,6 +102,12 @@ pub fn draw(stroke: Stroke) {
 
 pub fn draw_shape(shape: Shape) {
   draw(shape.stroke(@plan.strands.map(planned => planned.stroke())))
+}
+
+pub fn make_piece(asked: Measurements) {
+  change(it => {
+    if rule_to_continue() is some(rule) { it.add_strand(:piece(@plan.next_piece(rule, asked))) }
+  })
 }
 
 // A tap moves any loose beads. Otherwise it selects the strand that's there, or none.

@@ -40,7 +40,9 @@ fn short_name(bead: Bead, motif: [Bead]) -> Text {
   if has_other_size { bead.name().lower_ascii() } else { bead.color.label.lower_ascii() }
 }
 
-fn centimeters_text(millimeters: Int) -> Text { "{millimeters / 10}.{millimeters % 10} cm" }
+pub fn in_centimeters(millimeters: Int) -> Text { "{millimeters / 10}.{millimeters % 10}" }
+
+fn centimeters_text(millimeters: Int) -> Text { "{in_centimeters(millimeters)} cm" }
 
 pub fn size_text(planned: Planned) -> Text {
   "{beads_text(planned.slots().size)} along {(planned.curve.length / 10.0).to_fixed(1)} cm"

@@ -1,0 +1,169 @@
+import test_tabs { BrowserTab, css, wait }
+import ./design { Design }
+import ./jar { Amount }
+import ./page_helpers { left, open_on, seen, status, strand_count }
+import ./piece_helpers { Capital, capitals, stock }
+
+with test_tabs
+
+expect ["10", " 18.5 ", "18,5", "18.50", "55.0"].map(read_length)
+  == [some(100), some(185), some(185), some(185), some(550)]
+
+expect ["0", "40", "12.0"].map(read_clasp) == [some(0), some(40), some(12)]
+
+expect ["abc", "18.5.0", "9".repeat(30)].all(
+  it => read_length(it) is none and read_clasp(it) is none
+)
+
+fn placed(start: Str, changes: [(Capital, Amount)]) -> BrowserTab {
+  tab = open_on(Design { jar: stock(changes) })
+  for bead in capitals(start) { tab.click("Place {bead.name()}") }
+  tab
+}
+
+fn fill_in(tab: BrowserTab, length: Str, clasp: Str) {
+  tab.type("Length (cm)", length)
+  tab.type("Clasp (mm)", clasp)
+  tab.press("enter")
+}
+
+fn make(tab: BrowserTab, length: Str, clasp: Str) {
+  tab.click("Make a piece")
+  fill_in(tab, length, clasp)
+}
+
+// What the sheet says about each strand, which the saved order has to say too.
+fn notes(tab: BrowserTab) -> List<Text> {
+  tab.click("Threading order")
+  said = tab.texts(css(".order p"))
+  tab.click("Save order")
+  saved = tab.downloads().last()?.text() else ""
+  expect saved.lines().filter(line => line.ends_with(".")).join("|") == said.join("|")
+  tab.click("Design")
+  said
+}
+
+test "a piece begins at 18 cm with a 12 mm clasp, and takes up the loose beads" {
+  tab = placed("RPPGR", [(:gold, 3), (:big_amber, 100)])
+  tab.click("Make a piece")
+  expect (tab.value("Length (cm)"), tab.value("Clasp (mm)")) == ("18", "12")
+  tab.click("Make it")
+  lengths =
+    "27 beads. Finished length 18.2 cm with a 12 mm clasp (asked for 18.0 cm). Cut 39 cm of thread."
+  note = "Substitutes: 4 × Amber 10 mm for Gold 8 mm."
+  expect status(tab) == "Strand 1: {lengths} {note}" and left(tab, "Ruby 4 mm") == "93"
+  expect notes(tab) == ["Repeats, with {lengths}", note]
+  tab.click("Undo")
+  expect strand_count(tab) == "0 strands" and left(tab, "Ruby 4 mm") == "98"
+}
+
+test "with no pattern there's nothing to make, and with no beads a piece waits for them" {
+  tab = placed("", [(:ruby, 0), (:pearl, 10), (:gold, 0)])
+  tab.click("Make a piece")
+  expect tab.is_visible("Pick a few beads from the jar first, to start a pattern.")
+  expect tab.count(css("dialog[open]")) == 0
+  tab.click("Place Pearl 6 mm")
+  for _ in 0..2 { make(tab, "18", "0") }
+  expect notes(tab)[2..] == [
+    "Repeats, with 0 beads. Finished length 0.0 cm with no clasp (asked for 18.0 cm). Cut 20 cm of thread.",
+    "The jar ran out before the thread was full.",
+  ]
+}
+
+fn expect_refusals(tab: BrowserTab) {
+  before = tab.stored(:local, "design")
+  for length in ["9.9", "55.1", "18.25", ""] {
+    fill_in(tab, length, "12")
+    expect tab.texts(css("dialog [role=alert]")) == [length_reason]
+      and tab.is_focused("Length (cm)")
+  }
+
+  for clasp in ["-1", "41", "2.5", ""] {
+    fill_in(tab, "18", clasp)
+    expect tab.texts(css("dialog [role=alert]")) == [clasp_reason] and tab.is_focused("Clasp (mm)")
+  }
+
+  // The board's own keys don't reach it through the dialog.
+  for key in ["backspace", "delete", "control+z", "escape"] { tab.press_in("Cancel", key) }
+  expect tab.count(css("dialog[open]")) == 0 and tab.stored(:local, "design") == before
+}
+
+test "a length or a clasp that's out of range is refused with the reason, and nothing is made" {
+  tab = placed("RPPGR", [])
+  tab.click("Make a piece")
+  expect_refusals(tab)
+}
+
+test "with no clasp, the page and the saved order say when a pattern doesn't meet" {
+  warning = "The pattern doesn't meet at the knot."
+  tab = placed("PRPRR", [])
+  make(tab, "18", "0")
+  expect status(tab).ends_with(warning)
+  expect (left(tab, "Pearl 6 mm"), left(tab, "Ruby 4 mm")) == ("92", "67")
+  expect notes(tab) == [
+    "Grows, with 41 beads. Finished length 18.0 cm with no clasp (asked for 18.0 cm). Cut 38 cm of thread.",
+    warning,
+  ]
+
+  // It's strung to size again for another rule, as seven repeats of 24 mm or else eight.
+  tab.click("Repeats")
+  expect notes(tab) == [
+    "Repeats, with 40 beads. Finished length 19.2 cm with no clasp (asked for 18.0 cm). Cut 40 cm of thread.",
+  ]
+  tab.click("Grows")
+  make(tab, "18", "12")
+  expect not status(tab).contains(warning) and notes(tab).count(it => it == warning) == 1
+}
+
+test "a mirror's bead at the knot gives way to a pair when the jar changes" {
+  tab = placed("RPGP", [(:gold, 2), (:amber, 100)])
+  make(tab, "19", "0")
+  expect status(tab).starts_with("Strand 1: 32 beads. Finished length 19.2 cm with no clasp")
+  wait(1s)
+
+  // The ring is 61.2 mm across, with a gold bead at its top and another at its foot.
+  expect [49.4, 110.6].map(y => seen(tab, [120.0], y, [:gold, :ruby, :pearl])) == ["gold", "gold"]
+  tab.click("List my beads")
+  tab.type("Amount of Gold 8 mm", "1")
+  tab.click("Done")
+  expect notes(tab) == [
+    "Mirrors, with 33 beads. Finished length 20.0 cm with no clasp (asked for 19.0 cm). Cut 40 cm of thread.",
+    "Substitutes, in pairs: 8 × Amber 8 mm for Gold 8 mm.",
+  ]
+}
+
+test "pieces take their turns at the jar" {
+  ran_out = "The jar ran out before the thread was full."
+  tab = placed("P", [(:ruby, 0), (:pearl, 50), (:gold, 0)])
+  make(tab, "18", "12")
+  make(tab, "25", "12")
+  expect notes(tab) == [
+    "Repeats, with 28 beads. Finished length 18.0 cm with a 12 mm clasp (asked for 18.0 cm). Cut 38 cm of thread.",
+    "Repeats, with 22 beads. Finished length 14.4 cm with a 12 mm clasp (asked for 25.0 cm). Cut 35 cm of thread.",
+    ran_out,
+  ]
+  tab.drag("Strand 2", "Strand 1")
+  expect notes(tab) == [
+    "Repeats, with 40 beads. Finished length 25.2 cm with a 12 mm clasp (asked for 25.0 cm). Cut 46 cm of thread.",
+    "Repeats, with 10 beads. Finished length 7.2 cm with a 12 mm clasp (asked for 18.0 cm). Cut 28 cm of thread.",
+    ran_out,
+  ]
+  expect tab.texts(css(".strand")) == ["1", "2 !"]
+}
+
+test "the board's buttons and the dialog fit in any window" {
+  tab = placed("RP", [])
+  for (width, height) in [
+    (360, 740), (580, 800), (730, 800), (900, 700), (1280, 500), (1120, 800),
+  ] {
+    tab.resize(width, height)
+    expect not tab.overflows_horizontally(css("html"))
+      and not tab.overflows_horizontally(css(".stage > header"))
+    tab.click("Make a piece")
+    fill_in(tab, "", "")
+    box = tab.bounding_box(css(".size-dialog"))
+    expect box.x >= 0.0 and box.x + box.width <= F64(width)
+    expect not tab.overflows_horizontally(css(".size-dialog"))
+    tab.click("Cancel")
+  }
+}
