@@ -184,6 +184,22 @@ pub fn Design.add_strand(edit self, form: Form) {
   @focus = :strand(id)
 }
 
+// A strand that was drawn has no measurements, and is left as it is.
+pub fn Design.resize(edit self, id: Int, asked: Measurements) {
+  claim @has_list_of(old self) and @strands.size == old @strands.size
+  claim every i, strand in old @strands {
+    if strand.id == id and strand.form is :piece(piece) {
+      @strands[i] == Strand { ..strand, form: :piece(Piece { ..piece, asked }) }
+    } else {
+      @strands[i] == strand
+    }
+  }
+
+  for edit strand in @strands {
+    if strand.id == id and edit strand.form is :piece(piece) { piece.asked = asked }
+  }
+}
+
 // Selecting a strand also picks up its pattern, to draw more like it.
 pub fn Design.select(edit self, id: Int) {
   claim @has_work_of(old self)

@@ -9,6 +9,7 @@
 }
 
 .caption { color: var(--muted-foreground); font-size: 0.8rem }
+.asked { display: flex; align-items: center; justify-content: space-between; gap: 0.6rem }
 .offers { display: grid; gap: 6px }
 
 .offer {

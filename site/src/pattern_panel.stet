@@ -2,6 +2,7 @@
 import ./commands { CommandButton }
 import ./design { Pattern }
 import ./rule { Rule }
+import ./size_dialog { ResizeButton }
 import ./studio
 import ./swatch { Thread }
 import ./wording
@@ -21,6 +22,12 @@ pub view PatternPanel() {
     </header>
     if studio.design.pattern is some(pattern) {
       <Start pattern={pattern}/>
+      if studio.selected is some(planned) and planned.strand.form is :piece(piece) {
+        <div class="asked">
+          <span class="caption">{wording.asked_text(piece.asked)}</span>
+          <ResizeButton key={planned.strand.id} id={planned.strand.id} asked={piece.asked}/>
+        </div>
+      }
       <div class="offers" role="group" aria-label="Rules, shortest first">
         for i, rule in studio.offers key i {
           <Offer rule={rule} is_shortest={i == 0} is_chosen={rule == pattern.rule}/>

@@ -1,6 +1,6 @@
 // Works out every bead of a design. All that the page draws, counts and lists comes from here.
 import ./bead { Bead }
-import ./board { Stroke }
+import ./board { Dot, Stroke }
 import ./centering { follows }
 import ./curve { Curve, Point }
 import ./design { Design, Piece, Strand }
@@ -130,6 +130,29 @@ pub fn Plan.next_piece(self, rule: Rule, asked: Measurements) -> Piece {
 
   ring = ring_for(sizing.nearest_size(rule, asked, @spare), rule, asked, @spare)
   Piece { asked, center: ring.roomiest_center(@strands.map(it => board.stroke_of(it.curve))) }
+}
+
+// Records in a later design where each piece lies now. One that had to move to stay on the board
+// would otherwise move back as soon as it shrank.
+pub fn Plan.settle(self, edit design: Design) {
+  claim identical(design, Design { ..old design, strands: design.strands })
+  claim design.strands.size == old design.strands.size
+  claim every i, strand in old design.strands {
+    design.strands[i] == match (strand.form, design.strands[i].form) {
+      (:piece(piece), :piece(moved)) => Strand {
+        ..strand,
+        form: :piece(Piece { ..piece, center: moved.center }),
+      }
+      else => strand
+    }
+  }
+
+  for edit strand in design.strands {
+    curve = @strands.first_where(planned => planned.strand.id == strand.id)?.curve else continue
+    if edit strand.form is :piece(piece) {
+      piece.center = Dot.near(curve.at(0.0).toward(curve.at(curve.length / 2.0), 0.5))
+    }
+  }
 }
 
 // The id of the strand whose thread is nearest to a point, if one is within a large bead's reach.

@@ -106,3 +106,10 @@ test "a new piece, a new shape and a new row of beads all keep clear of a piece"
   row = design.loose_row() else panic("a bead is loose")
   expect [first, second].all(it => it.curve.distance_from(row.to) > 20.0)
 }
+
+test "recording where the pieces lie moves none of their beads" (seed: Int) {
+  var design = scarce_pieces(seed)
+  before = Plan(design)
+  before.settle(edit design)
+  expect Plan(design).strands.map(it => it.strung.fit) == before.strands.map(it => it.strung.fit)
+}

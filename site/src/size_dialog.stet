@@ -41,6 +41,23 @@ pub view MakePieceButton() {
   }
 }
 
+pub view ResizeButton(id: Int, asked: Measurements) {
+  var is_asking = false
+
+  <button class="small" on.click={@is_asking = true}>
+    <Icon name={icons.ruler}/>"Change size"
+  </button>
+  if @is_asking {
+    <SizeDialog
+      title="Change size"
+      accept="Change it"
+      first={asked}
+      on.accept={studio.resize(id, value)}
+      on.close={@is_asking = false}
+    />
+  }
+}
+
 view SizeDialog(title: Str, accept: Str, first: Measurements, on.accept: Measurements, on.close) {
   var length = wording.in_centimeters(first.length).replace(".0", "")
   var clasp = "{first.clasp}"

@@ -1,8 +1,12 @@
-import test_tabs { BrowserTab, css, wait }
-import ./design { Design }
+import json
+import test_tabs { BrowserTab, css, open_tab, wait }
+import ./board { Dot }
+import ./design { Design, Piece }
+import ./inference
 import ./jar { Amount }
-import ./page_helpers { left, open_on, seen, status, strand_count }
-import ./piece_helpers { Capital, capitals, stock }
+import ./page_helpers { draw_line, left, open_on, seen, status, strand_count, tap_board }
+import ./piece_helpers { Capital, capitals, in_capitals, stock }
+import ./plan { Plan }
 
 with test_tabs
 
@@ -30,6 +34,19 @@ fn fill_in(tab: BrowserTab, length: Str, clasp: Str) {
 fn make(tab: BrowserTab, length: Str, clasp: Str) {
   tab.click("Make a piece")
   fill_in(tab, length, clasp)
+}
+
+fn resize(tab: BrowserTab, length: Str, clasp: Str) {
+  tab.click("Change size")
+  fill_in(tab, length, clasp)
+}
+
+fn saved_plan(tab: BrowserTab) -> Plan {
+  Plan(json.decode_saved<Design>(tab.stored(:local, "design") else ""))
+}
+
+fn saved_beads(tab: BrowserTab) -> Text {
+  in_capitals(saved_plan(tab).strands[0].strung.batch.beads())
 }
 
 // What the sheet says about each strand, which the saved order has to say too.
@@ -166,4 +183,99 @@ test "the board's buttons and the dialog fit in any window" {
     expect not tab.overflows_horizontally(css(".size-dialog"))
     tab.click("Cancel")
   }
+}
+
+test "a necklace can be made longer, which is one step to undo, and it outlasts a reload" {
+  summary = "Repeats, with 73 beads. Finished length 44.8 cm with a 12 mm clasp (asked for 45.0 cm). Cut 65 cm of thread."
+  tab = placed("RPPGR", [])
+  make(tab, "45", "12")
+  expect notes(tab) == [summary] and saved_beads(tab) == "RPPG".repeat(18) + "R"
+  resize(tab, "55", "12")
+  expect status(tab).starts_with("Strand 1: 90 beads. Finished length 55.2 cm")
+  centers = saved_plan(tab).strands[0].strung.fit.centers
+  expect centers.all(it => 4.0 < it.x < 236.0 and 4.0 < it.y < 156.0)
+    and centers.any(it => it.x < 25.0)
+
+  tab.click("Undo")
+  expect notes(tab) == [summary]
+  tab.reload()
+  expect notes(tab) == [summary] and saved_beads(tab) == "RPPG".repeat(18) + "R"
+  tab.click("Change size")
+  expect (tab.value("Length (cm)"), tab.value("Clasp (mm)")) == ("45", "12")
+  expect_refusals(tab)
+}
+
+test "a mirror's length and clasp change together, and only while it's selected" {
+  tab = placed("RPGP", [])
+  make(tab, "18", "12")
+  expect saved_beads(tab) == "RPGP".repeat(7) + "R"
+  resize(tab, "17", "0")
+  expect saved_beads(tab) == "PGPR".repeat(7) and tab.is_visible("Asked for 17.0 cm, with no clasp")
+  wait(1s)
+  expect [53.2, 106.8].map(y => seen(tab, [120.0], y, [:gold, :ruby, :pearl])) == ["ruby", "gold"]
+
+  // Asking for the same again isn't a step.
+  resize(tab, "17.0", "0")
+  tab.click("Undo")
+  expect status(tab).starts_with("Strand 1: 29 beads. Finished length 18.4 cm with a 12 mm clasp")
+  draw_line(tab, 20.0, 60.0, 20.0)
+  expect not tab.is_visible("Change size")
+  tap_board(tab, 120.0, 109.0)
+  expect tab.is_visible("Change size")
+}
+
+// The middle of the first strand's ring, in whole millimeters.
+fn center_of(tab: BrowserTab) -> Text {
+  points = saved_plan(tab).strands[0].curve.points
+  (across, down) = (points.map(it => it.x).sorted(), points.map(it => it.y).sorted())
+  [across, down].map(it => ((it[0] + it[it.size - 1]) / 2.0).to_fixed(0)).join(" ")
+}
+
+test "a piece only moves to stay on the board, whatever changes its size" {
+  var design = Design { jar: stock([]) }
+  for bead in capitals("GGGGGGGGGGGP") { design.place(bead) }
+  design.choose(
+    inference.offers(capitals("GGGGGGGGGGGP")).first_where(it => it.kind() == :repeat)
+      else panic("it's offered")
+  )
+  design.add_strand(:piece(Piece {
+    asked: Measurements { length: 150, clasp: 12 },
+    center: Dot { x: 350, y: 800 },
+  }))
+
+  tab = open_on(design)
+  resize(tab, "10", "12")
+  expect center_of(tab) == "35 80"
+
+  // Two whole repeats make a ring of 30 mm in radius, which keeps 7 mm from the edge.
+  resize(tab, "15", "0")
+  expect center_of(tab) == "37 80"
+  tab.click("Grows")
+  expect center_of(tab) == "37 80"
+  resize(tab, "55", "12")
+  expect saved_plan(tab).strands[0].curve.points.any(it => it.x.is_near(7.0, 0.1))
+  moved = center_of(tab)
+  resize(tab, "10", "12")
+  expect moved == "107 80" and center_of(tab) == moved
+  for _ in 0..2 { tab.click("Undo") }
+  expect center_of(tab) == "37 80"
+}
+
+test "a size is changed in the newest saved design, though another tab works meanwhile" {
+  tab = placed("P", [])
+  make(tab, "18", "12")
+  tab.click("Change size")
+  other = open_tab("/")
+  other.click("List my beads")
+  other.type("Amount of Ruby 4 mm", "7")
+  other.click("Done")
+  fill_in(tab, "24", "0")
+  wait(1s)
+  expect status(other).starts_with("Strand 1: 40 beads") and left(tab, "Ruby 4 mm") == "7"
+
+  // If the piece has gone without this tab hearing of it, it isn't brought back.
+  tab.click("Change size")
+  tab.store(:local, "design", json.encode(Design { jar: stock([]) }), is_heard: false)
+  fill_in(tab, "30", "0")
+  expect saved_plan(tab).strands.is_empty() and strand_count(tab) == "0 strands"
 }

@@ -48,8 +48,9 @@ fn change(make_change: fn(edit Design)) {
   save_step(next)
 }
 
-fn save_step(next: Design) {
+fn save_step(take next: Design) {
   if next == @design { return }
+  @plan.settle(edit next)
   @history.record(@design)
   @saved.set(next)
 }
@@ -109,6 +110,8 @@ pub fn make_piece(asked: Measurements) {
     if rule_to_continue() is some(rule) { it.add_strand(:piece(@plan.next_piece(rule, asked))) }
   })
 }
+
+pub fn resize(id: Int, asked: Measurements) { change(it => it.resize(id, asked)) }
 
 // A tap moves any loose beads. Otherwise it selects the strand that's there, or none.
 pub fn tap(point: Point) {

@@ -2,7 +2,7 @@
 import ./bead { Bead }
 import ./plan { Planned }
 import ./rule { Growth, Rule }
-import ./sizing { Clasp }
+import ./sizing { Clasp, Measurements }
 import ./supply { Slot }
 
 // Centimeters of thread to leave at each end, for a knot or a clasp.
@@ -61,6 +61,10 @@ pub fn lengths_text(planned: Planned) -> Text {
   "{beads_text(batch.slots.size)}. Finished length {centimeters_text(length)} "
     + "with {clasp_text(piece.asked.clasp)} (asked for {centimeters_text(piece.asked.length)}). "
     + cut_text(length.ceil_div(10))
+}
+
+pub fn asked_text(asked: Measurements) -> Text {
+  "Asked for {centimeters_text(asked.length)}, with {clasp_text(asked.clasp)}"
 }
 
 fn cut_text(centimeters: Int) -> Text { "Cut {centimeters + 2 * tail} cm of thread." }
