@@ -54,7 +54,9 @@ pub fn Curve.around(self, distance: F64) -> Point {
 // The curve without this much at each end.
 pub fn Curve.trimmed(self, end: F64) -> Curve {
   gaps = @points.size - 1
-  Curve.through(List.filled_by(gaps + 1, i => @at(end + (@length - 2.0 * end) * F64(i) / F64(gaps))))
+  Curve.through(
+    List.filled_by(gaps + 1, i => @at(end + (@length - 2.0 * end) * F64(i) / F64(gaps)))
+  )
 }
 
 pub fn Curve.distance_from(self, point: Point) -> F64 {

@@ -31,6 +31,19 @@ pub fn Jar.beads(self) -> List<Bead> {
   @amounts.keys().sorted_by(bead => bead.rank())
 }
 
+// These are in no particular order, which saves sorting them for each of a piece's many sizes.
+pub fn Jar.with_at_least(self, count: Size) -> List<Bead> {
+  require count > 0
+  claim every bead: Bead { result.has(bead) == (@amount(bead) >= count) }
+
+  var found = List<Bead>()
+  for bead, amount in @amounts {
+    if amount >= count { found.push(bead) }
+  }
+
+  found
+}
+
 pub fn Jar.set(edit self, bead: Bead, amount: Amount) { @amounts[bead] = amount }
 
 pub fn Jar.unlist(edit self, bead: Bead) { @amounts.swap_remove(bead) }

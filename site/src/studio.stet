@@ -84,7 +84,10 @@ pub fn choose(rule: Rule) { change(it => it.choose(rule)) }
 
 // If there's no pattern yet, this tells her so.
 pub fn rule_to_continue() -> Rule? {
-  if @design.pattern is none { toasts.show("Pick a few beads from the jar first, to start a pattern.") }
+  if @design.pattern is none {
+    toasts.show("Pick a few beads from the jar first, to start a pattern.")
+  }
+
   @design.pattern?.rule
 }
 

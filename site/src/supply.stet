@@ -173,10 +173,11 @@ fn StandIns.choose(edit self, wanted: Bead, jar: Jar, copies: Size) -> Bead? {
 
   if @latest.get(wanted) is some(bead) and jar.amount(bead) >= copies { return bead }
 
-  spare = jar.beads().filter(bead => jar.amount(bead) >= copies)
-  best = try spare.min_by(
-    bead => wanted.difference(bead) + (if @in_sight.has(bead) { blur_penalty } else { 0.0 })
-  )
+  best = try jar.with_at_least(copies).min_by(bead => {
+    blur = if @in_sight.has(bead) { blur_penalty } else { 0.0 }
+    (wanted.difference(bead) + blur, bead.rank())
+  })
+
   @latest[wanted] = best
   @in_sight.add(best)
   best
