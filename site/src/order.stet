@@ -2,6 +2,7 @@
 import fields
 import ./bead { Bead }
 import ./plan { Plan, Planned, on_strands }
+import ./sizing { Measurements }
 import ./supply { Slot }
 import ./threading { Run, Step }
 import ./wording
@@ -26,9 +27,12 @@ pub fn lines_for(planned: Planned) -> List<Line> {
 
   claim (result.last()?.last else 0) == planned.slots().size
 
+  claim result.flat_map(line => line.step.beads()) == planned.slots()
+
   var lines = List<Line>(), threaded = 0
   steps = threading.steps_for(planned.slots())
   for at, step in steps {
+    invariant lines.flat_map(line => line.step.beads()) == steps[..at].flat_map(it => it.beads())
     invariant threaded == (lines.last()?.last else 0)
     invariant 0 <= threaded <= planned.slots().size
       and steps[at..].flat_map(it => it.beads()) == planned.slots()[threaded..]
@@ -38,6 +42,13 @@ pub fn lines_for(planned: Planned) -> List<Line> {
   }
 
   lines
+}
+
+// A piece's finished length is just what its threading order and its clasp add up to.
+pub proof fn adds_up(planned: Planned, asked: Measurements) {
+  claim asked.finished_length(planned.strung.batch)
+    == asked.clasp
+      + lines_for(planned).flat_map(line => line.step.beads()).sum(slot => Int(slot.used.width))
 }
 
 pub fn Line.span_text(self) -> Text {

@@ -7,7 +7,7 @@ import ./design { Design, Piece, Strand }
 import ./jar { Jar }
 import ./ring { Ring }
 import ./rule { Rule }
-import ./sizing { Measurements, Sized }
+import ./sizing { Measurements, Sized, is_nearest, keeps_its_pattern }
 import ./stringing { Strung, fills, is_never_left_bare, is_supplied, keeps_its_middle }
 import ./supply { Slot, accounts_for, is_paired, replaces_only_what_ran_out }
 
@@ -92,6 +92,11 @@ pub fn Plan.new(design: Design) -> Plan {
     if planned.strand.form is :drawn(stroke) { planned.is_strung_along(stroke) }
   }
 
+  // Each piece is the nearest size that its share allows, and its pattern is unbroken.
+  claim every planned in result.strands {
+    if planned.strand.form is :piece(piece) { planned.is_made_to(piece.asked) }
+  }
+
   // A bead is only replaced once it has run out, or on a mirrored strand, once there's no pair of
   // it.
   claim every planned in result.strands {
@@ -172,6 +177,11 @@ spec fn Planned.is_strung_along(self, stroke: Stroke) -> Bool {
     and fills(@strung, @rule(), @curve, @share)
     and is_never_left_bare(@strung, @rule(), @curve)
     and keeps_its_middle(@strung, @rule(), @curve, @share)
+}
+
+spec fn Planned.is_made_to(self, asked: Measurements) -> Bool {
+  is_nearest(@sized(), @rule(), asked, @share)
+    and keeps_its_pattern(@sized(), @rule(), asked, @share)
 }
 
 spec fn jar_before(strands: [Planned], place: Int, jar: Jar) -> Jar {
