@@ -166,22 +166,29 @@ pub fn Design.choose(edit self, rule: Rule) {
   if @selected() is some(at) { @strands[at].pattern = pattern }
 }
 
-pub fn Design.draw(edit self, stroke: Stroke) { @add_strand(:drawn(stroke)) }
+pub fn Design.draw(edit self, stroke: Stroke) {
+  claim @has_added(:drawn(stroke), old self)
+
+  @add_strand(:drawn(stroke))
+}
 
 // The new strand takes up any loose beads, and is selected.
 pub fn Design.add_strand(edit self, form: Form) {
-  claim @has_list_of(old self) and (old @pattern is not none or identical(self, old self))
-  claim if old @pattern is some(pattern) {
-    @strands.last() is some(last)
-      and last.pattern == pattern
-      and last.form == form
-      and @strands == old @strands + [last]
-  }
+  claim @has_added(form, old self)
 
   pattern = @pattern else return
   id = (@strands.map(strand => strand.id).max() else 0) + 1
   @strands.push(Strand { id, pattern, form })
   @focus = :strand(id)
+}
+
+spec fn Design.has_added(self, form: Form, before: Design) -> Bool {
+  pattern = before.pattern else return identical(self, before)
+  @has_list_of(before)
+    and @strands.last() is some(last)
+    and last.pattern == pattern
+    and last.form == form
+    and @strands == before.strands + [last]
 }
 
 // A strand that was drawn has no measurements, and is left as it is.

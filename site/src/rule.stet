@@ -86,6 +86,15 @@ pub proof fn mirrors_its_motif(rule: Rule, turn: Turn, index: Size) {
     == rule.bead_at(if index < period { last - index } else { index - period })
 }
 
+// A mirror reads alike both ways from each of its turns, so a piece can be knotted at any of them.
+// The turn is on the bead at `at`, or just before it.
+pub proof fn reads_alike_from_a_turn(rule: Rule, turn: Turn, at: Size, before: Size, after: Size) {
+  require rule.manner == :mirror(turn)
+  require at % (if turn == :on_a_bead { max(1, rule.motif.size - 1) } else { rule.motif.size }) == 0
+  require before + after == 2 * at - (if turn == :on_a_bead { 0 } else { 1 })
+  claim rule.bead_at(before) == rule.bead_at(after)
+}
+
 pub fn Rule.first(self, count: Size) -> List<Bead> { List.filled_by(count, i => @bead_at(i)) }
 
 pub fn Rule.explains(self, start: [Bead]) -> Bool {
