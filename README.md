@@ -20,31 +20,43 @@ It's written in Stet, whose pages are experimental, and has only been tried in C
 5. **Open Threading order** for the picture, the beads to set out and each strand's steps, to print
    or save.
 
-Tap a strand to see its substitutes, change its rule, draw more like it or unstring it. Ctrl+Z and
-Ctrl+Shift+Z undo and redo, Backspace takes back a bead or unstrings a strand, and Escape drops a
-stroke. The design is saved in your browser, but what can be undone isn't. A browser that's killed may
-lose its last minute of saves.
+Tap a strand to see its substitutes, change its rule or a piece's size, draw more like it or unstring
+it. Ctrl+Z and Ctrl+Shift+Z undo and redo, Backspace takes back a bead or unstrings a strand, and Escape
+drops a stroke. The design is saved in your browser, but what can be undone isn't. A browser that's
+killed may lose its last minute of saves. A design from before there were pieces still opens, but a
+page from before then can't read a strand that this one has saved.
 
 ## The rules that it keeps
 
 These are proved for every design. The proofs cover calls that return, and don't rule out a panic.
 
-- **It never uses more of a bead than the jar holds.** The beads on strands, those lying loose and
-  those left in the jar add up to just what the jar held. Each strand takes from what the earlier
-  ones left, and a bead that's placed is counted unless there's none left for it (`Plan.new`).
+- **It never uses more of a bead than the jar holds.** The beads on drawn strands and pieces, those
+  lying loose and those left in the jar add up to just what the jar held. Each strand takes from what the
+  earlier ones left, and a bead that's placed is counted unless there's none left for it (`Plan.new`).
 - **The shortest rule that explains your beads is offered first.** Each of the three kinds is offered
   once, by its shortest rule that explains them, in order of length (`offers`). Placing or taking back
   a bead chooses the first offer, and no pattern has a rule that doesn't explain its start (`Pattern`,
   `Design.place`). What repeating and mirroring make is proved too. What growing makes, and how a
   rule's length is counted, are only tested.
 - **Substitutes on a mirrored strand come in matching pairs.** Such a strand reads the same from
-  both ends, and never has a lone substitute in the middle (`Plan.new`, `is_paired`).
-- **Each strand is a stretch of its own rule's pattern,** with its whole repeats or its turn in the
+  both ends, apart from a piece's one bead at the knot. Neither that bead nor a lone middle is ever a
+  substitute (`Plan.new`, `is_paired`). That a piece's pairs face each other on the board is only tested.
+- **Each drawn strand is a stretch of its own rule's pattern,** with its whole repeats or its turn in the
   middle of its beads (`Plan.new`, `follows`). Where they lie on the curve is only tested.
+- **No size that a piece's rule and share of the jar allow is nearer than its own,** with ties broken as
+  below. It's never over 58 cm, and only empty if there's no such size (`Plan.new`, `is_nearest`). The
+  claim takes the sizes from the code's own numbering of them (`batch_of_size`), so that none is left
+  out is only tested, against a plain search of every number of beads.
+- **With no clasp, a repeat or a mirror runs unbroken through the knot,** apart from substitutes. A repeat
+  is whole repeats from its first bead, and a mirror runs from its turn at the foot to another at the
+  knot. The bead there only gives way to a pair if the middle leaves none of it. With a clasp, a piece is
+  centered as a drawn strand is (`Plan.new`, `keeps_its_pattern`, `reads_alike_from_a_turn`).
+- **A piece's finished length is its clasp plus the beads in its threading order** (`adds_up`). How that's
+  written in the summary, and when the page says that the jar ran out, are only tested.
 - **A bead is only replaced once it has run out,** or on a mirrored strand, once there's no pair of
   it. A strand never uses a bead as a substitute while that bead's own places go without (`Plan.new`,
   `replaces_only_what_ran_out`). Which substitute is chosen is only tested.
-- **A strand only stops where one more bead, or pair, can't be strung:** the jar has too few in all,
+- **A drawn strand only stops where one more bead, or pair, can't be strung:** the jar has too few in all,
   or those beads don't fit the curve. If there are beads to spare and over 12 mm of bare thread (at
   each end, for a mirror), none of the next 16 lengths can be strung either (`Plan.new`, `fills`).
   Whether beads fit, and how much thread is bare, are only tested, except that one bead is proved to
@@ -55,11 +67,12 @@ These are proved for every design. The proofs cover calls that return, and don't
   beads to set out are those on the strands, each listed once with its true count (`needs`). The
   saved text spells out those beads and lines, under each strand's number (`as_text`), and that's
   the number of its marker (`markers_for`). The notes on length and substitutes are only tested.
-- **An edit loses no other work.** Placing beads, drawing, selecting, choosing a rule and unstringing
-  leave the jar's list, whose it is, and the other strands' strokes and rules, as they were. Clearing
-  the board keeps the list and whose it is, and swapping the jar keeps the strands. Changing an amount
-  or removing a bead makes the list yours, and leaves the strands and the other beads alone (`Design`).
-  Reordering, undoing and saving are only tested.
+- **An edit loses no other work.** Placing beads, drawing, making or resizing a piece, selecting, choosing
+  a rule and unstringing leave the jar's list, whose it is, and the other strands' strokes, measurements
+  and rules, as they were. Clearing the board keeps the list and whose it is, and swapping the jar keeps
+  the strands. Changing an amount or removing a bead makes the list yours, and leaves the strands and
+  the other beads alone (`Design`). Each step also records where the pieces lie, which changes nothing
+  else (`Plan.settle`). Reordering, undoing and saving are only tested.
 - **Swapping the jar only loses a list that's yours after a yes** to a question about that very list
   (the claim in app.stet, on every call of `Design.replace_jar`). Undo and Redo never ask. That Shake
   and "Empty the jar" go by that call, that they look at the newest saved design, that they don't ask
@@ -73,6 +86,9 @@ These are only tested.
   when more beads would make it longer.
 - That a strand fills its thread, with scarce jars of mixed sizes, on straight lines, the ready-made
   shapes and scribbles. Where it leaves room, a search of every length finds none longer.
+- That a piece's beads touch all the way round, that it stays on the board and moves only to do so, and
+  that its marker hides none of its beads, on generated pieces or on examples. What's typed for its
+  length and clasp, and the clasp and knot that are painted, are tested on examples.
 - The preview of a stroke that's still being drawn, and what the page draws, says, saves and exports.
   No claim covers a view. Tests follow the saved order as a beader would, compare the sheet with it,
   and read the numerals from the finished picture's pixels. That "Show numbers" governs the screen and
@@ -99,9 +115,10 @@ and the rest of its look was only checked by eye.
   it has run out, a pair takes its place, and that's the last pair to be given a substitute.
 - **The jar ran out** just when a piece is shorter than you asked, and the jar can't supply the next
   size. Its outline then has the length that you asked for, and its beads gather at the foot, with any
-  bead for the knot beside the one before it. If the jar has no size at all, the piece is still made,
-  and waits empty for beads or an earlier turn.
-- **A piece lies at true scale,** in whichever of 25 places has the most room along its outline, and is
+  bead for the knot beside the one before it. Beads take up a little more on a bend, so one that's only
+  a millimeter or two short may show no bare thread. If the jar has no size at all, the piece is still
+  made, and waits empty for beads or an earlier turn.
+- **A piece lies at true scale,** in a place that's chosen as a ready-made shape's is, and is
   threaded clockwise from the top. It's a ring up to about 45.8 cm, and an oval beyond that. When its
   size changes, it moves only to stay on the board, and doesn't move back if it shrinks.
 - **A piece's marker** is beside its first bead, in the nearest free place that's clear of its own beads.
@@ -150,7 +167,7 @@ and the rest of its look was only checked by eye.
   takes them off all three, along with their caption. It's ticked whenever the page loads, and keeps its
   state between the two screens. It's no part of the design, and isn't a step to undo.
 - **A ready-made shape** goes in whichever of 25 places has the most room along its outline. The five
-  shapes are all that a keyboard can draw, and it can't place or resize them.
+  shapes are all that a keyboard can draw, besides pieces, and it can't place or resize them.
 - **The board** is 24 by 16 cm, and a stroke stops at 5 m. Strands may cross. Beads come in 20 colors,
   from 2 to 12 mm, and the jar holds up to 9,999 of each.
 
@@ -160,14 +177,14 @@ It's all in site/src.
 
 | Part | Files |
 |-|-|
-| Patterns | rule, inference, centering |
+| Patterns | rule, inference, centering, sizing |
 | Beads and the jar | bead, jar, supply |
-| Geometry | curve, fitting, board, draft, shapes |
+| Geometry | curve, fitting, ring, board, draft, shapes |
 | A whole design | design, stringing, plan, sample |
 | Words and the threading order | wording, threading, order, markers |
 | State | studio, commands |
-| Painting | glass, picture, guides, jar_picture |
-| Views | app, easel, jar_panel, jar_editor, pattern_panel, strand_list, sheet, swatch |
+| Painting | glass, fastening, picture, guides, jar_picture |
+| Views | app, easel, jar_panel, jar_editor, pattern_panel, size_dialog, strand_list, sheet, swatch |
 
 The page uses Stet's look, icons, dialog, toasts, tabs, menus, tooltips, shortcuts, data_table,
 sortable, undo and zoomable. Zoomable frames only the finished picture, since it pans by dragging,

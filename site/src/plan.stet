@@ -117,6 +117,7 @@ pub fn Plan.new(design: Design) -> Plan {
       on_strands(strands, bead) + spare.amount(bead) == design.jar.amount(bead)
     }
 
+    // The next strand's share is just what the last one left.
     invariant identical(spare, jar_before(strands, strands.size, design.jar))
 
     planned = Planned(strand, spare)
