@@ -72,11 +72,19 @@ test "a piece is on the board, and closed unless the jar ran out" (seed: Int) {
       expect fit.centers[i - 1].distance(fit.centers[i]).is_near(apart, 0.02)
     }
 
-    // Beads that only just ran out can fill the length that was asked for, by going round a bend.
-    if planned.is_cut_short() and fit.bare() > F64(asked.clasp) + 0.5 {
-      expect planned.curve.length.is_near(F64(asked.length), 0.01)
+    is_closed = if asked.clasp > 0 or beads.size < 2 {
+      fit.bare().is_near(F64(asked.clasp), 0.02)
     } else {
-      expect F64(asked.clasp) - 0.02 < fit.bare() <= F64(asked.clasp) + 0.5
+      apart = beads[0].radius() + beads[beads.size - 1].radius()
+      fit.centers[0].distance(fit.centers[beads.size - 1]).is_near(apart, 0.02)
+    }
+
+    // Beads that only just ran out can fill the length that was asked for, by going round a bend.
+    if planned.is_cut_short() {
+      extra = planned.curve.length - F64(asked.length)
+      expect extra > -0.01 and (extra < 0.01 or is_closed)
+    } else {
+      expect is_closed
     }
   }
 }

@@ -29,9 +29,12 @@ pub fn Ring.new(beads: [Bead], has_bead_at_knot: Bool, clasp: F64, at_least: F64
   var length = max(at_least, clasp + F64(beads.sum(bead => Int(bead.width))))
   var ring = Ring.bare(length), seats = seat(ring.curve, beads, clasp / 2.0 + first.radius())
   for _ in 0..tries {
-    again = next_seat(ring.curve, seats[seats.size - 1], last, first)
+    // The first bead comes round again past the clasp, or where it touches the last.
+    end = seats[seats.size - 1]
+    again =
+      max(end + last.radius() + clasp + first.radius(), next_seat(ring.curve, end, last, first))
     span = seats[last_paired] + beads[last_paired].radius() - seats[0] + first.radius()
-    length += max(at_least, again - seats[0] + clasp) - ring.curve.length
+    length += max(at_least, again - seats[0]) - ring.curve.length
     ring = Ring.bare(length)
     seats = seat(ring.curve, beads, (ring.curve.length - span) / 2.0 + first.radius())
   }

@@ -70,10 +70,12 @@ test "beads touch all the way round, face their pairs, and stay on the board" (
     expect is_at(centers[paired.size - 1 - i], 2.0 * top.x - centers[i].x, centers[i].y)
   }
 
-  // The bend takes up a little more, as it does between any two beads.
-  if clasp > 0 {
-    expect F64(clasp) - 0.02 < ring.fit.bare() < F64(clasp) + 0.5
-  }
+  if clasp > 0 { expect ring.fit.bare().is_near(F64(clasp), 0.02) }
+}
+
+test "a small clasp fills the gap between two large beads on a tight ring" {
+  beads = List.filled(5, Bead { color: :jet, width: 12 })
+  expect Ring(beads, false, 1.0, 0.0).fit.bare().is_near(1.0, 0.02)
 }
 
 test "a ring only moves from its center to stay on the board" {
