@@ -20,11 +20,14 @@ It's written in Stet, whose pages are experimental, and has only been tried in C
 5. **Open Threading order** for the picture, the beads to set out and each strand's steps, to print
    or save.
 
-Tap a strand to see its substitutes, change its rule or a piece's size, draw more like it or unstring
-it. Ctrl+Z and Ctrl+Shift+Z undo and redo, Backspace takes back a bead or unstrings a strand, and Escape
-drops a stroke. The design is saved in your browser, but what can be undone isn't. A browser that's
-killed may lose its last minute of saves. A design from before there were pieces still opens, but a
-page from before then can't read a strand that this one has saved.
+Tap a strand to see its substitutes, change its rule or a piece's size, say how many to make, draw more
+like it or unstring it. Ctrl+Z and Ctrl+Shift+Z undo and redo, Backspace takes back a bead or unstrings
+a strand, and Escape drops a stroke.
+
+The design is saved in your browser, but what can be undone isn't. A browser that's killed may lose its
+last minute of saves. A design from before there were pieces still opens, but a page from before then
+can't read a strand that this one has saved. A design from before there was "How many" opens with 1 of
+each, and a page from before then forgets the numbers when it saves.
 
 ## The rules that it keeps
 
@@ -123,6 +126,23 @@ and the rest of its look was only checked by eye.
   size changes, it moves only to stay on the board, and doesn't move back if it shrinks.
 - **A piece's marker** is beside its first bead, in the nearest free place that's clear of its own beads.
   If there's none within 3 cm, it covers another marker rather than a bead.
+
+## Several of the same
+
+- **"How many"** shows while a drawn strand or a piece is selected, and takes a whole number from 1 to 12.
+  Anything else is refused, with the reason. A number counts once you press Enter or leave the field, as
+  one step to undo. Every new strand begins at 1, and the number stays with its strand.
+- **The copies are alike, bead for bead,** so there's one on the board, with one marker and one threading
+  order. Above 1, the strand's button shows "× 3", and its summary and the status line say "Make 3 of
+  these." All else that's said of a strand is about one copy, including how many substitutes it has.
+- **The beads to set out, and those left in the jar, count every copy.**
+- **The copies share the jar equally.** All of them take their turn together, ahead of any later strand.
+  Each is strung from its share, which is what the earlier strands left of each bead, divided by the
+  number of copies and rounded down. What doesn't divide stays in the jar, for later strands.
+- **A number is never refused for want of beads.** If the share is too small, every copy gets the same
+  substitutes, or is left equally short, or even empty. So raising the number can change the picture.
+- **For several copies, a bead has run out once there isn't one for each,** or on a mirror, a pair for
+  each. So the page can plan a substitute, or say that the jar ran out, while it shows a few left.
 
 ## Other rules and limits
 
