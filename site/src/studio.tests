@@ -138,12 +138,14 @@ fn early_text() -> Text {
     .replace("PEARL", `{"color":"pearl","width":4}`)
 }
 
-test "a design that an earlier version saved has its beads in the same places" {
-  places = Plan(json.decode_saved<Design>(early_text())).strands.map(planned => {
+fn places_in(saved_text: Str) -> List<Text> {
+  Plan(json.decode_saved<Design>(saved_text)).strands.map(planned => {
     planned.strung.fit.centers.map(it => "{it.x.to_fixed(1)},{it.y.to_fixed(1)}").join(" ")
   })
+}
 
-  expect places == [
+test "a design that an earlier version saved has its beads in the same places" {
+  expect places_in(early_text()) == [
     "12.5,20.0 16.5,20.0 20.5,20.0 24.5,20.0 28.5,20.0 32.5,20.0 36.5,20.0 40.5,20.0 44.5,20.0 48.5,20.0",
     "14.6,63.1 17.9,65.3 21.3,67.5 25.0,69.0 28.7,67.5 32.1,65.3 35.4,63.1",
     "16.5,90.0 20.5,90.0 24.5,90.0 28.5,90.0 32.5,90.0 36.5,90.0 40.5,90.0 44.5,90.0",
@@ -178,6 +180,69 @@ test "a design that an earlier version saved gives the same strands and threadin
     Repeats, with 8 beads along 4.1 cm. Strung, they measure 3.2 cm. Cut 25 cm of thread.
     Substitutes: 4 × Fuchsia 4 mm for Ruby 4 mm, 3 × Pearl 4 mm for Ruby 4 mm. The jar ran out before the thread was full.
       1–8: 1 × Ruby 4 mm, 4 × Fuchsia 4 mm (for Ruby 4 mm), 3 × Pearl 4 mm (for Ruby 4 mm)
+
+    """
+}
+
+// This one has pieces, and is from before a strand had a number of copies. Leave its text too.
+fn text_with_pieces() -> Text {
+  text = `{"jar":{"amounts":[[RUBY,100],[PEARL,100],[GOLD,5]]},"is_list_own":true,"strands":[`
+    + `{"stet_version":2,"id":1,"pattern":MIRROR,`
+    + `"form":{"piece":{"asked":{"length":100,"clasp":12},"center":{"x":1200,"y":800}}}},`
+    + `{"stet_version":2,"id":2,"pattern":MIRROR,`
+    + `"form":{"drawn":[{"x":100,"y":200},{"x":400,"y":200}]}},`
+    + `{"stet_version":2,"id":3,"pattern":REPEAT,`
+    + `"form":{"piece":{"asked":{"length":100,"clasp":0},"center":{"x":1200,"y":236}}}}],`
+    + `"pattern":REPEAT,"focus":{"strand":3}}`
+  mirror = `{"start":[RUBY,PEARL,GOLD,PEARL],`
+    + `"rule":{"motif":[RUBY,PEARL,GOLD],"manner":{"mirror":"on_a_bead"}}}`
+  text
+    .replace("MIRROR", mirror)
+    .replace("REPEAT", `{"start":[GOLD,PEARL],"rule":{"motif":[GOLD,PEARL],"manner":"repeat"}}`)
+    .replace("RUBY", `{"color":"ruby","width":4}`)
+    .replace("PEARL", `{"color":"pearl","width":6}`)
+    .replace("GOLD", `{"color":"gold","width":8}`)
+}
+
+test "a design that was saved with pieces has the same beads, places and threading order" {
+  expect places_in(text_with_pieces()) == [
+    "128.5,66.5 132.3,69.8 134.9,74.1 136.0,81.0 134.0,87.7 131.0,91.6 126.8,94.5 120.0,96.0 "
+      + "113.2,94.5 109.0,91.6 106.0,87.7 104.0,81.0 105.1,74.1 107.7,69.8 111.5,66.5",
+    "13.0,20.0 18.0,20.0 25.0,20.0 32.0,20.0 37.0,20.0",
+    "124.0,7.5 130.3,10.5 133.7,14.2 135.9,18.7 136.6,23.6 135.9,28.6 133.7,33.1 130.2,36.7 "
+      + "125.9,39.1 121.0,40.2 116.0,39.7 111.4,37.8 107.6,34.6 104.8,30.4 103.5,25.6 103.6,20.6 "
+      + "105.3,15.9 108.2,11.9 112.3,8.9 117.0,7.3",
+  ]
+
+  tab = open_with([])
+  tab.store(:local, "design", text_with_pieces())
+  tab.reload()
+  tab.click("Threading order")
+  tab.click("Save order")
+  expect tab.downloads()[0].text() == """
+    From the Bead Jar: threading order
+
+    Beads to set out
+      15 × Ruby 4 mm
+      5 × Gold 8 mm
+      20 × Pearl 6 mm
+
+    Strand 1
+    Mirrors, with 15 beads. Finished length 10.0 cm with a 12 mm clasp (asked for 10.0 cm). Cut 30 cm of thread.
+      1–12: 3 times: 1 × Pearl 6 mm, 1 × Ruby 4 mm, 1 × Pearl 6 mm, 1 × Gold 8 mm
+      13–15: 1 × Pearl 6 mm, 1 × Ruby 4 mm, 1 × Pearl 6 mm
+
+    Strand 2
+    Mirrors, with 5 beads along 3.0 cm. Strung, they measure 2.8 cm. Cut 23 cm of thread.
+      1–4: 1 × Ruby 4 mm, 1 × Pearl 6 mm, 1 × Gold 8 mm, 1 × Pearl 6 mm
+      5: 1 × Ruby 4 mm
+
+    Strand 3
+    Repeats, with 20 beads. Finished length 10.4 cm with no clasp (asked for 10.0 cm). Cut 31 cm of thread.
+    Substitutes: 9 × Ruby 4 mm for Gold 8 mm.
+      1: 1 × Gold 8 mm
+      2–19: 9 times: 1 × Pearl 6 mm, 1 × Ruby 4 mm (for Gold 8 mm)
+      20: 1 × Pearl 6 mm
 
     """
 }
