@@ -32,7 +32,10 @@ pub data Piece { asked: Measurements, center: Dot }
 
 pub type Form = drawn(Stroke) | piece(Piece)
 
-pub data Strand { key id: Int, pattern: Pattern, form: Form }
+pub type Copies = Int where 1 <= it <= 12, "Enter a whole number from 1 to 12."
+
+// One strand stands for all of its copies, so they can't differ.
+pub data Strand { key id: Int, pattern: Pattern, form: Form, copies: Copies = 1 }
 
 pub Strand is Json {
   version = 2
@@ -156,7 +159,9 @@ pub fn Design.choose(edit self, rule: Rule) {
 
   claim @has_list_of(old self) and @strands.size == old @strands.size
   claim every i, strand in old @strands {
-    @strands[i].form == strand.form and (@strands[i] == strand or @focus == :strand(strand.id))
+    @strands[i].form == strand.form
+      and @strands[i].copies == strand.copies
+      and (@strands[i] == strand or @focus == :strand(strand.id))
   }
 
   start = @pattern?.start else return
@@ -188,6 +193,7 @@ spec fn Design.has_added(self, form: Form, before: Design) -> Bool {
     and @strands.last() is some(last)
     and last.pattern == pattern
     and last.form == form
+    and last.copies == 1
     and @strands == before.strands + [last]
 }
 
@@ -204,6 +210,17 @@ pub fn Design.resize(edit self, id: Int, asked: Measurements) {
 
   for edit strand in @strands {
     if strand.id == id and edit strand.form is :piece(piece) { piece.asked = asked }
+  }
+}
+
+pub fn Design.set_copies(edit self, id: Int, copies: Copies) {
+  claim @has_list_of(old self) and @strands.size == old @strands.size
+  claim every i, strand in old @strands {
+    @strands[i] == if strand.id == id { Strand { ..strand, copies } } else { strand }
+  }
+
+  for edit strand in @strands {
+    if strand.id == id { strand.copies = copies }
   }
 }
 

@@ -69,3 +69,23 @@ test "a saved list is hers unless the design says otherwise, or it lists nothing
   shaken = Design { jar: jar_of([(:r, 5)]), is_list_own: false }
   expect json.decode<Design>(json.encode(shaken)) == shaken
 }
+
+test "a number of copies stays with its strand, and a new strand begins at one" {
+  var design = Design { jar: Jar() }
+  draw_with(edit design, "rcp", level_stroke(50))
+  design.set_copies(1, 5)
+  design.choose(inference.offers(beads("rcp"))[1])
+  design.draw(level_stroke(60))
+  design.set_copies(7, 2)
+  design.replace_jar(jar_of([(:r, 5)]))
+  expect design.strands.map(it => it.copies) == [5, 1]
+}
+
+test "a number of copies is saved, and one that's out of range can't be read" {
+  var design = Design { jar: Jar() }
+  draw_with(edit design, "r", level_stroke(50))
+  design.set_copies(1, 12)
+  text = json.encode(design)
+  expect json.decode<Design>(text) == design
+  expect json.try_decode<Design>(text.replace(`"copies":12`, `"copies":` + each("0", "13"))) is none
+}

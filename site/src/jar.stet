@@ -48,6 +48,16 @@ pub fn Jar.set(edit self, bead: Bead, amount: Amount) { @amounts[bead] = amount 
 
 pub fn Jar.unlist(edit self, bead: Bead) { @amounts.swap_remove(bead) }
 
+// What each gets when the jar is shared out equally. What doesn't divide is in none of the shares.
+pub fn Jar.shared_among(self, count: Size) -> Jar {
+  require count > 0
+  claim every bead: Bead { result.amount(bead) == @amount(bead) / count }
+
+  var share = self
+  for _, edit amount in share.amounts { amount /= count }
+  share
+}
+
 // Takes all of `count` beads, or else takes none and returns false.
 pub fn Jar.take_out(edit self, bead: Bead, count: Size) -> Bool {
   claim result == (old @amount(bead) >= count)

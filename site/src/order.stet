@@ -66,7 +66,7 @@ pub fn summary_text(planned: Planned) -> Text {
   "{planned.rule().kind().label}, with {wording.lengths_text(planned)}"
 }
 
-// How many of a bead the strands take, and how many that leaves in the jar.
+// How many of a bead all the copies of the strands take, and how many that leaves in the jar.
 pub data Need { kind: Bead, name: Text, needed: Int, spare: Int }
 
 pub Need is fields.Fields
@@ -102,7 +102,7 @@ fn count_beads(strands: [Planned]) -> Map<Bead, Int> {
 
   var counts = Map<Bead, Int>()
   for planned in strands {
-    for slot in planned.slots() { counts.get_or_insert(slot.used, 0) += 1 }
+    for slot in planned.slots() { counts.get_or_insert(slot.used, 0) += planned.strand.copies }
   }
 
   counts

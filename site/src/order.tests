@@ -14,6 +14,15 @@ test "the beads to set out are in rainbow order, and leave out those that are on
   expect found.map(need => (need.needed, need.spare)) == [(2, 0), (4, 5), (2, 7)]
 }
 
+test "the beads to set out count every copy of every strand" {
+  var design = Design { jar: jar_of([(:p, 30), (:c, 30), (:r, 30)]) }
+  draw_with(edit design, "pcr", level_stroke(28))
+  draw_with(edit design, "c", level_stroke(19))
+  design.set_copies(1, 2)
+  design.set_copies(2, 5)
+  expect needs(Plan(design)).map(need => (need.needed, need.spare)) == [(4, 26), (19, 11), (4, 26)]
+}
+
 test "a drawn strand's summary gives the length of its beads once they're strung" {
   expect summary_text(Plan(sample.design()).strands[0])
     == "Mirrors, with 33 beads along 16.3 cm. Strung, they measure 16.0 cm. Cut 37 cm of thread."

@@ -61,3 +61,11 @@ pub fn scarce_pieces(seed: Int) -> Design {
 
   design
 }
+
+// Drawn strands or pieces that compete for one scarce jar, most of them in several copies.
+pub fn scarce_copies(seed: Int) -> Design {
+  var rng = random.new(seed)
+  var design = if rng.below(2) == 0 { scarce_design(seed) } else { scarce_pieces(seed) }
+  for edit strand in design.strands { strand.copies = 1 + rng.below(1 + rng.below(12)) }
+  design
+}

@@ -11,7 +11,8 @@ import ./sizing { Measurements, Sized, is_nearest, keeps_its_pattern }
 import ./stringing { Strung, fills, is_never_left_bare, is_supplied, keeps_its_middle }
 import ./supply { Slot, accounts_for, is_paired, replaces_only_what_ran_out }
 
-// `share` is what the earlier strands left in the jar. A piece's reach is the number of its size.
+// One copy of a strand. `share` is its equal part of what the earlier strands left in the jar. A
+// piece's reach is the number of its size.
 pub data Planned { strand: Strand, share: Jar, curve: Curve, strung: Strung }
 
 fn Planned.new(strand: Strand, share: Jar) -> Planned {
@@ -45,6 +46,16 @@ fn Planned.sized(self) -> Sized { Sized { size: @strung.reach, batch: @strung.ba
 pub fn Planned.rule(self) -> read Rule { @strand.pattern.rule }
 
 pub fn Planned.slots(self) -> [Slot] { @strung.batch.slots }
+
+// Takes the beads for every copy out of the jar that they shared.
+fn Planned.take_from(self, edit jar: Jar) {
+  proved require every bead: Bead { @takes(bead) <= jar.amount(bead) }
+  claim every bead: Bead { jar.amount(bead) == old jar.amount(bead) - @takes(bead) }
+
+  for slot in @slots() {
+    if not jar.take_out(slot.used, @strand.copies) { panic("each copy keeps to its share") }
+  }
+}
 
 pub fn Planned.substitutes(self) -> Int { @slots().count(slot => slot.is_substitute()) }
 
@@ -81,10 +92,11 @@ pub fn Plan.new(design: Design) -> Plan {
     result.loose[i] == some(bead) or (result.loose[i] is none and result.left.amount(bead) == 0)
   }
 
-  // Earlier strands get first pick: each takes its beads from what the one before it left.
+  // Earlier strands get first pick: each one's copies have equal shares of what those before it
+  // left.
   claim result.strands.map(planned => planned.strand) == design.strands
   claim every i, planned in result.strands {
-    identical(planned.share, jar_before(result.strands, i, design.jar))
+    planned.has_share_after(result.strands[..i], design.jar)
       and accounts_for(planned.strung.batch, planned.share, 1)
   }
 
@@ -103,11 +115,12 @@ pub fn Plan.new(design: Design) -> Plan {
     replaces_only_what_ran_out(planned.strung.batch, planned.rule().beads_at_a_time())
   }
 
-  // So the beader never threads a substitute while the real bead is still in her jar.
+  // So the beader never threads a substitute while her jar has the real bead for every copy.
   claim every planned in result.strands {
     every slot in planned.strung.batch.slots {
       slot.used == slot.wanted
-        or result.spare.amount(slot.wanted) < planned.rule().beads_at_a_time()
+        or result.spare.amount(slot.wanted)
+          < planned.strand.copies * planned.rule().beads_at_a_time()
     }
   }
 
@@ -117,11 +130,8 @@ pub fn Plan.new(design: Design) -> Plan {
       on_strands(strands, bead) + spare.amount(bead) == design.jar.amount(bead)
     }
 
-    // The next strand's share is just what the last one left.
-    invariant identical(spare, jar_before(strands, strands.size, design.jar))
-
-    planned = Planned(strand, spare)
-    spare = planned.strung.batch.left
+    planned = Planned(strand, spare.shared_among(strand.copies))
+    planned.take_from(edit spare)
     strands.push(planned)
   }
 
@@ -185,12 +195,19 @@ spec fn Planned.is_made_to(self, asked: Measurements) -> Bool {
     and keeps_its_pattern(@sized(), @rule(), asked, @share)
 }
 
-spec fn jar_before(strands: [Planned], place: Int, jar: Jar) -> Jar {
-  if 0 < place <= strands.size { strands[place - 1].strung.batch.left } else { jar }
+spec fn Planned.has_share_after(self, earlier: [Planned], jar: Jar) -> Bool {
+  every bead: Bead {
+    @share.amount(bead) == (jar.amount(bead) - on_strands(earlier, bead)) / @strand.copies
+  }
+}
+
+// How many of a bead it takes to thread every copy.
+spec fn Planned.takes(self, bead: Bead) -> Int {
+  @strand.copies * @strung.batch.slots.count(slot => slot.used == bead)
 }
 
 pub spec fn on_strands(strands: [Planned], bead: Bead) -> Int {
-  strands.sum(planned => planned.strung.batch.slots.count(slot => slot.used == bead))
+  strands.sum(planned => planned.takes(bead))
 }
 
 spec fn on_board(plan: Plan, bead: Bead) -> Int {

@@ -1,5 +1,5 @@
 import ./helpers { Letter, draw_with, jar_of, level_stroke, scarce_jar_and_rule, spelled }
-import ./piece_helpers { Capital, make_with, scarce_pieces, stock }
+import ./piece_helpers { Capital, in_capitals, make_with, scarce_copies, scarce_pieces, stock }
 import ./shapes { Shape }
 
 fn strands(plan: Plan) -> List<Text> {
@@ -120,4 +120,61 @@ test "recording where the pieces lie moves none of their beads" (seed: Int) {
   before = Plan(design)
   before.settle(edit design)
   expect Plan(design).strands.map(it => it.strung.fit) == before.strands.map(it => it.strung.fit)
+}
+
+test "copies that run short get the same substitutes, and what doesn't divide goes to the next" {
+  var design = Design { jar: jar_of([(:r, 11), (:f, 7)]) }
+  draw_with(edit design, "r", level_stroke(21))
+  design.draw(level_stroke(13))
+  design.set_copies(1, 3)
+  plan = Plan(design)
+  expect strands(plan) == ["rrrff", "rrf"] and plan.spare.total() == 0
+  expect not plan.strands.any(it => it.is_cut_short())
+}
+
+test "copies that the jar can't fill are left equally short, or empty" {
+  var design = Design { jar: jar_of([(:r, 11)]) }
+  draw_with(edit design, "r", level_stroke(21))
+  (copies, strand, spare) = each((2, "rrrrr", 1), (3, "rrr", 2), (11, "r", 0), (12, "", 11))
+  design.set_copies(1, copies)
+  plan = Plan(design)
+  expect strands(plan) == [strand] and plan.spare.total() == spare
+  expect plan.strands[0].is_cut_short() == (copies > 2)
+}
+
+test "each copy of a mirrored piece has its own middle, and its own pairs of substitutes" {
+  (gold, beads, gold_left) = each(
+    (11, "RPAPRPAPRPGPRPGPRPGPRPAPRPAPR", 2),
+    (8, "RPAPRPAPRPAPRPGPRPAPRPAPRPAPR", 5),
+    (2, "PAPRPAPRPAPRPAAPRPAPRPAPRPAP", 2),
+  )
+  var design = Design { jar: stock([(:gold, gold), (:amber, 100)]) }
+  make_with(edit design, "RPGP", 180, 12)
+  design.set_copies(1, 3)
+  plan = Plan(design)
+  expect in_capitals(plan.strands[0].strung.batch.beads()) == beads
+  expect plan.spare.amount(Capital.gold.bead) == gold_left
+}
+
+// This deals the beads out a round at a time, and strings each copy as a design of its own.
+test "every copy is what it would be if the jar were dealt out among them by hand" (seed: Int) {
+  design = scarce_copies(seed)
+  plan = Plan(design)
+  var jar = design.jar
+  for i, strand in design.strands {
+    var pile = Jar()
+    for bead in jar.beads() {
+      while jar.take_out(bead, strand.copies) { pile.set(bead, pile.amount(bead) + 1) }
+    }
+
+    alone = Plan(Design { jar: pile, strands: [Strand { ..strand, copies: 1 }] })
+    expect plan.strands[i].slots() == alone.strands[0].slots()
+    expect plan.strands[i].strung.fit == alone.strands[0].strung.fit
+    expect plan.strands[i].is_cut_short() == alone.strands[0].is_cut_short()
+    for _ in 0..strand.copies {
+      for bead in pile.beads() { jar.set(bead, jar.amount(bead) + alone.spare.amount(bead)) }
+    }
+  }
+
+  expect plan.spare == jar
 }

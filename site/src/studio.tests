@@ -204,7 +204,7 @@ fn text_with_pieces() -> Text {
     .replace("GOLD", `{"color":"gold","width":8}`)
 }
 
-test "a design that was saved with pieces has the same beads, places and threading order" {
+test "a design that was saved with pieces has one of each, and the same beads, places and order" {
   expect places_in(text_with_pieces()) == [
     "128.5,66.5 132.3,69.8 134.9,74.1 136.0,81.0 134.0,87.7 131.0,91.6 126.8,94.5 120.0,96.0 "
       + "113.2,94.5 109.0,91.6 106.0,87.7 104.0,81.0 105.1,74.1 107.7,69.8 111.5,66.5",
@@ -213,6 +213,10 @@ test "a design that was saved with pieces has the same beads, places and threadi
       + "125.9,39.1 121.0,40.2 116.0,39.7 111.4,37.8 107.6,34.6 104.8,30.4 103.5,25.6 103.6,20.6 "
       + "105.3,15.9 108.2,11.9 112.3,8.9 117.0,7.3",
   ]
+
+  for text in [early_text(), text_with_pieces()] {
+    expect json.decode_saved<Design>(text).strands.map(it => it.copies) == [1, 1, 1]
+  }
 
   tab = open_with([])
   tab.store(:local, "design", text_with_pieces())
