@@ -63,7 +63,7 @@ pub fn run_text(run: Run) -> Text {
 }
 
 pub fn summary_text(planned: Planned) -> Text {
-  "{planned.rule().kind().label}, with {wording.lengths_text(planned)}"
+  "{planned.rule().kind().label}, with {wording.lengths_text(planned)}{wording.copies_text(planned)}"
 }
 
 // How many of a bead all the copies of the strands take, and how many that leaves in the jar.

@@ -1,7 +1,7 @@
 import ./bead { Color, narrowest, widest }
 import ./design { Design }
 import ./helpers { beads, draw_with, jar_of, level_stroke, scarce_design, spelled }
-import ./piece_helpers { make_with, scarce_pieces, stock }
+import ./piece_helpers { make_with, scarce_copies, scarce_pieces, stock }
 import ./sample
 
 test "the beads to set out are in rainbow order, and leave out those that are only loose" {
@@ -90,6 +90,26 @@ test "following the saved order threads each strand, and uses up just what was s
   }
 
   expect sections[1].lines()[1..].flat_map(picked).sorted() == used.sorted()
+}
+
+test "making as many as the saved order says uses up what was set out, which the jar holds" (
+  seed: Int,
+) {
+  design = scarce_copies(seed)
+  plan = Plan(design)
+  sections = as_text(plan).split_text("\n\n").list()
+  var used = List<Text>()
+  for i, strand in design.strands {
+    section = sections[2 + i]
+    ending = section.lines()[1].cut_text(" cm of thread.").1
+    expect ending == (if strand.copies == 1 { "" } else { " Make {strand.copies} of these." })
+    for _ in 0..strand.copies { used.extend(threaded(section)) }
+  }
+
+  expect sections[1].lines()[1..].flat_map(picked).sorted() == used.sorted()
+  for bead in design.jar.beads() {
+    expect used.count(it => it == bead.name()) + plan.spare.amount(bead) == design.jar.amount(bead)
+  }
 }
 
 test "a piece's summary gives its finished length, its clasp and the length that was asked for" {

@@ -14,6 +14,7 @@ pub view Status() {
           :drawn(_) => "{wording.size_text(planned)}."
           :piece(_) => "{wording.lengths_text(planned)}"
         }
+        {wording.copies_text(planned)}
       </strong>
       <span class="warning">" {wording.warnings_text(planned)}"</span>
     } else if studio.design.focus is :loose(_) {
@@ -59,6 +60,9 @@ view Chip(planned: Planned) {
   <button
     class="plain strand"
     aria-label={strand_name(planned)}
+    aria-description={
+      if planned.strand.copies > 1 { wording.copies_text(planned).trim() } else { none }
+    }
     aria-pressed={@is_selected}
     on.click={if @is_selected { studio.deselect() } else { studio.select(planned.strand.id) }}
   >
@@ -66,6 +70,7 @@ view Chip(planned: Planned) {
     <span class="sample">
       for i, slot in planned.slots().first_items(4) key i { <Swatch bead={slot.used}/> }
     </span>
+    if planned.strand.copies > 1 { <span>"× {planned.strand.copies}"</span> }
     if planned.substitutes() > 0 or planned.is_cut_short() {
       <span class="short" data-tip="The jar ran short">"!"</span>
     }

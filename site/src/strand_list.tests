@@ -1,6 +1,8 @@
 import test_tabs { css }
 import ./bead { Color }
-import ./page_helpers { chosen, draw_line, left, open_with, pick, seen, status }
+import ./design { Design }
+import ./helpers { draw_with, jar_of, level_stroke }
+import ./page_helpers { chosen, draw_line, left, open_on, open_with, pick, seen, status }
 
 with test_tabs
 
@@ -67,4 +69,20 @@ test "selecting a strand picks up its pattern, and Undo brings back the beads th
   expect chosen(tab) == ["Mirrors"]
   tab.click("Undo")
   expect tab.name_of(css(".start .thread")) == "Pearl 4 mm, Pearl 4 mm"
+}
+
+test "a strand with copies says how many, and counts its beads and substitutes for one" {
+  var design = Design { jar: jar_of([(:r, 11), (:f, 20)]) }
+  draw_with(edit design, "r", level_stroke(21))
+  draw_with(edit design, "f", level_stroke(13, 80))
+  design.set_copies(1, 3)
+  tab = open_on(design)
+  expect status(tab) == "Strand 2: 3 beads along 1.3 cm."
+  tab.click("Strand 1")
+  expect status(tab)
+    == "Strand 1: 5 beads along 2.1 cm. Make 3 of these. Substitutes: 2 × Fuchsia 4 mm for Ruby 4 mm."
+  expect tab.texts(css(".strand")) == ["1 × 3 !", "2"]
+  expect ["Strand 1", "Strand 2"].map(it => tab.attribute(it, "aria-description") else "none")
+    == ["Make 3 of these.", "none"]
+  expect (left(tab, "Ruby 4 mm"), left(tab, "Fuchsia 4 mm")) == ("2", "11")
 }

@@ -63,6 +63,11 @@ pub fn lengths_text(planned: Planned) -> Text {
     + cut_text(length.ceil_div(10))
 }
 
+// This follows what's said of one copy.
+pub fn copies_text(planned: Planned) -> Text {
+  if planned.strand.copies > 1 { " Make {planned.strand.copies} of these." } else { "" }
+}
+
 pub fn asked_text(asked: Measurements) -> Text {
   "Asked for {centimeters_text(asked.length)}, with {clasp_text(asked.clasp)}"
 }
