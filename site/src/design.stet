@@ -32,7 +32,7 @@ pub data Piece { asked: Measurements, center: Dot }
 
 pub type Form = drawn(Stroke) | piece(Piece)
 
-pub type Copies = Int where 1 <= it <= 12, "Enter a whole number from 1 to 12."
+pub type Copies = Int where 1 <= it <= 12
 
 // One strand stands for all of its copies, so they can't differ.
 pub data Strand { key id: Int, pattern: Pattern, form: Form, copies: Copies = 1 }

@@ -1,6 +1,7 @@
 // The beads that start the current pattern, and the rules that could continue them.
 import ./commands { CommandButton }
 import ./design { Pattern }
+import ./how_many { HowMany }
 import ./rule { Rule }
 import ./size_dialog { ResizeButton }
 import ./studio
@@ -27,6 +28,9 @@ pub view PatternPanel() {
           <span class="caption">{wording.asked_text(piece.asked)}</span>
           <ResizeButton key={planned.strand.id} id={planned.strand.id} asked={piece.asked}/>
         </div>
+      }
+      if studio.selected is some(planned) {
+        <HowMany key={planned.strand.id} id={planned.strand.id} copies={planned.strand.copies}/>
       }
       <div class="offers" role="group" aria-label="Rules, shortest first">
         for i, rule in studio.offers key i {

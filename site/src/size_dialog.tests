@@ -3,10 +3,9 @@ import test_tabs { BrowserTab, css, open_tab, wait }
 import ./board { Dot }
 import ./design { Design, Piece }
 import ./inference
-import ./jar { Amount }
 import ./page_helpers { draw_line, left, open_on, seen, status, strand_count, tap_board }
-import ./piece_helpers { Capital, capitals, in_capitals, stock }
-import ./plan { Plan }
+import ./piece_helpers { capitals, in_capitals, stock }
+import ./piece_page_helpers { fill_in, make, notes, placed, resize, saved_plan }
 
 with test_tabs
 
@@ -19,45 +18,8 @@ expect ["abc", "18.5.0", "9".repeat(30)].all(
   it => read_length(it) is none and read_clasp(it) is none
 )
 
-fn placed(start: Str, changes: [(Capital, Amount)]) -> BrowserTab {
-  tab = open_on(Design { jar: stock(changes) })
-  for bead in capitals(start) { tab.click("Place {bead.name()}") }
-  tab
-}
-
-fn fill_in(tab: BrowserTab, length: Str, clasp: Str) {
-  tab.type("Length (cm)", length)
-  tab.type("Clasp (mm)", clasp)
-  tab.press("enter")
-}
-
-fn make(tab: BrowserTab, length: Str, clasp: Str) {
-  tab.click("Make a piece")
-  fill_in(tab, length, clasp)
-}
-
-fn resize(tab: BrowserTab, length: Str, clasp: Str) {
-  tab.click("Change size")
-  fill_in(tab, length, clasp)
-}
-
-fn saved_plan(tab: BrowserTab) -> Plan {
-  Plan(json.decode_saved<Design>(tab.stored(:local, "design") else ""))
-}
-
 fn saved_beads(tab: BrowserTab) -> Text {
   in_capitals(saved_plan(tab).strands[0].strung.batch.beads())
-}
-
-// What the sheet says about each strand, which the saved order has to say too.
-fn notes(tab: BrowserTab) -> List<Text> {
-  tab.click("Threading order")
-  said = tab.texts(css(".order p"))
-  tab.click("Save order")
-  saved = tab.downloads().last()?.text() else ""
-  expect saved.lines().filter(line => line.ends_with(".")).join("|") == said.join("|")
-  tab.click("Design")
-  said
 }
 
 test "a piece begins at 18 cm with a 12 mm clasp, and takes up the loose beads" {

@@ -7,7 +7,7 @@ import widgets/toasts
 import ./bead { Bead }
 import ./board { Dot, Stroke }
 import ./curve { Point }
-import ./design { Design }
+import ./design { Copies, Design }
 import ./inference
 import ./jar { Amount, Jar }
 import ./plan { Plan, Planned }
@@ -115,6 +115,8 @@ pub fn make_piece(asked: Measurements) {
 }
 
 pub fn resize(id: Int, asked: Measurements) { change(it => it.resize(id, asked)) }
+
+pub fn set_copies(id: Int, copies: Copies) { change(it => it.set_copies(id, copies)) }
 
 // A tap moves any loose beads. Otherwise it selects the strand that's there, or none.
 pub fn tap(point: Point) {

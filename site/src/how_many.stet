@@ -1,0 +1,44 @@
+// The field that says how many to make of the selected strand.
+import ./design { Copies }
+import ./studio
+
+const reason = "It has to be a whole number from 1 to 12."
+
+// The field is read as text, since one that's read as a number wouldn't say why it's refused.
+fn read_copies(typed: Str) -> Copies? { Copies.of(try typed.trim().to_int()) }
+
+pub view HowMany(id: Int, copies: Copies) {
+  var typed = "{copies}"
+  var is_refused = false
+
+  // Undo, or another tab, can change the number too.
+  task follow_strand {
+    restart on copies
+
+    (@typed, @is_refused) = ("{copies}", false)
+  }
+
+  fn enter() {
+    wanted = read_copies(@typed)
+    (@typed, @is_refused) = ("{wanted else copies}", wanted is none)
+    studio.set_copies(id, wanted else return)
+  }
+
+  <div class="copies">
+    <label for="copies">"How many"</label>
+    <input
+      id="copies"
+      inputmode="numeric"
+      autocomplete="off"
+      aria-describedby="copies-note"
+      value={edit @typed}
+      on.input={@is_refused = false}
+      on.change={enter()}
+    />
+    if @is_refused {
+      <small id="copies-note" class="danger" role="alert">{reason}</small>
+    } else {
+      <small id="copies-note" class="muted">"From 1 to 12, all alike."</small>
+    }
+  </div>
+}

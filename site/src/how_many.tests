@@ -1,0 +1,176 @@
+import json
+import test_tabs { BrowserTab, css, open_tab, wait }
+import ./design { Design }
+import ./page_helpers { draw_line, left, status }
+import ./piece_helpers { stock }
+import ./piece_page_helpers { make, notes, placed, resize, saved_plan }
+
+with test_tabs
+
+fn enter(tab: BrowserTab, typed: Str) {
+  tab.type("How many", typed)
+  tab.press("enter")
+}
+
+fn bracelets(count: Str) -> BrowserTab {
+  tab = placed("RPGP", [])
+  make(tab, "18", "12")
+  enter(tab, count)
+  tab
+}
+
+fn buttons(tab: BrowserTab) -> List<Text> { tab.texts(css(".strand")) }
+
+// The sheet's beads to set out, as in "8 R, 7 G, 14 P". The saved order has to ask for the same.
+fn set_out(tab: BrowserTab) -> Text {
+  tab.click("Threading order")
+  rows = tab.texts(css(".needs tbody td")).chunks(3).map(row => (row[1], row[0]))
+  tab.click("Save order")
+  saved = tab.downloads().last()?.text() else ""
+  expect saved.split_text("\n\n").list()[1].lines()[1..].join("|")
+    == rows.map(((count, name)) => "  {count} × {name}").join("|")
+  tab.click("Design")
+  rows.map(((count, name)) => "{count} {name.first_bytes(1)}").join(", ")
+}
+
+// The saved picture, and every step on the sheet.
+fn picture_and_steps(tab: BrowserTab) -> (List<u8>, List<Text>) {
+  tab.click("Threading order")
+  (earlier, steps) = (tab.downloads().size, tab.texts(css(".order li")))
+  tab.click("Save picture")
+  while tab.downloads().size == earlier { wait(100ms) }
+  tab.click("Design")
+  (tab.downloads()[earlier].body, steps)
+}
+
+const lengths =
+  "29 beads. Finished length 18.4 cm with a 12 mm clasp (asked for 18.0 cm). Cut 39 cm of thread."
+
+test "three of a bracelet take three times the beads, with one picture and one order" {
+  set_time_limit(120s)
+  tab = placed("RPGP", [])
+  expect not tab.is_visible("How many")
+  make(tab, "18", "12")
+  expect tab.value("How many") == "1" and set_out(tab) == "8 R, 7 G, 14 P"
+  before = picture_and_steps(tab)
+
+  enter(tab, "3")
+  is_unchanged = picture_and_steps(tab) == before
+  expect is_unchanged and buttons(tab) == ["1 × 3"]
+  expect notes(tab) == ["Mirrors, with {lengths} Make 3 of these."]
+  expect status(tab) == "Strand 1: {lengths} Make 3 of these."
+  expect set_out(tab) == "24 R, 21 G, 42 P"
+  expect ["Ruby 4 mm", "Pearl 6 mm", "Gold 8 mm"].map(it => left(tab, it)) == ["76", "58", "79"]
+  expect tab.texts(css("#jar-total")) == ["213 beads left of 300"]
+}
+
+test "changing the number is one step to undo, and it outlasts a reload" {
+  tab = bracelets("3")
+
+  // Asking for the same again isn't a step.
+  enter(tab, " 03")
+  tab.click("Undo")
+  expect tab.value("How many") == "1" and set_out(tab) == "8 R, 7 G, 14 P"
+  expect buttons(tab) == ["1"] and status(tab) == "Strand 1: {lengths}"
+  expect notes(tab) == ["Mirrors, with {lengths}"]
+  tab.click("Redo")
+  expect tab.value("How many") == "3"
+  tab.reload()
+  expect tab.value("How many") == "3" and set_out(tab) == "24 R, 21 G, 42 P"
+}
+
+test "anything but a whole number from 1 to 12 is refused with the reason" {
+  tab = bracelets("3")
+  before = tab.stored(:local, "design")
+  for typed in ["0", "13", "-1", "2.5", "", "two", "9".repeat(30)] {
+    for key in ["enter", "tab"] {
+      tab.type("How many", typed)
+      expect tab.count(css("[role=alert]")) == 0
+      tab.press(key)
+      expect tab.texts(css("[role=alert]")) == [reason] and tab.value("How many") == "3"
+    }
+  }
+
+  expect tab.stored(:local, "design") == before
+  tab.click("Undo")
+  expect tab.value("How many") == "1" and tab.count(css("[role=alert]")) == 0
+}
+
+test "a new strand begins at 1, and a number stays with its strand" {
+  set_time_limit(120s)
+  tab = bracelets("3")
+  make(tab, "17", "0")
+  expect tab.value("How many") == "1" and set_out(tab) == "31 R, 28 G, 56 P"
+  tab.drag("Strand 2", "Strand 1")
+  expect buttons(tab) == ["1", "2 × 3"] and set_out(tab) == "31 R, 28 G, 56 P"
+
+  tab.click("Strand 2")
+  resize(tab, "17", "0")
+  expect tab.value("How many") == "3" and set_out(tab) == "28 R, 28 G, 56 P"
+  tab.click("Repeats")
+  draw_line(tab, 20.0, 60.0, 20.0)
+  expect buttons(tab) == ["1", "2 × 3", "3"] and tab.value("How many") == "1"
+  tab.click("Unstring")
+  tab.click("Strand 2")
+  tab.click("Unstring")
+  expect set_out(tab) == "7 R, 7 G, 14 P" and not tab.is_visible("How many")
+}
+
+test "twelve of one of the sample's strands leave its picture as it was" {
+  set_time_limit(120s)
+  tab = open_tab("/")
+  tab.click("Strand 6")
+  before = picture_and_steps(tab)
+  expect set_out(tab).split_text(", ").list().has("45 G")
+  enter(tab, "12")
+  is_unchanged = picture_and_steps(tab) == before
+  expect is_unchanged and set_out(tab).split_text(", ").list().has("155 G")
+  expect status(tab) == "Strand 6: 10 beads along 3.1 cm. Make 12 of these."
+  expect notes(tab)[5]
+    == "Repeats, with 10 beads along 3.1 cm. Strung, they measure 3.0 cm. Cut 24 cm of thread. Make 12 of these."
+  tab.click("Threading order")
+  expect tab.texts(css(".needs tbody td")).join("|").contains("|Gold 3 mm|155|65|")
+}
+
+test "twelve bracelets that the jar can't fill are left equally short, and fewer are whole again" {
+  tab = bracelets("12")
+
+  // Each has eight of each bead to choose from, of which the middle leaves three pairs of gold.
+  expect set_out(tab) == "96 R, 84 G, 96 P" and buttons(tab) == ["1 × 12 !"]
+  expect status(tab).starts_with("Strand 1: 23 beads. Finished length 14.8 cm")
+    and status(tab).ends_with("The jar ran out of pairs before the thread was full.")
+  expect tab.texts(css("#jar-total")) == ["24 beads left of 300"]
+  enter(tab, "7")
+  expect status(tab) == "Strand 1: {lengths} Make 7 of these."
+}
+
+test "a number is changed in the newest saved design, though another tab works meanwhile" {
+  tab = bracelets("3")
+  other = open_tab("/")
+  tab.type("How many", "2")
+  make(other, "17", "0")
+  enter(other, "4")
+  other.click("Strand 1")
+  wait(1s)
+  enter(tab, "2")
+  wait(1s)
+  expect buttons(tab) == ["1 × 2", "2 × 4"] and buttons(other) == buttons(tab)
+
+  // If the strand has gone without this tab hearing of it, it isn't brought back.
+  tab.store(:local, "design", json.encode(Design { jar: stock([]) }), is_heard: false)
+  enter(tab, "5")
+  expect saved_plan(tab).strands.is_empty()
+}
+
+test "the field and its reason fit a narrow phone, and the reason moves nothing" {
+  tab = bracelets("12")
+  for (width, height) in [(360, 740), (900, 700)] {
+    tab.resize(width, height)
+    tab.type("How many", "13")
+    row = tab.bounding_box(css(".copies"))
+    tab.press("enter")
+    expect tab.is_visible(reason) and tab.bounding_box(css(".copies")).height == row.height
+    expect not tab.overflows_horizontally(css("html"))
+      and not tab.overflows_horizontally(css(".copies"))
+  }
+}
