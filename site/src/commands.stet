@@ -29,6 +29,14 @@ pub fn press(event: KeyEvent) {
   if @listener.press(event, keys.filter(it => is_possible(it.id))) is some(command) { run(command) }
 }
 
+// A text field keeps the keys for Undo and Redo to itself, unless it hands them on by this.
+pub fn press_for_history(event: KeyEvent) {
+  pressed = shortcuts.keys_of(event) else return
+  command = keys.first_where(it => it.id is :undo | :redo and it.keys == pressed) else return
+  event.prevent_default()
+  if is_possible(command.id) { run(command.id) }
+}
+
 fn is_possible(command: Command) -> Bool {
   match command {
     :undo => studio.history.can_undo()

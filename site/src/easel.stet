@@ -45,6 +45,9 @@ fn reach_of(event: PointerEvent) -> F64 { max(8.0, 24.0 * board.width / event.wi
 
 fn press(event: PointerEvent) {
   if event.button != 0 or (@gesture is some(held) and held.pointer != event.id) { return }
+
+  // A finger, unlike a mouse, leaves the focus in a field, and a tap may take that field away.
+  if document.active_element is some(focused) { focused.blur() }
   @gesture = Gesture {
     pointer: event.id,
     draft: Draft(point_of(event), studio.design.loose_row(), reach_of(event)),

@@ -1,4 +1,5 @@
 // The field that says how many to make of the selected strand.
+import ./commands
 import ./design { Copies }
 import ./studio
 
@@ -34,6 +35,7 @@ pub view HowMany(id: Int, copies: Copies) {
       value={edit @typed}
       on.input={@is_refused = false}
       on.change={enter()}
+      on.keydown={if @typed == "{copies}" { commands.press_for_history(event) }}
     />
     if @is_refused {
       <small id="copies-note" class="danger" role="alert">{reason}</small>

@@ -1,7 +1,7 @@
 import json
-import test_tabs { BrowserTab, css, open_tab, wait }
+import test_tabs { BrowserTab, css, open_blank_tab, open_tab, wait }
 import ./design { Design }
-import ./page_helpers { draw_line, left, status }
+import ./page_helpers { canvas, draw_line, left, status, tap_board }
 import ./piece_helpers { stock }
 import ./piece_page_helpers { make, notes, placed, resize, saved_plan }
 
@@ -160,6 +160,45 @@ test "a number is changed in the newest saved design, though another tab works m
   tab.store(:local, "design", json.encode(Design { jar: stock([]) }), is_heard: false)
   enter(tab, "5")
   expect saved_plan(tab).strands.is_empty()
+}
+
+type Exit = button | click | finger
+
+test "a number that's been typed goes to its own strand, however she leaves the field" {
+  tab = open_blank_tab()
+  tab.add_touch_screen()
+  tab.visit("/")
+  tab.click("Strand 1")
+  tab.type("How many", "2")
+  match each(Exit.all) {
+    :button => tab.tap("Strand 2")
+    :click => tap_board(tab, 230.0, 10.0)
+    :finger => {
+      tab.finger_down(canvas, tab.bounding_box(canvas).width - 20.0, 20.0)
+      tab.finger_up()
+    }
+  }
+
+  expect buttons(tab)[..2].join(", ") == "1 × 2, 2" and not status(tab).starts_with("Strand 1")
+}
+
+test "in the field, Backspace and Delete only edit, and Escape drops what's typed" {
+  tab = bracelets("3")
+  for key in ["backspace", "delete"] { tab.press_in("How many", key) }
+  tab.type("How many", "5")
+  tab.press("escape")
+  expect buttons(tab) == ["1 × 3"] and not tab.is_visible("How many")
+}
+
+test "the keys for Undo and Redo work from the field, unless a number is half typed" {
+  tab = bracelets("3")
+  tab.press("control+z")
+  expect buttons(tab) == ["1"] and tab.value("How many") == "1"
+  for _ in 0..2 { tab.press("control+shift+z") }
+  expect buttons(tab) == ["1 × 3"] and tab.value("How many") == "3"
+  tab.type("How many", "5")
+  tab.press("control+z")
+  expect buttons(tab) == ["1 × 3"]
 }
 
 test "the field and its reason fit a narrow phone, and the reason moves nothing" {
