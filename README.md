@@ -31,11 +31,18 @@ each, and a page from before then forgets the numbers when it saves.
 
 ## The rules that it keeps
 
-These are proved for every design. The proofs cover calls that return, and don't rule out a panic.
+These are proved for every design. The proofs cover calls that return, and don't rule out a panic. Where
+a rule is about one strand, "the jar" and "run out" go by one copy's share of it.
 
-- **It never uses more of a bead than the jar holds.** The beads on drawn strands and pieces, those
-  lying loose and those left in the jar add up to just what the jar held. Each strand takes from what the
-  earlier ones left, and a bead that's placed is counted unless there's none left for it (`Plan.new`).
+- **It never uses more of a bead than the jar holds.** The beads on every copy of the drawn strands and
+  pieces, those lying loose and those left in the jar add up to just what the jar held. Each strand's
+  copies have equal shares of what the earlier strands left, and a bead that's placed is counted unless
+  there's none left for it (`Plan.new`).
+- **Every copy of a strand has the same beads in the same order.** That needs no proof, since a strand has
+  one list of beads for all its copies.
+- **"Beads to set out" is just what it takes to thread every copy of every strand,** with each bead listed
+  once (`needs`). It's never more than the jar holds (`sets_out_only_what_she_has`). That "Make 3 of
+  these." and "× 3" give the strand's own number is only tested.
 - **The shortest rule that explains your beads is offered first.** Each of the three kinds is offered
   once, by its shortest rule that explains them, in order of length (`offers`). Placing or taking back
   a bead chooses the first offer, and no pattern has a rule that doesn't explain its start (`Pattern`,
@@ -57,8 +64,9 @@ These are proved for every design. The proofs cover calls that return, and don't
 - **A piece's finished length is its clasp plus the beads in its threading order** (`adds_up`). How that's
   written in the summary, and when the page says that the jar ran out, are only tested.
 - **A bead is only replaced once it has run out,** or on a mirrored strand, once there's no pair of
-  it. A strand never uses a bead as a substitute while that bead's own places go without (`Plan.new`,
-  `replaces_only_what_ran_out`). Which substitute is chosen is only tested.
+  it. With several copies, that's once there isn't one, or a pair, for each. A strand never uses a bead
+  as a substitute while that bead's own places go without (`Plan.new`, `replaces_only_what_ran_out`).
+  Which substitute is chosen is only tested.
 - **A drawn strand only stops where one more bead, or pair, can't be strung:** the jar has too few in all,
   or those beads don't fit the curve. If there are beads to spare and over 12 mm of bare thread (at
   each end, for a mirror), none of the next 16 lengths can be strung either (`Plan.new`, `fills`).
@@ -67,15 +75,17 @@ These are proved for every design. The proofs cover calls that return, and don't
   A mirror that turns on a bead is only empty if its middle alone can't be strung.
 - **The threading order gives exactly a strand's beads, in order.** Its lines are numbered from the
   first bead to the last, and each threads just the beads that it's numbered for (`lines_for`). The
-  beads to set out are those on the strands, each listed once with its true count (`needs`). The
-  saved text spells out those beads and lines, under each strand's number (`as_text`), and that's
-  the number of its marker (`markers_for`). The notes on length and substitutes are only tested.
-- **An edit loses no other work.** Placing beads, drawing, making or resizing a piece, selecting, choosing
-  a rule and unstringing leave the jar's list, whose it is, and the other strands' strokes, measurements
-  and rules, as they were. Clearing the board keeps the list and whose it is, and swapping the jar keeps
-  the strands. Changing an amount or removing a bead makes the list yours, and leaves the strands and
-  the other beads alone (`Design`). Each step also records where the pieces lie, which changes nothing
-  else (`Plan.settle`). Reordering, undoing and saving are only tested.
+  saved text spells out the beads to set out, and those lines under each strand's number (`as_text`),
+  which is the number of its marker (`markers_for`). The notes on length and substitutes are only
+  tested.
+- **An edit loses no other work.** Placing beads, drawing, making or resizing a piece, selecting,
+  choosing a rule, changing "How many" and unstringing leave the jar's list, whose it is, and the other
+  strands' strokes, measurements, rules and numbers of copies, as they were. A new strand has one copy,
+  and a strand keeps its number through a change of rule or size. Clearing the board keeps the list and
+  whose it is, and swapping the jar keeps the strands. Changing an amount or removing a bead makes the
+  list yours, and leaves the strands and the other beads alone (`Design`). Each step also records where
+  the pieces lie, which changes nothing else (`Plan.settle`). Reordering, undoing and saving are only
+  tested.
 - **Swapping the jar only loses a list that's yours after a yes** to a question about that very list
   (the claim in app.stet, on every call of `Design.replace_jar`). Undo and Redo never ask. That Shake
   and "Empty the jar" go by that call, that they look at the newest saved design, that they don't ask
@@ -92,6 +102,8 @@ These are only tested.
 - That a piece's beads touch all the way round, that it stays on the board and moves only to do so, and
   that its marker hides none of its beads, on generated pieces or on examples. What's typed for its
   length and clasp, and the clasp and knot that are painted, are tested on examples.
+- What's typed for "How many", on examples. Copies are also compared with dealing the jar out by hand, on
+  generated designs.
 - The preview of a stroke that's still being drawn, and what the page draws, says, saves and exports.
   No claim covers a view. Tests follow the saved order as a beader would, compare the sheet with it,
   and read the numerals from the finished picture's pixels. That "Show numbers" governs the screen and
@@ -131,7 +143,8 @@ and the rest of its look was only checked by eye.
 
 - **"How many"** shows while a drawn strand or a piece is selected, and takes a whole number from 1 to 12.
   Anything else is refused, with the reason. A number counts once you press Enter or leave the field, as
-  one step to undo. Every new strand begins at 1, and the number stays with its strand.
+  one step to undo, and Escape drops it. Every new strand begins at 1, and the number stays with its
+  strand.
 - **The copies are alike, bead for bead,** so there's one on the board, with one marker and one threading
   order. Above 1, the strand's button shows "× 3", and its summary and the status line say "Make 3 of
   these." All else that's said of a strand is about one copy, including how many substitutes it has.
@@ -204,7 +217,7 @@ It's all in site/src.
 | Words and the threading order | wording, threading, order, markers |
 | State | studio, commands |
 | Painting | glass, fastening, picture, guides, jar_picture |
-| Views | app, easel, jar_panel, jar_editor, pattern_panel, size_dialog, strand_list, sheet, swatch |
+| Views | app, easel, jar_panel, jar_editor, pattern_panel, size_dialog, how_many, strand_list, sheet, swatch |
 
 The page uses Stet's look, icons, dialog, toasts, tabs, menus, tooltips, shortcuts, data_table,
 sortable, undo and zoomable. Zoomable frames only the finished picture, since it pans by dragging,

@@ -1,6 +1,7 @@
 // The threading order of a whole picture, in words.
 import fields
 import ./bead { Bead }
+import ./design { Design }
 import ./plan { Plan, Planned, on_strands }
 import ./sizing { Measurements }
 import ./supply { Slot }
@@ -94,6 +95,13 @@ pub fn needs(plan: Plan) -> List<Need> {
     needed: counts.get(kind) else 0,
     spare: plan.spare.amount(kind),
   })
+}
+
+// She's never asked to set out more of a bead than she has.
+pub proof fn sets_out_only_what_she_has(design: Design) {
+  claim if Plan.new(design) returns plan {
+    every need in needs(plan) { need.needed <= design.jar.amount(need.kind) }
+  }
 }
 
 fn count_beads(strands: [Planned]) -> Map<Bead, Int> {

@@ -51,6 +51,7 @@ pub fn Planned.slots(self) -> [Slot] { @strung.batch.slots }
 fn Planned.take_from(self, edit jar: Jar) {
   proved require every bead: Bead { @takes(bead) <= jar.amount(bead) }
   claim every bead: Bead { jar.amount(bead) == old jar.amount(bead) - @takes(bead) }
+  claim never panics
 
   for slot in @slots() {
     if not jar.take_out(slot.used, @strand.copies) { panic("each copy keeps to its share") }
