@@ -31,67 +31,85 @@ each, and a page from before then forgets the numbers when it saves.
 
 ## The rules that it keeps
 
-These are proved for every design. The proofs cover calls that return, and don't rule out a panic. Where
-a rule is about one strand, "the jar" and "run out" go by one copy's share of it.
+These rules are proved for every design, except where they say that a part is only tested. All the proofs
+share three limits.
 
-- **It never uses more of a bead than the jar holds.** The beads on every copy of the drawn strands and
-  pieces, those lying loose and those left in the jar add up to just what the jar held. Each strand's
-  copies have equal shares of what the earlier strands left, and a bead that's placed is counted unless
-  there's none left for it (`Plan.new`).
+- They're about which beads the page works out, and in what order. Where those lie on the board is
+  only tested. So is all that the page reads, shows and saves, and that each control makes the right
+  edit to the right strand.
+- They don't rule out a panic, or work that never ends.
+- For one strand, "the jar" means one copy's share of what the earlier strands left. So a bead can have
+  "run out" for a strand while the page shows a few left.
+
+**The jar**
+
+- **The design never uses more of a bead than the jar holds.** The beads on every copy of every strand,
+  those lying loose and those left add up to just what you listed. Earlier strands get first pick, and a
+  strand's copies get equal shares (`Plan.new`).
 - **Every copy of a strand has the same beads in the same order.** That needs no proof, since a strand has
   one list of beads for all its copies.
-- **"Beads to set out" is just what it takes to thread every copy of every strand,** with each bead listed
-  once (`needs`). It's never more than the jar holds (`sets_out_only_what_she_has`). That "Make 3 of
-  these." and "× 3" give the strand's own number is only tested.
-- **The shortest rule that explains your beads is offered first.** Each of the three kinds is offered
-  once, by its shortest rule that explains them, in order of length (`offers`). Placing or taking back
-  a bead chooses the first offer, and no pattern has a rule that doesn't explain its start (`Pattern`,
-  `Design.place`). What repeating and mirroring make is proved too. What growing makes, and how a
-  rule's length is counted, are only tested.
-- **Substitutes on a mirrored strand come in matching pairs.** Such a strand reads the same from
-  both ends, apart from a piece's one bead at the knot. Neither that bead nor a lone middle is ever a
-  substitute (`Plan.new`, `is_paired`). That a piece's pairs face each other on the board is only tested.
-- **Each drawn strand is a stretch of its own rule's pattern,** with its whole repeats or its turn in the
-  middle of its beads (`Plan.new`, `follows`). Where they lie on the curve is only tested.
-- **No size that a piece's rule and share of the jar allow is nearer than its own,** with ties broken as
-  below. It's never over 58 cm, and only empty if there's no such size (`Plan.new`, `is_nearest`). The
-  claim takes the sizes from the code's own numbering of them (`batch_of_size`), so that none is left
-  out is only tested, against a plain search of every number of beads.
-- **With no clasp, a repeat or a mirror runs unbroken through the knot,** apart from substitutes. A repeat
-  is whole repeats from its first bead, and a mirror runs from its turn at the foot to another at the
-  knot. The bead there only gives way to a pair if the middle leaves none of it. With a clasp, a piece is
-  centered as a drawn strand is (`Plan.new`, `keeps_its_pattern`, `reads_alike_from_a_turn`).
-- **A piece's finished length is its clasp plus the beads in its threading order** (`adds_up`). How that's
-  written in the summary, and when the page says that the jar ran out, are only tested.
-- **A bead is only replaced once it has run out,** or on a mirrored strand, once there's no pair of
-  it. With several copies, that's once there isn't one, or a pair, for each. A strand never uses a bead
-  as a substitute while that bead's own places go without (`Plan.new`, `replaces_only_what_ran_out`).
-  Which substitute is chosen is only tested.
-- **A drawn strand only stops where one more bead, or pair, can't be strung:** the jar has too few in all,
-  or those beads don't fit the curve. If there are beads to spare and over 12 mm of bare thread (at
-  each end, for a mirror), none of the next 16 lengths can be strung either (`Plan.new`, `fills`).
-  Whether beads fit, and how much thread is bare, are only tested, except that one bead is proved to
-  fit on 12 mm or more. So there, a repeating or growing strand is only empty if the jar is.
-  A mirror that turns on a bead is only empty if its middle alone can't be strung.
-- **The threading order gives exactly a strand's beads, in order.** Its lines are numbered from the
-  first bead to the last, and each threads just the beads that it's numbered for (`lines_for`). The
-  saved text spells out the beads to set out, and those lines under each strand's number (`as_text`),
-  which is the number of its marker (`markers_for`). The notes on length and substitutes are only
-  tested.
-- **An edit loses no other work.** Placing beads, drawing, making or resizing a piece, selecting,
-  choosing a rule, changing "How many" and unstringing leave the jar's list, whose it is, and the other
-  strands' strokes, measurements, rules and numbers of copies, as they were. A new strand has one copy,
-  and a strand keeps its number through a change of rule or size. Clearing the board keeps the list and
-  whose it is, and swapping the jar keeps the strands. Changing an amount or removing a bead makes the
-  list yours, and leaves the strands and the other beads alone (`Design`). Each step also records where
-  the pieces lie, which changes nothing else (`Plan.settle`). Reordering, undoing and saving are only
-  tested.
-- **Swapping the jar only loses a list that's yours after a yes** to a question about that very list
-  (the claim in app.stet, on every call of `Design.replace_jar`). Undo and Redo never ask. That Shake
-  and "Empty the jar" go by that call, that they look at the newest saved design, that they don't ask
-  needlessly, and what the question says are only tested, mostly against a plain model.
+- **"Beads to set out" is just what it takes to thread every copy of every strand.** It lists each bead
+  once, and never asks for more than you have (`needs`, `sets_out_only_what_she_has`).
+- **A bead is only replaced once it has run out,** or on a mirror, once there's no pair of it. A strand
+  never uses a bead as a substitute if it's short of that bead itself (`replaces_only_what_ran_out`). It
+  may use up one that a later strand wants. Which substitute is chosen is only tested.
+- **Substitutes on a mirrored strand come in matching pairs.** The strand reads the same from both ends,
+  apart from a piece's one bead at the knot. A single bead at the knot or in the middle is never a
+  substitute (`is_paired`).
 
-These are only tested.
+**Patterns and drawn strands**
+
+- **The shortest rule that explains your beads is offered first.** Repeating, mirroring and growing are
+  each offered once, by their shortest rule, in order of length (`offers`). Placing or taking back a bead
+  chooses the first offer (`Design.place`), and a strand's rule always explains its start (`Pattern`).
+  The beads that a repeat or a mirror goes on with are proved too. Those of a growing rule, and how a
+  rule's length is counted, are only tested.
+- **A drawn strand follows its own rule,** apart from substitutes. Its whole repeats, or its mirror's turn,
+  are in the middle of its beads (`follows`).
+- **A drawn strand only stops where one more bead, or pair, can't be strung,** because the jar has too few
+  or they don't fit the curve. If it leaves beads to spare and over 12 mm of bare thread (at each end,
+  for a mirror), none of the next 16 lengths can be strung either (`fills`). Measuring what fits and
+  what's bare is only tested, so it isn't proved that the thread ends up full.
+- **A drawn strand isn't left empty without cause.** A repeating or growing one of 12 mm or more is only
+  empty if the jar is (`is_never_left_bare`). A mirror that turns on a bead is only empty if its middle
+  alone can't be strung (`keeps_its_middle`).
+
+**Pieces made to size**
+
+- **A piece takes the nearest size that its rule and the jar allow,** up to 58 cm, with ties broken as
+  below. It's only empty if there's no such size (`is_nearest`). That's proved among the sizes that the
+  page counts. That it leaves no size out is only tested.
+- **With no clasp, a repeat or a mirror runs unbroken through the knot,** apart from substitutes. A repeat
+  has only whole repeats, and a mirror turns again at the knot. A pair only takes the place of the bead
+  there if none is left after the middle. With a clasp, a piece is centered as a drawn strand is
+  (`keeps_its_pattern`, `reads_alike_from_a_turn`).
+- **A piece's finished length is its clasp plus the beads in its threading order** (`adds_up`).
+
+**The threading order**
+
+- **It gives exactly a strand's beads, in order.** Each line threads just the beads that it's numbered
+  for, and no number is skipped (`lines_for`).
+- **The text for "Save order" has the beads to set out, and those lines under each strand's number**
+  (`as_text`). The strand's marker has the same number (`markers_for`). The notes above the lines are
+  only tested: the lengths, the thread to cut, "Make 3 of these.", the list of substitutes, and whether
+  the jar ran out.
+
+**Your work**
+
+- **Working on one strand leaves your list, and what you chose for the other strands, as they were.** That
+  covers their strokes, sizes, rules and numbers of copies, when you place beads, draw, make or resize a
+  piece, select, choose a rule, change "How many" or unstring (`Design`, `Plan.settle`). The beads on
+  later strands can still change, since they're strung from what's left. Reordering, undoing and saving
+  are only tested.
+- **A new strand has one copy,** and a strand keeps its number through a change of rule or size.
+- **Clearing the board keeps your list, and changing the jar keeps the strands,** which are strung again.
+  Changing an amount or removing a bead leaves the list's other beads alone, and makes the list yours.
+  Loose beads aren't kept when you swap the jar or select a strand, though Undo brings them back.
+- **Swapping the jar only loses a list that's yours after you say yes** to a question about that very list
+  (the claim in app.stet). Undo and Redo never ask. It's only tested that Shake and "Empty the jar" swap
+  it this way, that they go by the newest saved list, and that they don't ask needlessly.
+
+**What's only tested**
 
 - That beads lie on the curve, touch, and don't overlap their near neighbors, on generated curves. A
   mirror's beads needn't touch at its turn. On a ready-made shape, no two overlap by half a millimeter.
@@ -105,9 +123,9 @@ These are only tested.
 - What's typed for "How many", on examples. Copies are also compared with dealing the jar out by hand, on
   generated designs.
 - The preview of a stroke that's still being drawn, and what the page draws, says, saves and exports.
-  No claim covers a view. Tests follow the saved order as a beader would, compare the sheet with it,
-  and read the numerals from the finished picture's pixels. That "Show numbers" governs the screen and
-  the printout is read from their pixels too, while saved pictures are compared with one another.
+  Tests follow the saved order as a beader would, compare the sheet with it, and read the numerals from
+  the finished picture's pixels. That "Show numbers" governs the screen and the printout is read from
+  their pixels too, while saved pictures are compared with one another.
 
 A saved design is checked when it's read. If a number is out of range, or a rule doesn't explain its
 start, the page opens on the sample and says so. A test checks that a printout has the whole picture,
