@@ -1,7 +1,7 @@
 import json
 import test_tabs { BrowserTab, css, open_blank_tab, open_tab, wait }
 import ./design { Design }
-import ./page_helpers { canvas, draw_line, left, status, tap_board }
+import ./page_helpers { canvas, click_slowly, draw_line, left, status, tap_board }
 import ./piece_helpers { stock }
 import ./piece_page_helpers { make, notes, placed, resize, saved_plan }
 
@@ -180,6 +180,39 @@ test "a number that's been typed goes to its own strand, however she leaves the 
   }
 
   expect buttons(tab)[..2].join(", ") == "1 × 2, 2" and not status(tab).starts_with("Strand 1")
+}
+
+fn typed_for(strand: Str, typed: Str) -> BrowserTab {
+  tab = open_tab("/")
+  tab.resize(1400, 900)
+  tab.click(strand)
+  tab.type("How many", typed)
+  tab
+}
+
+test "a click on the next strand's button selects it, so the next number is that strand's" {
+  tab = typed_for("Strand 6", "12")
+  click_slowly(tab, "Strand 7")
+  enter(tab, "2")
+  expect buttons(tab)[5..7].join(", ") == "6 × 12, 7 × 2"
+  tab.click("Threading order")
+  needs = tab.texts(css(".needs tbody td")).join("|")
+  for need in ["Gold 3 mm|155|", "Cobalt 6 mm|14|", "Lavender 4 mm|56|", "Pearl 4 mm|35|"] {
+    expect needs.contains(need)
+  }
+
+  tab.click("Design")
+  tab.click("Undo")
+  expect buttons(tab)[5..7].join(", ") == "6 × 12, 7"
+}
+
+test "a click on any other strand's button selects it, though the number widens the first" {
+  set_time_limit(120s)
+  number = each(2..=12)
+  tab = typed_for("Strand 1", "2")
+  click_slowly(tab, "Strand {number}")
+  expect status(tab).starts_with("Strand {number}:") and tab.value("How many") == "1"
+  expect buttons(tab)[0] == "1 × 2"
 }
 
 test "in the field, Backspace and Delete only edit, and Escape drops what's typed" {

@@ -19,6 +19,14 @@ pub fn open_on(design: Design) -> BrowserTab {
   tab
 }
 
+// Clicks as a hand does, with the mouse held still and down for a tenth of a second.
+pub fn click_slowly(tab: BrowserTab, target: Str) {
+  tab.hover(target)
+  tab.pointer_down()
+  wait(100ms)
+  tab.pointer_up()
+}
+
 pub fn pick(tab: BrowserTab, letters: Str) {
   for bead in beads(letters) { tab.click("Place {bead.name()}") }
 }
