@@ -1,0 +1,120 @@
+// What happens when she leaves "How many" without pressing Enter, whatever she goes on to.
+import json
+import test_tabs { BrowserTab, css, open_blank_tab, wait }
+import ./design { Design }
+import ./helpers { draw_with, jar_of, level_stroke }
+import ./page_helpers { click_slowly, draw_line, tap_board }
+
+with test_tabs
+
+// The first of three strands has `copies`. At 3 the jar runs short, which lengthens the status line
+// and puts a "!" on every strand's button, so changing between 1 and 3 moves all that can move.
+fn start_over(tab: BrowserTab, copies: Int) {
+  var design = Design { jar: jar_of([(:r, 15), (:p, 9)]) }
+  for y in [20, 50, 80] {
+    draw_with(edit design, "r", level_stroke(if y == 20 { 33 } else { 13 }, y))
+  }
+
+  design.set_copies(1, copies)
+  design.select(1)
+  tab.store(:local, "design", json.encode(design))
+  tab.visit("/")
+}
+
+fn open_phone() -> BrowserTab {
+  tab = open_blank_tab()
+  tab.add_touch_screen()
+  tab.resize(360, 740)
+  tab.set_reduced_motion(true)
+  tab
+}
+
+type Move = click(Text) | tap(Text) | click_board | stroke | reorder
+
+const moves: List<Move> = [
+  :click("Strand 1"), :click("Strand 2"), :tap("Strand 2"), :click("Place Pearl 4 mm"),
+  :tap("Place Pearl 4 mm"), :click("Mirrors"), :tap("Unstring"), :click("Clear board"),
+  :click("Make a piece"), :tap("List my beads"), :click("Threading order"), :click_board, :stroke,
+  :reorder,
+]
+
+fn make(tab: BrowserTab, move: Move) {
+  match move {
+    :click(target) => click_slowly(tab, target)
+    :tap(target) => tab.tap(target)
+    :click_board => tap_board(tab, 15.0, 50.0)
+    :stroke => draw_line(tab, 100.0, 140.0, 120.0)
+    :reorder => tab.drag("Strand 3", "Strand 2")
+  }
+
+  wait(500ms)
+}
+
+// What shows, what's saved, and what's saved after one Undo.
+fn outcome(tab: BrowserTab) -> List<Text?> {
+  var seen: List<Text?> = [tab.screen(), tab.stored(:local, "design")]
+  if tab.count(css("dialog[open]")) > 0 { tab.press("escape") }
+  tab.click("Design")
+  tab.click("Undo")
+  seen + [tab.stored(:local, "design")]
+}
+
+test "whatever she goes on to, it's just as if she had pressed Enter first" {
+  set_time_limit(120s)
+  move = each(moves)
+  tab = open_phone()
+  for (before, typed) in [(1, "3"), (3, "1")] {
+    var outcomes = List<List<Text?>>()
+    for presses_enter in [true, false] {
+      start_over(tab, before)
+      tab.type("How many", typed)
+      if presses_enter { tab.press("enter") }
+      make(tab, move)
+      outcomes.push(outcome(tab))
+    }
+
+    expect outcomes[1] == outcomes[0]
+  }
+}
+
+test "no button moves under a press that leaves the field, and the number counts once it's let go" {
+  tab = open_phone()
+  start_over(tab, 1)
+  tab.type("How many", "3")
+  tab.hover("Strand 2")
+  before = tab.bounding_boxes(css("button"))
+  tab.pointer_down()
+  wait(2s)
+  expect tab.bounding_boxes(css("button")) == before
+  tab.pointer_up()
+  expect tab.texts(css(".strand")) == ["1 × 3 !", "2 !", "3 !"]
+}
+
+test "a click counts on a part of a button that the number takes away" {
+  tab = open_phone()
+  start_over(tab, 3)
+  tab.type("How many", "1")
+  click_slowly(tab, css("[aria-label='Strand 3'] .short"))
+  expect tab.texts(css(".strand")) == ["1", "2", "3"] and tab.texts(css(".caption")) == ["Strand 3"]
+}
+
+test "a press on Undo while it's grayed out does nothing, so the number stays" {
+  tab = open_phone()
+  start_over(tab, 1)
+  tab.type("How many", "2")
+  expect tab.is_disabled("Undo")
+  if each(false, true) {
+    tab.finger_down("Undo", 10.0, 10.0)
+    tab.finger_up()
+  } else {
+    click_slowly(tab, "Undo")
+  }
+
+  wait(500ms)
+  expect tab.texts(css(".strand"))[0].starts_with("1 × 2")
+
+  // Now there's a step, and a click on Undo takes back the newest.
+  tab.type("How many", "3")
+  click_slowly(tab, "Undo")
+  expect tab.texts(css(".strand"))[0].starts_with("1 × 2") and tab.value("How many") == "2"
+}
