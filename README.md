@@ -120,8 +120,8 @@ share three limits.
 - That a piece's beads touch all the way round, that it stays on the board and moves only to do so, and
   that its marker hides none of its beads, on generated pieces or on examples. What's typed for its
   length and clasp, and the clasp and knot that are painted, are tested on examples.
-- What's typed for "How many", on examples. Copies are also compared with dealing the jar out by hand, on
-  generated designs.
+- What's typed for "How many", on examples. Leaving the field for each kind of control is compared with
+  pressing Enter first. Copies are also compared with dealing the jar out by hand, on generated designs.
 - The preview of a stroke that's still being drawn, and what the page draws, says, saves and exports.
   Tests follow the saved order as a beader would, compare the sheet with it, and read the numerals from
   the finished picture's pixels. That "Show numbers" governs the screen and the printout is read from
@@ -163,6 +163,9 @@ and the rest of its look was only checked by eye.
   Anything else is refused, with the reason. A number counts once you press Enter or leave the field, as
   one step to undo, and Escape drops it. Every new strand begins at 1, and the number stays with its
   strand.
+- **A click that leaves the field does what it does at any other time,** just after the number has gone
+  to the strand that you typed it for. So Undo takes that number back, unless it was grayed out, and
+  there's nothing left to redo.
 - **The copies are alike, bead for bead,** so there's one on the board, with one marker and one threading
   order. Above 1, the strand's button shows "× 3", and its summary and the status line say "Make 3 of
   these." All else that's said of a strand is about one copy, including how many substitutes it has.
@@ -233,7 +236,7 @@ It's all in site/src.
 | Geometry | curve, fitting, ring, board, draft, shapes |
 | A whole design | design, stringing, plan, sample |
 | Words and the threading order | wording, threading, order, markers |
-| State | studio, commands |
+| State | studio, commands, entry |
 | Painting | glass, fastening, picture, guides, jar_picture |
 | Views | app, easel, jar_panel, jar_editor, pattern_panel, size_dialog, how_many, strand_list, sheet, swatch |
 

@@ -3,6 +3,7 @@ import browser
 import ./board
 import ./curve { Point }
 import ./draft { Draft, Sketch }
+import ./entry
 import ./guides
 import ./picture
 import ./studio
@@ -48,6 +49,7 @@ fn press(event: PointerEvent) {
 
   // A finger, unlike a mouse, leaves the focus in a field, and a tap may take that field away.
   if document.active_element is some(focused) { focused.blur() }
+  entry.finish()
   @gesture = Gesture {
     pointer: event.id,
     draft: Draft(point_of(event), studio.design.loose_row(), reach_of(event)),

@@ -1,7 +1,7 @@
 // The field that says how many to make of the selected strand.
 import ./commands
 import ./design { Copies }
-import ./studio
+import ./entry
 
 const reason = "It has to be a whole number from 1 to 12."
 
@@ -22,7 +22,7 @@ pub view HowMany(id: Int, copies: Copies) {
   fn enter() {
     wanted = read_copies(@typed)
     (@typed, @is_refused) = ("{wanted else copies}", wanted is none)
-    studio.set_copies(id, wanted else return)
+    entry.submit(id, wanted else return)
   }
 
   <div class="copies">

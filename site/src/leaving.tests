@@ -104,7 +104,9 @@ test "a press on Undo while it's grayed out does nothing, so the number stays" {
   tab.type("How many", "2")
   expect tab.is_disabled("Undo")
   if each(false, true) {
-    tab.finger_down("Undo", 10.0, 10.0)
+    // A test's finger refuses a target that's disabled, so it's aimed by way of the header.
+    (undo, header) = (tab.bounding_box("Undo"), tab.bounding_box(css(".stage > header")))
+    tab.finger_down(css(".stage > header"), undo.x - header.x + 15.0, undo.y - header.y + 15.0)
     tab.finger_up()
   } else {
     click_slowly(tab, "Undo")

@@ -1,5 +1,6 @@
 // What's under the board: a line that says what just happened or what to do, and the strands.
 import extra/sortable { Sortable }
+import ./entry
 import ./plan { Planned }
 import ./studio
 import ./swatch { Swatch }
@@ -42,7 +43,10 @@ pub view StrandList() {
       name={planned => strand_name(planned)}
       label="Strands"
       flow={:across}
-      on.move={studio.reorder(value)}
+      on.move={
+        entry.finish()
+        studio.reorder(value)
+      }
     >
       view row(planned) { <Chip planned={planned}/> }
     </Sortable>
