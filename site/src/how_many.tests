@@ -1,7 +1,7 @@
 import json
 import test_tabs { BrowserTab, css, open_blank_tab, open_tab, wait }
 import ./design { Design }
-import ./page_helpers { canvas, click_slowly, draw_line, left, status, tap_board }
+import ./page_helpers { canvas, click_slowly, draw_line, left, notices, status, tap_board }
 import ./piece_helpers { stock }
 import ./piece_page_helpers { make, notes, placed, resize, saved_plan }
 
@@ -164,13 +164,8 @@ test "a number is changed in the newest saved design, though another tab works m
 
 type Exit = button | click | finger
 
-test "a number that's been typed goes to its own strand, however she leaves the field" {
-  tab = open_blank_tab()
-  tab.add_touch_screen()
-  tab.visit("/")
-  tab.click("Strand 1")
-  tab.type("How many", "2")
-  match each(Exit.all) {
+fn leave(tab: BrowserTab, exit: Exit) {
+  match exit {
     :button => tab.tap("Strand 2")
     :click => tap_board(tab, 230.0, 10.0)
     :finger => {
@@ -178,7 +173,15 @@ test "a number that's been typed goes to its own strand, however she leaves the 
       tab.finger_up()
     }
   }
+}
 
+test "a number that's been typed goes to its own strand, however she leaves the field" {
+  tab = open_blank_tab()
+  tab.add_touch_screen()
+  tab.visit("/")
+  tab.click("Strand 1")
+  tab.type("How many", "2")
+  leave(tab, each(Exit.all))
   expect buttons(tab)[..2].join(", ") == "1 × 2, 2" and not status(tab).starts_with("Strand 1")
 }
 
@@ -213,6 +216,42 @@ test "a click on any other strand's button selects it, though the number widens 
   click_slowly(tab, "Strand {number}")
   expect status(tab).starts_with("Strand {number}:") and tab.value("How many") == "1"
   expect buttons(tab)[0] == "1 × 2"
+}
+
+const refusal = "Strand 6: “How many” wasn't changed. It has to be a whole number from 1 to 12."
+
+fn three_of_strand_6() -> BrowserTab {
+  tab = typed_for("Strand 6", "3")
+  tab.press("enter")
+  tab
+}
+
+test "a number that's refused on the way to the sheet is told of there, and isn't a step" {
+  tab = three_of_strand_6()
+  tab.type("How many", "15")
+  click_slowly(tab, "Threading order")
+  expect notices(tab) == [refusal] and tab.texts(css(".summary"))[5].ends_with("Make 3 of these.")
+  expect tab.texts(css(".needs tbody td")).join("|").contains("|Gold 3 mm|65|")
+  tab.click("Design")
+  tab.click("Undo")
+  expect buttons(tab)[5] == "6"
+}
+
+test "a number that's refused on the way to another strand, or to bare cloth, is told of" {
+  tab = three_of_strand_6()
+  tab.type("How many", "2.5")
+  exit = each(Exit.all)
+  leave(tab, exit)
+  expect notices(tab) == [refusal] and buttons(tab)[5] == "6 × 3"
+  expect tab.texts(css(".caption")) == [if exit == :button { "Strand 2" } else { "Your start" }]
+}
+
+test "Escape drops a number that would be refused, without a notice" {
+  tab = three_of_strand_6()
+  tab.type("How many", "15")
+  tab.press("escape")
+  wait(500ms)
+  expect notices(tab).is_empty() and buttons(tab)[5] == "6 × 3"
 }
 
 test "in the field, Backspace and Delete only edit, and Escape drops what's typed" {
