@@ -3,7 +3,7 @@ import json
 import test_tabs { BrowserTab, css, open_blank_tab, wait }
 import ./design { Design }
 import ./helpers { draw_with, jar_of, level_stroke }
-import ./page_helpers { click_slowly, draw_line, tap_board }
+import ./page_helpers { click_slowly, draw_line, notice, notices, tap_board }
 
 with test_tabs
 
@@ -29,13 +29,13 @@ fn open_phone() -> BrowserTab {
   tab
 }
 
-type Move = click(Text) | tap(Text) | click_board | stroke | reorder
+type Move = click(Text) | tap(Text) | click_board | stroke | reorder | key(Text)
 
 const moves: List<Move> = [
   :click("Strand 1"), :click("Strand 2"), :tap("Strand 2"), :click("Place Pearl 4 mm"),
   :tap("Place Pearl 4 mm"), :click("Mirrors"), :tap("Unstring"), :click("Clear board"),
   :click("Make a piece"), :tap("List my beads"), :click("Threading order"), :click_board, :stroke,
-  :reorder,
+  :reorder, :key("tab"),
 ]
 
 fn make(tab: BrowserTab, move: Move) {
@@ -45,6 +45,7 @@ fn make(tab: BrowserTab, move: Move) {
     :click_board => tap_board(tab, 15.0, 50.0)
     :stroke => draw_line(tab, 100.0, 140.0, 120.0)
     :reorder => tab.drag("Strand 3", "Strand 2")
+    :key(key) => tab.press(key)
   }
 
   wait(500ms)
@@ -75,6 +76,37 @@ test "whatever she goes on to, it's just as if she had pressed Enter first" {
 
     expect outcomes[1] == outcomes[0]
   }
+}
+
+test "whatever she goes on to, she sees why a number was refused, and it changes nothing" {
+  set_time_limit(120s)
+  move = each(moves)
+  tab = open_phone()
+  start_over(tab, 3)
+  make(tab, move)
+  expect notices(tab).is_empty()
+  untyped = tab.stored(:local, "design")
+
+  start_over(tab, 3)
+  tab.type("How many", "13")
+  make(tab, move)
+  expect notices(tab)
+    == ["Strand 1: “How many” wasn't changed. It has to be a whole number from 1 to 12."]
+  expect tab.stored(:local, "design") == untyped
+
+  // The notice is in the window, and this step fails if anything covers it.
+  box = tab.bounding_box(notice)
+  expect 0.0 <= box.x <= 360.0 - box.width and 0.0 <= box.y <= 740.0 - box.height
+  tab.hover(notice)
+}
+
+test "she's told if a number has no strand left to go to" {
+  tab = open_phone()
+  start_over(tab, 1)
+  tab.type("How many", "2")
+  tab.store(:local, "design", json.encode(Design { jar: jar_of([]) }), is_heard: false)
+  make(tab, each(Move.key("enter"), Move.click("Threading order")))
+  expect notices(tab) == ["Strand 1: “How many” wasn't changed. Another tab has unstrung it."]
 }
 
 test "no button moves under a press that leaves the field, and the number counts once it's let go" {
