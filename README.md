@@ -121,7 +121,8 @@ share three limits.
   that its marker hides none of its beads, on generated pieces or on examples. What's typed for its
   length and clasp, and the clasp and knot that are painted, are tested on examples.
 - What's typed for "How many", on examples. Leaving the field for each kind of control is compared with
-  pressing Enter first. Copies are also compared with dealing the jar out by hand, on generated designs.
+  pressing Enter first, and has to show the reason for a refusal. Copies are also compared with dealing
+  the jar out by hand, on generated designs.
 - The preview of a stroke that's still being drawn, and what the page draws, says, saves and exports.
   Tests follow the saved order as a beader would, compare the sheet with it, and read the numerals from
   the finished picture's pixels. That "Show numbers" governs the screen and the printout is read from
@@ -166,6 +167,9 @@ and the rest of its look was only checked by eye.
 - **A click that leaves the field does what it does at any other time,** just after the number has gone
   to the strand that you typed it for. So Undo takes that number back, unless it was grayed out, and
   there's nothing left to redo.
+- **If you leave the field and your number is refused,** a notice names the strand and gives the reason,
+  for ten seconds, on whichever screen you come to. The strand keeps its old number, and there's no step
+  to undo. You get a notice too if another tab turns out to have unstrung the strand.
 - **The copies are alike, bead for bead,** so there's one on the board, with one marker and one threading
   order. Above 1, the strand's button shows "× 3", and its summary and the status line say "Make 3 of
   these." All else that's said of a strand is about one copy, including how many substitutes it has.

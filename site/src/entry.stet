@@ -1,25 +1,37 @@
-// Takes the number from "How many" to its strand. A press takes the focus from that field well
-// before it's a click, and a new number moves buttons and enables Undo. So the number waits until
-// the browser knows what was clicked, and goes in just ahead of what the click does.
+// Takes the number from "How many" to its strand, or tells her why not.
+//
+// A press takes the focus from that field well before it's a click. Meanwhile a new number would
+// move buttons and enable Undo, and a notice could cover them. So both wait until the browser knows
+// what was clicked, and come just ahead of what the click does.
 import browser
+import widgets/toasts
 import ./design { Copies }
 import ./studio
 
-data Entry { id: Int, copies: Copies }
+pub const reason = "It has to be a whole number from 1 to 12."
+
+// `copies` is none if what she typed isn't a number of copies.
+pub data Entry { id: Int, strand_name: Text, copies: Copies? }
 
 var waiting: Entry? = none
 var is_pressed = false
 
-pub fn submit(id: Int, copies: Copies) {
-  @waiting = Entry { id, copies }
+pub fn submit(take entry: Entry) {
+  @waiting = entry
   if not @is_pressed { finish() }
 }
 
 // Whatever acts on a press without waiting for a click has to call this first.
 pub fn finish() {
   @is_pressed = false
-  Entry { id, copies } = @waiting.take() else return
-  studio.set_copies(id, copies)
+  entry = @waiting.take() else return
+  copies = entry.copies else return entry.refuse(reason)
+  if not studio.set_copies(entry.id, copies) { entry.refuse("Another tab has unstrung it.") }
+}
+
+// This lasts longer than most notices, since she's already looking at something else.
+fn Entry.refuse(self, why: Str) {
+  toasts.show("{@strand_name}: “How many” wasn't changed. {why}", duration: 10s)
 }
 
 // Not every press ends in a click, and a finger's comes a moment after it has lifted.

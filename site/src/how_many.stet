@@ -1,14 +1,13 @@
 // The field that says how many to make of the selected strand.
+import browser
 import ./commands
 import ./design { Copies }
-import ./entry
-
-const reason = "It has to be a whole number from 1 to 12."
+import ./entry { Entry, reason }
 
 // The field is read as text, since one that's read as a number wouldn't say why it's refused.
 fn read_copies(typed: Str) -> Copies? { Copies.of(try typed.trim().to_int()) }
 
-pub view HowMany(id: Int, copies: Copies) {
+pub view HowMany(id: Int, strand_name: Str, copies: Copies) {
   var typed = "{copies}"
   var is_refused = false
 
@@ -22,7 +21,10 @@ pub view HowMany(id: Int, copies: Copies) {
   fn enter() {
     wanted = read_copies(@typed)
     (@typed, @is_refused) = ("{wanted else copies}", wanted is none)
-    entry.submit(id, wanted else return)
+
+    // The reason beside the field is only enough while she's still in it.
+    if wanted is none and document.active_element?.id == "copies" { return }
+    entry.submit(Entry { id, strand_name, copies: wanted })
   }
 
   <div class="copies">

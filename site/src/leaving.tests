@@ -3,7 +3,7 @@ import json
 import test_tabs { BrowserTab, css, open_blank_tab, wait }
 import ./design { Design }
 import ./helpers { draw_with, jar_of, level_stroke }
-import ./page_helpers { click_slowly, draw_line, notice, notices, tap_board }
+import ./page_helpers { click_slowly, draw_line, notices, tap_board }
 
 with test_tabs
 
@@ -84,20 +84,20 @@ test "whatever she goes on to, she sees why a number was refused, and it changes
   tab = open_phone()
   start_over(tab, 3)
   make(tab, move)
-  expect notices(tab).is_empty()
-  untyped = tab.stored(:local, "design")
+  (saved, said) = (tab.stored(:local, "design"), notices(tab))
 
   start_over(tab, 3)
   tab.type("How many", "13")
   make(tab, move)
   expect notices(tab)
-    == ["Strand 1: “How many” wasn't changed. It has to be a whole number from 1 to 12."]
-  expect tab.stored(:local, "design") == untyped
+    == said + ["Strand 1: “How many” wasn't changed. It has to be a whole number from 1 to 12."]
+  expect tab.stored(:local, "design") == saved
 
   // The notice is in the window, and this step fails if anything covers it.
-  box = tab.bounding_box(notice)
+  refusal = css(".toast", showing: "Strand 1")
+  box = tab.bounding_box(refusal)
   expect 0.0 <= box.x <= 360.0 - box.width and 0.0 <= box.y <= 740.0 - box.height
-  tab.hover(notice)
+  tab.hover(refusal)
 }
 
 test "she's told if a number has no strand left to go to" {

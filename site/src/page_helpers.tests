@@ -92,9 +92,7 @@ fn color_name(pixel: TestColor, among: [Color]) -> Text {
 
 pub fn status(tab: BrowserTab) -> Text { tab.texts(css("#status")).join("") }
 
-pub const notice = css(".toast > span")
-
-pub fn notices(tab: BrowserTab) -> List<Text> { tab.texts(notice) }
+pub fn notices(tab: BrowserTab) -> List<Text> { tab.texts(css(".toast > span")) }
 
 // What the open question says would be lost. It's empty if nothing is being asked.
 pub fn question(tab: BrowserTab) -> Text { tab.texts(css("dialog.confirm p")).join(" ") }

@@ -4,6 +4,7 @@ import ./design { Pattern }
 import ./how_many { HowMany }
 import ./rule { Rule }
 import ./size_dialog { ResizeButton }
+import ./strand_list { strand_name }
 import ./studio
 import ./swatch { Thread }
 import ./wording
@@ -30,7 +31,7 @@ pub view PatternPanel() {
         </div>
       }
       if studio.selected is some(planned) {
-        <HowMany key={planned.strand.id} id={planned.strand.id} copies={planned.strand.copies}/>
+        <HowMany key={planned.strand.id} id={planned.strand.id} strand_name={strand_name(planned)} copies={planned.strand.copies}/>
       }
       <div class="offers" role="group" aria-label="Rules, shortest first">
         for i, rule in studio.offers key i {

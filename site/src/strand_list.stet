@@ -28,7 +28,7 @@ pub view Status() {
   </p>
 }
 
-fn strand_name(planned: Planned) -> Text { "Strand {number_of(planned)}" }
+pub fn strand_name(planned: Planned) -> Text { "Strand {number_of(planned)}" }
 
 fn number_of(planned: Planned) -> Int {
   (studio.design.strands.find_where(strand => strand.id == planned.strand.id) else 0) + 1

@@ -116,7 +116,11 @@ pub fn make_piece(asked: Measurements) {
 
 pub fn resize(id: Int, asked: Measurements) { change(it => it.resize(id, asked)) }
 
-pub fn set_copies(id: Int, copies: Copies) { change(it => it.set_copies(id, copies)) }
+// Returns false if the newest saved design has no such strand.
+pub fn set_copies(id: Int, copies: Copies) -> Bool {
+  change(it => it.set_copies(id, copies))
+  @design.strands.any(strand => strand.id == id)
+}
 
 // A tap moves any loose beads. Otherwise it selects the strand that's there, or none.
 pub fn tap(point: Point) {
