@@ -1,5 +1,10 @@
 // The board under a finger. Places on it are in millimeters, and a finger's moves are in pixels.
+import json
 import test_tabs { BrowserTab, open_blank_tab, wait }
+import ./curve { Point }
+import ./design { Design }
+import ./helpers { jar_of, beads }
+import ./board { Dot }
 import ./page_helpers { canvas, notices, pixels, seen, status, strand_count }
 
 with test_tabs
@@ -51,4 +56,65 @@ test "a finger that goes further draws from where it landed, and a mouse needn't
   tab.point_at(canvas, 246.0, 40.0)
   tab.pointer_up()
   expect status(tab) == "Strand 13: 1 bead along 0.4 cm."
+}
+
+type Pointer = finger | mouse
+
+// What's saved after a press at the first of these pixels goes through the others. There's a loose
+// bead that ends at 104 by 80 mm, so a tap records just where it was, and a stroke its whole path.
+fn saved_after(tab: BrowserTab, pointer: Pointer, path: [Point]) -> Text? {
+  var design = Design { jar: jar_of([(:r, 99)]) }
+  design.place(beads("r")[0])
+  design.focus = :loose(Dot { x: 1000, y: 800 })
+  tab.store(:local, "design", json.encode(design))
+  match pointer {
+    :finger => {
+      tab.finger_down(canvas, path[0].x, path[0].y)
+      for to in path[1..] { tab.finger_move(canvas, to.x, to.y) }
+      tab.finger_up()
+    }
+    :mouse => {
+      tab.point_at(canvas, path[0].x, path[0].y)
+      tab.pointer_down()
+
+      // A test's finger goes to each point in eight moves.
+      for i in 1..path.size {
+        for step in 1..=8 {
+          to = path[i - 1].toward(path[i], F64(step) / 8.0)
+          tab.point_at(canvas, to.x, to.y)
+        }
+      }
+
+      tab.pointer_up()
+    }
+  }
+
+  tab.stored(:local, "design")
+}
+
+// Each is where a finger goes, in pixels from where it landed.
+const rolls: List<List<(Int, Int)>> = [
+  [(12, 0)],
+  [(-8, 8)],
+  [(0, -11), (0, 11)],
+  [(13, 0)],
+  [(-9, 9)],
+  [(0, 30), (0, 2)],
+]
+
+test "a finger that stays within 12 pixels is a click, and any other does what a mouse would" {
+  set_time_limit(120s)
+  (width, height) = each((360, 740), (1920, 1200))
+  tab = open_sample(width, height)
+
+  // Bare cloth, the board's margin, the ring, and the furthest that counts as being on the ring.
+  ring_reach = max(8.0, 24.0 / pixels(tab, 1.0))
+  (x, y) = each((50.0, 40.0), (5.0, 100.0), (104.0, 80.0), (103.0 + ring_reach, 80.0))
+  landing = Point { x: pixels(tab, x), y: pixels(tab, y) }
+  for offsets in rolls {
+    path = [landing] + offsets.map(it => landing.moved(Point { x: F64(it.0), y: F64(it.1) }))
+    is_tap = offsets.all(it => it.0 * it.0 + it.1 * it.1 <= 12 * 12)
+    expect saved_after(tab, :finger, path)
+      == saved_after(tab, :mouse, if is_tap { path[..1] } else { path[..] })
+  }
 }
