@@ -123,6 +123,7 @@ share three limits.
 - What's typed for "How many", on examples. Leaving the field for each kind of control is compared with
   pressing Enter first, and has to show the reason for a refusal. Copies are also compared with dealing
   the jar out by hand, on generated designs.
+- What's a tap and what's a stroke, by comparing a finger with a mouse, on examples.
 - The preview of a stroke that's still being drawn, and what the page draws, says, saves and exports.
   Tests follow the saved order as a beader would, compare the sheet with it, and read the numerals from
   the finished picture's pixels. That "Show numbers" governs the screen and the printout is read from
@@ -192,6 +193,9 @@ and the rest of its look was only checked by eye.
 - **Whose list it is** is saved with the design, and Undo and Redo restore it. A saved design that
   doesn't say is taken to be yours. With several tabs open, the newest saved design decides. If another
   tab changes the list while the question is open, going ahead asks again, about the new list.
+- **A finger that stays within 12 pixels of where it landed makes a tap there.** One that goes further
+  draws from that place, as a mouse would. For any pointer, a press is still a tap within 2.5 mm of board,
+  or while it stays at the ring that ends the loose beads.
 - **A rule's length** is the number of beads that it names: its motif, and any that it adds in each
   round. In a tie, repeating comes before mirroring, and mirroring before growing.
 - **A start** has up to 16 beads. A mirror turns on a bead or between two. In a growing rule, some of

@@ -8,8 +8,12 @@ import ./guides
 import ./picture
 import ./studio
 
-// Only the pointer that began a stroke can continue it.
-data Gesture { pointer: Int, draft: Draft }
+// A finger rolls as it taps, by up to this many pixels however large the board is.
+const finger_roll = 12.0
+
+// Only the pointer that began a stroke can continue it. `landing` is where a finger came down, for
+// as long as it has only rolled. Until then it's tapping, whatever the draft says.
+data Gesture { pointer: Int, draft: Draft, landing: PointerEvent? }
 
 var gesture: Gesture? = none
 
@@ -32,7 +36,7 @@ task run_ripple {
 
 fn sketch_of_stroke() -> Sketch? {
   drawing = try @gesture
-  if not drawing.draft.is_drawn { return none }
+  if drawing.landing is not none or not drawing.draft.is_drawn { return none }
   drawing.draft.sketch(try studio.design.pattern?.rule, studio.plan.spare)
 }
 
@@ -53,18 +57,33 @@ fn press(event: PointerEvent) {
   @gesture = Gesture {
     pointer: event.id,
     draft: Draft(point_of(event), studio.design.loose_row(), reach_of(event)),
+    landing: if event.touch { event } else { none },
   }
 }
 
 fn drag(event: PointerEvent) {
-  if edit @gesture is some(held) and held.pointer == event.id { held.draft.follow(point_of(event)) }
+  if edit @gesture is some(held) and held.pointer == event.id {
+    held.draft.follow(point_of(event))
+    if held.landing is some(landing) and pixels_between(landing, event) > finger_roll {
+      held.landing = none
+    }
+  }
+}
+
+// This is rounded, since the browser's own rounding could take a whole number just past itself.
+fn pixels_between(from: PointerEvent, to: PointerEvent) -> F64 {
+  (to.client_x - from.client_x).hypot(to.client_y - from.client_y).round_to(2)
 }
 
 fn release(event: PointerEvent) {
   held = copy @gesture else return
   if held.pointer != event.id { return }
   @gesture = none
-  if held.draft.is_drawn { studio.draw(held.draft.stroke) } else { studio.tap(point_of(event)) }
+  if held.landing is none and held.draft.is_drawn {
+    studio.draw(held.draft.stroke)
+  } else {
+    studio.tap(point_of(held.landing else event))
+  }
 }
 
 // Drops the stroke that's being drawn, and returns false if there's none.
