@@ -1,6 +1,6 @@
 // The board under a finger. Places on it are in millimeters, and a finger's moves are in pixels.
 import json
-import test_tabs { BrowserTab, open_blank_tab, wait }
+import test_tabs { BrowserTab, css, open_blank_tab, wait }
 import ./curve { Point }
 import ./design { Design }
 import ./helpers { jar_of, beads }
@@ -116,5 +116,44 @@ test "a finger that stays within 12 pixels is a click, and any other does what a
     is_tap = offsets.all(it => it.0 * it.0 + it.1 * it.1 <= 12 * 12)
     expect saved_after(tab, :finger, path)
       == saved_after(tab, :mouse, if is_tap { path[..1] } else { path[..] })
+  }
+}
+
+// Swipes from a place in the window, and returns how far the page scrolled.
+fn swipe(tab: BrowserTab, x: F64, y: F64, down: F64) -> F64 {
+  page = css("html")
+  top = tab.bounding_box(page).y
+  tab.finger_down(page, x, y - top)
+  tab.finger_move(page, x, y - top + down)
+  tab.finger_up()
+  top - tab.bounding_box(page).y
+}
+
+fn is_in_window(tab: BrowserTab, target: Str, height: Int) -> Bool {
+  box = tab.bounding_box(target)
+  0.0 <= box.y <= F64(height) - box.height
+}
+
+test "on a phone that's on its side, swipes beside the board reach the jar and then Undo" {
+  set_time_limit(120s)
+  (width, height) = each((844, 390), (800, 360), (667, 375))
+  tab = open_sample(width, height)
+  box = tab.bounding_box(canvas)
+  expect box.height <= F64(height) and box.width.is_near(1.5 * box.height, 0.1)
+
+  for (target, down) in [("Place Coral 6 mm", -100.0), ("Undo", 100.0)] {
+    while not is_in_window(tab, target, height) {
+      expect swipe(tab, 43.0, F64(height) / 2.0, down) * down < 0.0
+    }
+  }
+
+  expect strand_count(tab) == "12 strands" and tab.stored(:local, "design") is none
+  roll(tab, 150.0, 20.0, pixels(tab, 70.0), 0.0)
+  expect strand_count(tab) == "13 strands" and seen(tab, [185.0], 20.0, [:emerald]) == "emerald"
+}
+
+test "the board is as large as there's room for on an upright phone, and on a desk" {
+  for (width, height, expected) in [(360, 740, 340.8), (1280, 900, 876.0)] {
+    expect open_sample(width, height).bounding_box(canvas).width.is_near(expected, 0.1)
   }
 }
