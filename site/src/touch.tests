@@ -157,3 +157,22 @@ test "the board is as large as there's room for on an upright phone, and on a de
     expect open_sample(width, height).bounding_box(canvas).width.is_near(expected, 0.1)
   }
 }
+
+// She needs 44 pixels, and Chromium gives the board a touch that's up to 16 outside it.
+const strip = 44.0 + 16.0
+
+test "in any window, the board fits and leaves a strip to scroll by, however far it's scrolled" {
+  set_time_limit(120s)
+  tab = open_sample(360, 740)
+  width = each(320, 430, 568, 667, 768, 896, 897, 1000, 1400)
+  for height in [200, 280, 320, 360, 390, 430, 500, 560, 640, 720, 900] {
+    tab.resize(width, height)
+    box = tab.bounding_box(canvas)
+    expect 100.0 < box.height <= F64(height) and box.width.is_near(1.5 * box.height, 0.1)
+    expect 0.0 <= box.x <= F64(width) - box.width
+
+    // There's least room above and below it when it's in the middle of the window.
+    beside = max(box.x, F64(width) - box.x - box.width)
+    expect max(beside, (F64(height) - box.height) / 2.0) >= strip
+  }
+}
