@@ -124,6 +124,7 @@ share three limits.
   pressing Enter first, and has to show the reason for a refusal. Copies are also compared with dealing
   the jar out by hand, on generated designs.
 - What's a tap and what's a stroke, by comparing a finger with a mouse, on examples.
+- That the board fits and leaves a strip to scroll by, in 99 sizes of window.
 - The preview of a stroke that's still being drawn, and what the page draws, says, saves and exports.
   Tests follow the saved order as a beader would, compare the sheet with it, and read the numerals from
   the finished picture's pixels. That "Show numbers" governs the screen and the printout is read from
@@ -230,6 +231,9 @@ and the rest of its look was only checked by eye.
   state between the two screens. It's no part of the design, and isn't a step to undo.
 - **A ready-made shape** goes in whichever of 25 places has the most room along its outline. The five
   shapes are all that a keyboard can draw, besides pieces, and it can't place or resize them.
+- **The whole board fits in the window,** and however far you scroll, there's a strip of at least 44 pixels
+  outside it, where a swipe scrolls and draws nothing. On a phone that's on its side, there's one at each
+  side of the board.
 - **The board** is 24 by 16 cm, and a stroke stops at 5 m. Strands may cross. Beads come in 20 colors,
   from 2 to 12 mm, and the jar holds up to 9,999 of each.
 

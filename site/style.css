@@ -66,8 +66,11 @@
 .stage { max-width: max(36rem, (100dvh - 11.5rem) * 1.5) }
 
 #board {
+  /* Even in a low window, it fits along with its row of buttons. */
+  --widest: calc((100svh - 3rem) * 1.5);
   display: block;
   width: 100%;
+  max-width: var(--widest);
   aspect-ratio: 3 / 2;
   border-radius: 14px;
   box-shadow: 0 6px 24px #0003;
@@ -98,6 +101,13 @@
   .workbench { gap: 0.4rem }
   .stage > :is(header, #board, #status) { order: -1 }
   .panels { margin-bottom: 0.6rem }
+
+  /* A swipe on the board draws, so it leaves 64 pixels to scroll by, either above or below it or at
+     each side. That's 44 for her finger, and the rest for a browser that snaps a touch to the board. */
+  #board {
+    max-width: max((100svh - 128px) * 1.5, min(100% - 110px, var(--widest)));
+    margin-inline: auto;
+  }
 }
 
 .strand-chips { display: flex; flex-wrap: wrap; gap: 5px }
