@@ -124,7 +124,8 @@ share three limits.
   pressing Enter first, and has to show the reason for a refusal. Copies are also compared with dealing
   the jar out by hand, on generated designs.
 - What's a tap and what's a stroke, by comparing a finger with a mouse, on examples.
-- That the board fits and leaves a strip to scroll by, in 99 sizes of window.
+- That the board fits and leaves a strip to scroll by, in 99 sizes of window. That two fingers get you
+  off a zoomed board was only tried by hand.
 - The preview of a stroke that's still being drawn, and what the page draws, says, saves and exports.
   Tests follow the saved order as a beader would, compare the sheet with it, and read the numerals from
   the finished picture's pixels. That "Show numbers" governs the screen and the printout is read from
@@ -233,7 +234,8 @@ and the rest of its look was only checked by eye.
   shapes are all that a keyboard can draw, besides pieces, and it can't place or resize them.
 - **The whole board fits in the window,** and however far you scroll, there's a strip of at least 44 pixels
   outside it, where a swipe scrolls and draws nothing. On a phone that's on its side, there's one at each
-  side of the board.
+  side of the board. If you zoom in on the page, the strip can be out of sight, so two fingers on the
+  board then scroll or zoom out, and drop any stroke.
 - **The board** is 24 by 16 cm, and a stroke stops at 5 m. Strands may cross. Beads come in 20 colors,
   from 2 to 12 mm, and the jar holds up to 9,999 of each.
 

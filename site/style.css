@@ -78,6 +78,9 @@
   touch-action: none;
 }
 
+/* Once she has zoomed in on the page, the board can fill the screen, so two fingers get her out. */
+#board.zoomed { touch-action: pinch-zoom }
+
 /* The board's width goes by the window's height too, so its buttons go by the room that they have. */
 .stage > header { container-type: inline-size }
 

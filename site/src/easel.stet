@@ -126,11 +126,15 @@ pub view Easel() {
   var backdrop = document.create_element("canvas")
   var backdrops_painted = 0
   var css_width = 0.0
+  var is_zoomed = false
 
   fn watch(element: HTMLCanvasElement) {
     @canvas = element
     abandon_stroke()
     ResizeObserver(_ => @css_width = F64(element.client_width)).observe(element)
+    viewport = window.visual_viewport else return
+    @is_zoomed = viewport.scale > 1.0
+    viewport.on_resize(_ => @is_zoomed = viewport.scale > 1.0)
   }
 
   task repaint_backdrop {
@@ -150,6 +154,7 @@ pub view Easel() {
 
   <canvas
     id="board"
+    class.zoomed={@is_zoomed}
     role="img"
     aria-label="The beading board, with {studio.plan.strands.size.with_noun("strand", "strands")}"
     on.mount={watch(element)}

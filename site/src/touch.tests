@@ -1,6 +1,6 @@
 // The board under a finger. Places on it are in millimeters, and a finger's moves are in pixels.
 import json
-import test_tabs { BrowserTab, css, open_blank_tab, wait }
+import test_tabs { BrowserTab, becomes_true, css, open_blank_tab, wait }
 import ./curve { Point }
 import ./design { Design }
 import ./helpers { jar_of, beads }
@@ -175,4 +175,17 @@ test "in any window, the board fits and leaves a strip to scroll by, however far
     beside = max(box.x, F64(width) - box.x - box.width)
     expect max(beside, (F64(height) - box.height) / 2.0) >= strip
   }
+}
+
+test "the board is only open to a pinch while the page is zoomed in" {
+  tab = open_sample(360, 740)
+  heading = css("h1")
+  expect tab.count(css("#board.zoomed")) == 0
+  tab.finger_down(heading, 60.0, 10.0)
+  tab.finger_down(heading, 90.0, 10.0, finger: 2)
+  tab.finger_move(heading, 250.0, 10.0, finger: 2)
+  expect becomes_true(1s, () => tab.count(css("#board.zoomed")) == 1)
+  tab.finger_up(finger: 2)
+  tab.finger_up()
+  expect becomes_true(1s, () => tab.count(css("#board.zoomed")) == 0)
 }
