@@ -29,7 +29,11 @@ table Screen | label: Str {
 view Page() {
   var screen = Screen.design
 
-  <div class="studio" on.mount={entry.follow_presses()} on.keydown={if @screen == :design { commands.press(event) }}>
+  <div
+    class="studio"
+    on.mount={entry.follow_presses()}
+    on.keydown={if @screen == :design { commands.press(event) }}
+  >
     <header class="masthead">
       <h1>"From the Bead Jar"</h1>
       <p>"Start a pattern, draw a line, and the beads carry on."</p>

@@ -31,7 +31,12 @@ pub view PatternPanel() {
         </div>
       }
       if studio.selected is some(planned) {
-        <HowMany key={planned.strand.id} id={planned.strand.id} strand_name={strand_name(planned)} copies={planned.strand.copies}/>
+        <HowMany
+          key={planned.strand.id}
+          id={planned.strand.id}
+          strand_name={strand_name(planned)}
+          copies={planned.strand.copies}
+        />
       }
       <div class="offers" role="group" aria-label="Rules, shortest first">
         for i, rule in studio.offers key i {
