@@ -1,9 +1,11 @@
 import ./board { Dot }
 import ./design { Design }
 import ./helpers { draw_with, jar_of, level_stroke }
+import ./marker_helpers { is_clear, necklaces, others_than }
 import ./piece_helpers { make_with, scarce_pieces, stock }
 import ./plan { Plan }
 import ./sample
+import ./sizing { Length }
 
 fn centers(design: Design) -> List<(F64, F64)> {
   markers_for(Plan(design).strands).map(it => (it.center.x.round_to(1), it.center.y.round_to(1)))
@@ -83,4 +85,19 @@ fn hides_a_bead(marker: Marker, planned: Planned) -> Bool {
   }
 
   false
+}
+
+test "two necklaces' markers are each in a clear place, within 3 cm of the first bead" {
+  lengths: List<Length> = each([500, 500], [450, 450], [450, 500])
+  strands = Plan(necklaces(lengths)).strands
+  found = markers_for(strands)
+  for i, marker in found {
+    expect is_clear(marker, strands, others_than(i + 1, found), 0.0)
+    expect marker.center.distance(strands[i].strung.fit.centers[0]) <= 30.0
+    expect strands[i].slots().size == (if lengths[i] == 500 { 81 } else { 73 })
+  }
+}
+
+test "a necklace that's alone has its marker just inside its first bead" {
+  expect centers(necklaces([500])) == [(126.7, 14.2)]
 }

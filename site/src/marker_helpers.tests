@@ -1,0 +1,68 @@
+// Judges whether a piece's marker is in a clear place, by plain geometry that the page doesn't
+// share.
+import ./bead { Bead }
+import ./curve { Curve, Point }
+import ./design { Design }
+import ./jar { Jar }
+import ./markers { Marker }
+import ./plan { Plan, Planned }
+import ./sizing { Length, Measurements }
+
+// A pearl necklace and then any jet one, each with a 12 mm clasp.
+pub fn necklaces(lengths: [Length]) -> Design {
+  var design = Design { jar: Jar() }
+  for i, length in lengths {
+    bead = Bead { color: if i == 0 { :pearl } else { :jet }, width: 6 }
+    design.set_amount(bead, 900)
+    design.place(bead)
+    rule = design.pattern?.rule else panic("there's a start")
+    design.add_strand(:piece(Plan(design).next_piece(rule, Measurements { length, clasp: 12 })))
+  }
+
+  design
+}
+
+// A marker is a drop, which is taken here as disks that shrink from its center to its tip.
+fn disks(marker: Marker) -> List<(Point, F64)> {
+  tip = marker.center.moved(Point { x: 4.0 * marker.heading.cos(), y: 4.0 * marker.heading.sin() })
+  List.filled_by(9, i => (marker.center.toward(tip, F64(i) / 8.0), 2.4 * F64(8 - i) / 8.0))
+}
+
+fn thread_distance(curve: Curve, point: Point) -> F64 {
+  var nearest = F64.infinity()
+  for i in 1..curve.points.size {
+    (from, to) = (curve.points[i - 1], curve.points[i])
+    along = (point.x - from.x) * (to.x - from.x) + (point.y - from.y) * (to.y - from.y)
+    share = (along / max(1e-9, from.distance(to) * from.distance(to))).clamp(0.0, 1.0)
+    nearest = min(nearest, point.distance(from.toward(to, share)))
+  }
+
+  nearest
+}
+
+// Whether the marker is on the board and in a clear place, with `spare` millimeters to spare.
+pub fn is_clear(marker: Marker, strands: [Planned], others: [Marker], spare: F64) -> Bool {
+  (center, drop) = (marker.center, disks(marker))
+  own = thread_distance(strands[marker.number - 1].curve, center)
+  for at, planned in strands {
+    if at != marker.number - 1 and thread_distance(planned.curve, center) < own + 3.0 + spare {
+      return false
+    }
+
+    for i, slot in planned.slots() {
+      if touches(drop, planned.strung.fit.centers[i], slot.used.radius() + spare) { return false }
+    }
+  }
+
+  2.4 + spare <= center.x <= 237.6 - spare
+    and 2.4 + spare <= center.y <= 157.6 - spare
+    and others.all(other => not disks(other).any(it => touches(drop, it.0, it.1 + 2.0 * spare)))
+}
+
+fn touches(drop: [(Point, F64)], center: Point, radius: F64) -> Bool {
+  drop.any(it => it.0.distance(center) < it.1 + radius)
+}
+
+pub fn others_than(number: Int, markers: [Marker]) -> List<Marker> {
+  markers.filter(it => it.number != number)
+}
