@@ -1,10 +1,13 @@
 // Judges whether a piece's marker is in a clear place, by plain geometry that the page doesn't
 // share.
+import random
 import ./bead { Bead }
+import ./board { Dot }
 import ./curve { Curve, Point }
-import ./design { Design }
+import ./design { Design, Piece }
 import ./jar { Jar }
 import ./markers { Marker }
+import ./piece_helpers { measurements_from }
 import ./plan { Plan, Planned }
 import ./sizing { Length, Measurements }
 
@@ -17,6 +20,27 @@ pub fn necklaces(lengths: [Length]) -> Design {
     design.place(bead)
     rule = design.pattern?.rule else panic("there's a start")
     design.add_strand(:piece(Plan(design).next_piece(rule, Measurements { length, clasp: 12 })))
+  }
+
+  design
+}
+
+// Two to five pieces and drawn strands, in any order, which all begin within 5 cm of one another.
+pub fn tangle(seed: Int) -> Design {
+  var rng = random.new(seed), design = Design { jar: Jar() }
+  (x, y) = (rng.between(70, 1800), rng.between(70, 600))
+  for _ in 0..rng.between(2, 5) {
+    bead = Bead { color: :ruby, width: 2 + rng.below(11) }
+    design.set_amount(bead, if rng.below(6) == 0 { rng.below(9) } else { 9999 })
+    design.place(bead)
+    if rng.below(3) == 0 {
+      design.draw(List.filled_by(3, _ => Dot { x: x + rng.below(500), y: y + rng.below(500) }))
+    } else {
+      asked = measurements_from(rng.below(1_000_000))
+      below_top = asked.length * 10 / 6
+      center = Dot { x: x + rng.below(300), y: min(1600, y + rng.below(300) + below_top) }
+      design.add_strand(:piece(Piece { asked, center }))
+    }
   }
 
   design
@@ -40,7 +64,8 @@ fn thread_distance(curve: Curve, point: Point) -> F64 {
   nearest
 }
 
-// Whether the marker is on the board and in a clear place, with `spare` millimeters to spare.
+// Whether the marker is on the board and in a clear place, with `spare` millimeters to spare. It
+// needs more than that from another marker, since markers keep 6 mm between their centers.
 pub fn is_clear(marker: Marker, strands: [Planned], others: [Marker], spare: F64) -> Bool {
   (center, drop) = (marker.center, disks(marker))
   own = thread_distance(strands[marker.number - 1].curve, center)
@@ -56,7 +81,7 @@ pub fn is_clear(marker: Marker, strands: [Planned], others: [Marker], spare: F64
 
   2.4 + spare <= center.x <= 237.6 - spare
     and 2.4 + spare <= center.y <= 157.6 - spare
-    and others.all(other => not disks(other).any(it => touches(drop, it.0, it.1 + 2.0 * spare)))
+    and others.all(other => not disks(other).any(it => touches(drop, it.0, it.1 + 3.0 * spare)))
 }
 
 fn touches(drop: [(Point, F64)], center: Point, radius: F64) -> Bool {

@@ -1,7 +1,7 @@
 import ./board { Dot }
 import ./design { Design }
 import ./helpers { draw_with, jar_of, level_stroke }
-import ./marker_helpers { is_clear, necklaces, others_than }
+import ./marker_helpers { is_clear, necklaces, others_than, tangle }
 import ./piece_helpers { make_with, scarce_pieces, stock }
 import ./plan { Plan }
 import ./sample
@@ -100,4 +100,37 @@ test "two necklaces' markers are each in a clear place, within 3 cm of the first
 
 test "a necklace that's alone has its marker just inside its first bead" {
   expect centers(necklaces([500])) == [(126.7, 14.2)]
+}
+
+test "a piece's marker takes the nearest clear place, and if there's none, its usual one" (
+  seed: Int,
+) {
+  set_time_limit(120s)
+  strands = Plan(tangle(seed)).strands
+  found = markers_for(strands)
+  for i, marker in found {
+    if strands[i].strand.piece() is none {
+      expect marker == place_on_stroke(i + 1, strands[i].curve, found[..i])
+      continue
+    }
+
+    usual = place_beside_piece(i + 1, strands[i], found[..i])
+    first = strands[i].strung.fit.centers.first() else strands[i].curve.at(0.0)
+    others = others_than(i + 1, found)
+    is_placed_clear = is_clear(marker, strands, others, 0.0)
+    expect marker == usual or (is_placed_clear and marker.center.distance(first) <= 30.0)
+    expect marker == usual or not is_clear(usual, strands, others, 0.3)
+    expect marker.heading == usual.heading
+
+    // No better place has half a millimeter to spare.
+    moved = if is_placed_clear { marker.center.distance(usual.center) } else { F64.infinity() }
+    for across in -30..=30 {
+      for down in -30..=30 {
+        center = first.moved(Point { x: F64(across), y: F64(down) })
+        if center.distance(first) <= 29.8 and center.distance(usual.center) < moved - 0.5 {
+          expect not is_clear(Marker { ..marker, center }, strands, others, 0.5)
+        }
+      }
+    }
+  }
 }
