@@ -120,6 +120,8 @@ share three limits.
 - That a piece's beads touch all the way round, that it stays on the board and moves only to do so, and
   that its marker hides none of its beads, on generated pieces or on examples. What's typed for its
   length and clasp, and the clasp and knot that are painted, are tested on examples.
+- That a piece's marker takes the nearest clear place, against a search of every millimeter around its
+  first bead, on generated tangles of pieces and drawn strands.
 - What's typed for "How many", on examples. Leaving the field for each kind of control is compared with
   pressing Enter first, and has to show the reason for a refusal. Copies are also compared with dealing
   the jar out by hand, on generated designs.
@@ -158,8 +160,15 @@ and the rest of its look was only checked by eye.
 - **A piece lies at true scale,** in a place that's chosen as a ready-made shape's is, and is
   threaded clockwise from the top. It's a ring up to about 45.8 cm, and an oval beyond that. When its
   size changes, it moves only to stay on the board, and doesn't move back if it shrinks.
-- **A piece's marker** is beside its first bead, in the nearest free place that's clear of its own beads.
-  If there's none within 3 cm, it covers another marker rather than a bead.
+- **A piece's marker is in a clear place, if there's one within 3 cm of its first bead.** There it covers
+  no bead and no other marker, and every other strand's thread is at least 3 mm further from its center
+  than its own is. It may lie on its own clasp. Another piece's clasp counts as that piece's thread, and
+  markers keep 6 mm between their centers. A place with under half a millimeter to spare may not count.
+- **A piece's marker has a usual place,** beside its first bead, in the nearest free place that's clear of
+  its own beads. If there's none within 3 cm, that's on another marker rather than a bead. It stays in its
+  usual place if that's clear, and otherwise takes the clear place that's nearest to there.
+- **With no clear place within 3 cm,** as when two pieces lie on one another, the marker stays in its usual
+  place. It can then cover another strand's beads, or read as that strand's.
 
 ## Several of the same
 

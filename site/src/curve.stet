@@ -15,6 +15,9 @@ pub type Curve { pub readonly points: List<Point>, pub readonly length: F64 } wh
 
 const spacing = 1.0
 
+// The spacing is stretched so that a whole number of gaps fill the curve, but never beyond this.
+const widest_spacing = 1.5 * spacing
+
 // This irons out a wobble of a few millimeters, which a thread couldn't follow anyway.
 const smoothing_passes = 10
 
@@ -60,9 +63,27 @@ pub fn Curve.trimmed(self, end: F64) -> Curve {
 }
 
 pub fn Curve.distance_from(self, point: Point) -> F64 {
-  var nearest = F64.infinity()
-  for other in @points { nearest = min(nearest, other.distance(point)) }
+  // A rough answer first lets the close look skip most of the points.
+  var rough = F64.infinity()
+  for i in 0..@points.size by 32 { rough = min(rough, @points[i].distance(point)) }
+  @distance_up_to(rough, point)
+}
+
+// The distance from a point, or `limit` if that's less. It skips the points that are too few steps
+// on from a far one to be any nearer.
+fn Curve.distance_up_to(self, limit: F64, point: Point) -> F64 {
+  var nearest = limit, i = 0
+  while i < @points.size {
+    distance = @points[i].distance(point)
+    nearest = min(nearest, distance)
+    i += 1 + ((distance - nearest) / widest_spacing).to_int_clamped(0, @points.size)
+  }
+
   nearest
+}
+
+pub fn Curve.comes_within(self, point: Point, limit: F64) -> Bool {
+  @distance_up_to(limit, point) < limit
 }
 
 pub fn length_of(path: [Point]) -> F64 {

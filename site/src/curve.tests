@@ -16,3 +16,15 @@ test "a stroke that never moves is a curve of no length" {
   dot = Point { x: 5.0, y: 5.0 }
   expect Curve([dot]).length == 0.0 and Curve([dot, dot, dot]).at(1.0) == dot
 }
+
+test "a curve is as far away as the nearest of all its points" (
+  path: List<(u8, u8)>,
+  x: u8,
+  y: u8,
+) {
+  curve = Curve([Point { x: 0.0, y: 0.0 }] + path.map(it => Point { x: F64(it.0), y: F64(it.1) }))
+  point = Point { x: F64(x), y: F64(y) }
+  distance = curve.points.map(it => it.distance(point)).min() else panic("a curve has points")
+  expect curve.distance_from(point) == distance
+  expect curve.comes_within(point, distance + 0.001) and not curve.comes_within(point, distance)
+}

@@ -3,7 +3,7 @@
 import random
 import ./bead { Bead }
 import ./board { Dot }
-import ./curve { Curve, Point }
+import ./curve { Point }
 import ./design { Design, Piece }
 import ./jar { Jar }
 import ./markers { Marker }
@@ -52,10 +52,10 @@ fn disks(marker: Marker) -> List<(Point, F64)> {
   List.filled_by(9, i => (marker.center.toward(tip, F64(i) / 8.0), 2.4 * F64(8 - i) / 8.0))
 }
 
-fn thread_distance(curve: Curve, point: Point) -> F64 {
+fn thread_distance(path: [Point], point: Point) -> F64 {
   var nearest = F64.infinity()
-  for i in 1..curve.points.size {
-    (from, to) = (curve.points[i - 1], curve.points[i])
+  for i in 1..path.size {
+    (from, to) = (path[i - 1], path[i])
     along = (point.x - from.x) * (to.x - from.x) + (point.y - from.y) * (to.y - from.y)
     share = (along / max(1e-9, from.distance(to) * from.distance(to))).clamp(0.0, 1.0)
     nearest = min(nearest, point.distance(from.toward(to, share)))
@@ -64,13 +64,20 @@ fn thread_distance(curve: Curve, point: Point) -> F64 {
   nearest
 }
 
+// A clasp is no part of its piece's thread, though other markers have to keep away from it.
+fn own_distance(planned: Planned, point: Point) -> F64 {
+  (end, length) = (F64(planned.strand.piece()?.asked.clasp else 0) / 2.0, planned.curve.length)
+  path = List.filled_by(401, i => planned.curve.at(end + (length - 2.0 * end) * F64(i) / 400.0))
+  thread_distance(path, point)
+}
+
 // Whether the marker is on the board and in a clear place, with `spare` millimeters to spare. It
 // needs more than that from another marker, since markers keep 6 mm between their centers.
 pub fn is_clear(marker: Marker, strands: [Planned], others: [Marker], spare: F64) -> Bool {
   (center, drop) = (marker.center, disks(marker))
-  own = thread_distance(strands[marker.number - 1].curve, center)
+  own = own_distance(strands[marker.number - 1], center)
   for at, planned in strands {
-    if at != marker.number - 1 and thread_distance(planned.curve, center) < own + 3.0 + spare {
+    if at != marker.number - 1 and thread_distance(planned.curve.points, center) < own + 3.0 + spare {
       return false
     }
 

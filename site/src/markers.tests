@@ -55,11 +55,13 @@ test "every numeral is on the board, near its own strand and clear of the others
 
 test "a piece's marker is near its first bead, points on from it, and hides none" (seed: Int) {
   strands = Plan(scarce_pieces(seed)).strands
-  for i, marker in markers_for(strands) {
+  found = markers_for(strands)
+  for i, marker in found {
     if strands[i].strand.piece() is none { continue }
     expect not hides_a_bead(marker, strands[i])
     [first, second, ..] = strands[i].strung.fit.centers else continue
-    expect marker.center.distance(first) < 20.0
+    expect place_beside_piece(i + 1, strands[i], found[..i]).center.distance(first) < 20.0
+    expect marker.center.distance(first) <= 30.0
     expect (marker.heading - (second.y - first.y).atan2(second.x - first.x)).cos() > 0.7
   }
 }
@@ -117,7 +119,10 @@ test "a piece's marker takes the nearest clear place, and if there's none, its u
     usual = place_beside_piece(i + 1, strands[i], found[..i])
     first = strands[i].strung.fit.centers.first() else strands[i].curve.at(0.0)
     others = others_than(i + 1, found)
-    is_placed_clear = is_clear(marker, strands, others, 0.0)
+
+    // A marker can only cover those that were painted before it.
+    is_placed_clear = is_clear(marker, strands, found[..i], 0.0)
+    expect found[i + 1..].all(later => later.center.distance(marker.center) >= 6.0)
     expect marker == usual or (is_placed_clear and marker.center.distance(first) <= 30.0)
     expect marker == usual or not is_clear(usual, strands, others, 0.3)
     expect marker.heading == usual.heading

@@ -44,12 +44,10 @@ pub fn paint_cloth(pen: CanvasRenderingContext2D) {
 pub fn paint_strand(pen: CanvasRenderingContext2D, planned: Planned, ripple: F64 = 1.0) {
   (slots, centers) = (planned.slots(), planned.strung.fit.centers)
   for i, slot in slots { glass.paint_shadow(pen, centers[i], slot.used.radius()) }
+  paint_thread(pen, planned.thread())
   clasp = planned.strand.piece()?.asked.clasp
   if clasp is some(length) and length > 0 {
-    paint_thread(pen, planned.curve.trimmed(F64(length) / 2.0))
     fastening.paint_clasp(pen, planned.curve, F64(length))
-  } else {
-    paint_thread(pen, planned.curve)
   }
 
   for i, slot in slots {

@@ -67,6 +67,12 @@ pub fn Planned.is_cut_short(self) -> Bool {
   }
 }
 
+// A piece's thread stops at each end of its clasp.
+pub fn Planned.thread(self) -> Curve {
+  clasp = @strand.piece()?.asked.clasp else 0
+  if clasp > 0 { @curve.trimmed(F64(clasp) / 2.0) } else { @curve }
+}
+
 // Where the strand lies, for a new shape to keep clear of.
 pub fn Planned.stroke(self) -> Stroke {
   if @strand.form is :drawn(stroke) { stroke } else { board.stroke_of(@curve) }

@@ -6,11 +6,12 @@ import ./curve { Point }
 import ./design { Design }
 import ./helpers { draw_with, jar_of, level_stroke, scarce_design }
 import ./jar { Jar }
+import ./marker_helpers { necklaces }
 import ./markers
 import ./numeral_helpers { numeral_at }
 import ./order
 import ./plan { Plan }
-import ./page_helpers { draw_line, open_with, pick }
+import ./page_helpers { draw_line, open_on, open_with, pick }
 import ./sample
 
 with test_tabs
@@ -90,6 +91,16 @@ test "two strands that start at one place can both be told by their numerals" {
   tab.click("Threading order")
   wait(100ms)
   expect [7.5, 13.5].map(x => numeral_at(tab, css("#finished"), x, 50.0)) == ["1", "2"]
+}
+
+test "two necklaces' numerals are painted in their clear places" {
+  set_time_limit(120s)
+  design = necklaces([500, 500])
+  tab = open_on(design)
+  tab.click("Threading order")
+  wait(100ms)
+  centers = markers.markers_for(Plan(design).strands).map(it => it.center)
+  expect centers.map(it => numeral_at(tab, css("#finished"), it.x, it.y)) == ["1", "2"]
 }
 
 test "the order and the picture can be saved" {
