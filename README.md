@@ -247,6 +247,14 @@ and the rest of its look was only checked by eye.
   board then scroll or zoom out, and drop any stroke.
 - **The board** is 24 by 16 cm, and a stroke stops at 5 m. Strands may cross. Beads come in 20 colors,
   from 2 to 12 mm, and the jar holds up to 9,999 of each.
+- **Undo keeps 200 steps,** and even selecting a strand in another tab clears it.
+- **A knotted piece can be far from its asked length,** since it takes whole repeats or rounds. Its summary
+  gives both lengths, but there's no warning.
+- **Drawing back over the loose beads makes a hairpin,** which can leave very few beads on the strand.
+- **High contrast mode isn't supported.**
+- **After the browser resets its graphics, the page needs reloading.** Until then no beads are painted,
+  even in a saved picture.
+- **On a phone, the jar can shift when the status line changes.**
 
 ## The code
 
