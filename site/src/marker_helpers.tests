@@ -77,7 +77,8 @@ pub fn is_clear(marker: Marker, strands: [Planned], others: [Marker], spare: F64
   (center, drop) = (marker.center, disks(marker))
   own = own_distance(strands[marker.number - 1], center)
   for at, planned in strands {
-    if at != marker.number - 1 and thread_distance(planned.curve.points, center) < own + 3.0 + spare {
+    if at != marker.number - 1
+        and thread_distance(planned.curve.points, center) < own + 3.0 + spare {
       return false
     }
 

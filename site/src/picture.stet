@@ -46,9 +46,7 @@ pub fn paint_strand(pen: CanvasRenderingContext2D, planned: Planned, ripple: F64
   for i, slot in slots { glass.paint_shadow(pen, centers[i], slot.used.radius()) }
   paint_thread(pen, planned.thread())
   clasp = planned.strand.piece()?.asked.clasp
-  if clasp is some(length) and length > 0 {
-    fastening.paint_clasp(pen, planned.curve, F64(length))
-  }
+  if clasp is some(length) and length > 0 { fastening.paint_clasp(pen, planned.curve, F64(length)) }
 
   for i, slot in slots {
     from_middle = F64(2 * i + 1 - slots.size).abs() / F64(slots.size)
