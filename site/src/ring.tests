@@ -1,4 +1,5 @@
 import random
+import ./bead { Width }
 import ./piece_helpers { capitals }
 
 const middle = Dot { x: 1200, y: 800 }
@@ -76,6 +77,12 @@ test "beads touch all the way round, face their pairs, and stay on the board" (
 test "a small clasp fills the gap between two large beads on a tight ring" {
   beads = List.filled(5, Bead { color: :jet, width: 12 })
   expect Ring(beads, false, 1.0, 0.0).fit.bare().is_near(1.0, 0.02)
+}
+
+test "the bead at the knot only touches the first, on a tight ring of large and small beads" {
+  widths: List<Width> = [9, 2, 9, 6, 6, 6, 9, 2, 9, 12]
+  centers = Ring(widths.map(width => Bead { color: :jet, width }), true, 0.0, 0.0).fit.centers
+  expect centers[0].distance(centers[9]).is_near(10.5, 0.02)
 }
 
 test "a ring only moves from its center to stay on the board" {
