@@ -11,8 +11,11 @@ const trace_steps = 360
 // This many places along a ring are enough to tell whether it has room.
 const rough_steps = 24
 
-// This many tries bring beads to within a fiftieth of a millimeter of touching.
+// This many tries bring beads to within a fiftieth of a millimeter of touching, though a tight ring
+// of mixed beads can take more to close.
 const tries = 6
+const most_tries = 20
+const near_enough = 0.02
 
 // The curve runs clockwise from the top, and `reach` is how far it goes across and down from its
 // center. That's at the origin, until the ring is placed.
@@ -28,13 +31,17 @@ pub fn Ring.new(beads: [Bead], has_bead_at_knot: Bool, clasp: F64, at_least: F64
   last_paired = beads.size - (if has_bead_at_knot { 2 } else { 1 })
   var length = max(at_least, clasp + F64(beads.sum(bead => Int(bead.width))))
   var ring = Ring.bare(length), seats = seat(ring.curve, beads, clasp / 2.0 + first.radius())
-  for _ in 0..tries {
+  for tried in 0..most_tries {
     // The first bead comes round again past the clasp, or where it touches the last.
     end = seats[seats.size - 1]
     again =
       max(end + last.radius() + clasp + first.radius(), next_seat(ring.curve, end, last, first))
     span = seats[last_paired] + beads[last_paired].radius() - seats[0] + first.radius()
-    length += max(at_least, again - seats[0]) - ring.curve.length
+    missing = max(at_least, again - seats[0]) - ring.curve.length
+    if tried >= tries and missing.abs() < near_enough { break }
+
+    // A curve gains a point with each millimeter, and whole steps can swing across that forever.
+    length += if tried < tries { missing } else { missing / 2.0 }
     ring = Ring.bare(length)
     seats = seat(ring.curve, beads, (ring.curve.length - span) / 2.0 + first.radius())
   }

@@ -80,7 +80,7 @@ test "a small clasp fills the gap between two large beads on a tight ring" {
 }
 
 test "the bead at the knot only touches the first, on a tight ring of large and small beads" {
-  widths: List<Width> = [9, 2, 9, 6, 6, 6, 9, 2, 9, 12]
+  widths: List<Width> = each([9, 2, 9, 6, 6, 6, 9, 2, 9, 12], [9, 4, 10, 2, 8, 2, 10, 4, 9, 12])
   centers = Ring(widths.map(width => Bead { color: :jet, width }), true, 0.0, 0.0).fit.centers
   expect centers[0].distance(centers[9]).is_near(10.5, 0.02)
 }
