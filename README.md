@@ -164,6 +164,7 @@ and the rest of its look was only checked by eye.
   no bead and no other marker, and every other strand's thread is at least 3 mm further from its center
   than its own is. It may lie on its own clasp. Another piece's clasp counts as that piece's thread, and
   markers keep 6 mm between their centers. A place with under half a millimeter to spare may not count.
+  A later marker's tip can overlap it by under half a millimeter.
 - **A piece's marker has a usual place,** beside its first bead, in the nearest free place that's clear of
   its own beads. If there's none within 3 cm, that's on another marker rather than a bead. It stays in its
   usual place if that's clear, and otherwise takes the clear place that's nearest to there.
