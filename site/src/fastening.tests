@@ -29,8 +29,8 @@ test "the top of a piece has a clasp or a knot, and bare thread if the jar ran o
     (100, 0, "ruby thread ruby ruby"),
     (20, 12, "metal cloth thread ruby"),
   )
-  var design = Design { jar: stock([(:ruby, rubies), (:pearl, 0), (:gold, 0)]) }
-  make_with(edit design, "R", 168 + clasp, clasp)
+  var design = Design { jar: stock([(:r, rubies), (:w, 0), (:y, 0)]) }
+  make_with(edit design, "r", 168 + clasp, clasp)
   curve = Plan(design).strands[0].curve
   tab = open_on(design)
   tab.click("Threading order")

@@ -1,5 +1,5 @@
 import math { tau }
-import ./helpers { Letter, beads, lopsided, straight }
+import ./helpers { CommonLetter, beads, lopsided, straight }
 
 fn across(centers: [Point]) -> List<F64> { centers.map(point => point.x.round_to(2)) }
 
@@ -65,7 +65,7 @@ fn expect_strung(curve: Curve, strand: [Bead], centers: [Point], loose_in_middle
 
 test "beads stay on the thread, touch, and never overlap their near neighbors" (
   corners: List<(u8, u8)>,
-  letters: List<Letter>,
+  letters: List<CommonLetter>,
 ) {
   (curve, strand) = (curve_through(corners), letters.map(it => it.bead))
   expect_strung(curve, strand, fit_from_start(curve, strand))
@@ -81,14 +81,17 @@ fn expect_true_ends(curve: Curve, strand: [Bead], fit: Fit) {
     < 0.001
 }
 
-test "a fit tells the truth about its bare ends" (corners: List<(u8, u8)>, letters: List<Letter>) {
+test "a fit tells the truth about its bare ends" (
+  corners: List<(u8, u8)>,
+  letters: List<CommonLetter>,
+) {
   (curve, strand) = (curve_through(corners), letters.map(it => it.bead))
   for fit in fits(curve, strand) { expect_true_ends(curve, strand, fit) }
 }
 
 test "beads that fit from the middle or from the start are never refused" (
   corners: List<(u8, u8)>,
-  letters: List<Letter>,
+  letters: List<CommonLetter>,
 ) {
   (curve, strand) = (curve_through(corners), letters.map(it => it.bead))
   most = fit_from_start(curve, strand).size
@@ -98,8 +101,8 @@ test "beads that fit from the middle or from the start are never refused" (
 
 test "a mirror's beads never overlap their near neighbors, and away from its turn they touch" (
   corners: List<(u8, u8)>,
-  letters: List<Letter>,
-  middle: Letter?,
+  letters: List<CommonLetter>,
+  middle: CommonLetter?,
 ) {
   side = letters.map(it => it.bead)
   strand = side.reversed() + [middle].filter_map(it => it?.bead) + side

@@ -8,7 +8,8 @@ import ./jar { Amount, Jar }
 import ./rule { Growth, Manner, Rule }
 import ./shapes { Shape }
 
-// Generated tests use only a few kinds of bead, so that they often repeat and run short.
+// A letter is its color's initial. Where a color has a second size, that one is a white pearl, a
+// yellow gold, a big amber or a large ruby.
 pub table Letter | bead: Bead {
   r              | Bead { color: :ruby, width: 4 }
   f              | Bead { color: :fuchsia, width: 4 }
@@ -16,7 +17,15 @@ pub table Letter | bead: Bead {
   s              | Bead { color: :sky, width: 6 }
   p              | Bead { color: :pearl, width: 4 }
   g              | Bead { color: :gold, width: 10 }
+  a              | Bead { color: :amber, width: 8 }
+  w              | Bead { color: :pearl, width: 6 }
+  y              | Bead { color: :gold, width: 8 }
+  b              | Bead { color: :amber, width: 10 }
+  l              | Bead { color: :ruby, width: 8 }
 }
+
+// Generated tests use only a few kinds of bead, so that they often repeat and run short.
+pub type CommonLetter = Letter where it is :r | :f | :c | :s | :p | :g
 
 pub fn beads(letters: Str) -> List<Bead> {
   var found = List<Bead>()

@@ -13,7 +13,7 @@ fn enter(tab: BrowserTab, typed: Str) {
 }
 
 fn bracelets(count: Str) -> BrowserTab {
-  tab = placed("RPGP", [])
+  tab = placed("rwyw", [])
   make(tab, "18", "12")
   enter(tab, count)
   tab
@@ -21,7 +21,8 @@ fn bracelets(count: Str) -> BrowserTab {
 
 fn buttons(tab: BrowserTab) -> List<Text> { tab.texts(css(".strand")) }
 
-// The sheet's beads to set out, as in "8 R, 7 G, 14 P". The saved order has to ask for the same.
+// The sheet's beads to set out, as in "8 Ruby, 7 Gold, 14 Pearl". The saved order has to ask for
+// the same.
 fn set_out(tab: BrowserTab) -> Text {
   tab.click("Threading order")
   rows = tab.texts(css(".needs tbody td")).chunks(3).map(row => (row[1], row[0]))
@@ -30,7 +31,7 @@ fn set_out(tab: BrowserTab) -> Text {
   expect saved.split_text("\n\n").list()[1].lines()[1..].join("|")
     == rows.map(((count, name)) => "  {count} × {name}").join("|")
   tab.click("Design")
-  rows.map(((count, name)) => "{count} {name.first_bytes(1)}").join(", ")
+  rows.map(((count, name)) => "{count} {name.cut(' ').0}").join(", ")
 }
 
 // The saved picture, and every step on the sheet.
@@ -48,10 +49,10 @@ const lengths =
 
 test "three of a bracelet take three times the beads, with one picture and one order" {
   set_time_limit(120s)
-  tab = placed("RPGP", [])
+  tab = placed("rwyw", [])
   expect not tab.is_visible("How many")
   make(tab, "18", "12")
-  expect tab.value("How many") == "1" and set_out(tab) == "8 R, 7 G, 14 P"
+  expect tab.value("How many") == "1" and set_out(tab) == "8 Ruby, 7 Gold, 14 Pearl"
   before = picture_and_steps(tab)
 
   enter(tab, "3")
@@ -59,7 +60,7 @@ test "three of a bracelet take three times the beads, with one picture and one o
   expect is_unchanged and buttons(tab) == ["1 × 3"]
   expect notes(tab) == ["Mirrors, with {lengths} Make 3 of these."]
   expect status(tab) == "Strand 1: {lengths} Make 3 of these."
-  expect set_out(tab) == "24 R, 21 G, 42 P"
+  expect set_out(tab) == "24 Ruby, 21 Gold, 42 Pearl"
   expect ["Ruby 4 mm", "Pearl 6 mm", "Gold 8 mm"].map(it => left(tab, it)) == ["76", "58", "79"]
   expect tab.texts(css("#jar-total")) == ["213 beads left of 300"]
 }
@@ -70,13 +71,13 @@ test "changing the number is one step to undo, and it outlasts a reload" {
   // Asking for the same again isn't a step.
   enter(tab, " 03")
   tab.click("Undo")
-  expect tab.value("How many") == "1" and set_out(tab) == "8 R, 7 G, 14 P"
+  expect tab.value("How many") == "1" and set_out(tab) == "8 Ruby, 7 Gold, 14 Pearl"
   expect buttons(tab) == ["1"] and status(tab) == "Strand 1: {lengths}"
   expect notes(tab) == ["Mirrors, with {lengths}"]
   tab.click("Redo")
   expect tab.value("How many") == "3"
   tab.reload()
-  expect tab.value("How many") == "3" and set_out(tab) == "24 R, 21 G, 42 P"
+  expect tab.value("How many") == "3" and set_out(tab) == "24 Ruby, 21 Gold, 42 Pearl"
 }
 
 test "anything but a whole number from 1 to 12 is refused with the reason" {
@@ -100,20 +101,20 @@ test "a new strand begins at 1, and a number stays with its strand" {
   set_time_limit(120s)
   tab = bracelets("3")
   make(tab, "17", "0")
-  expect tab.value("How many") == "1" and set_out(tab) == "31 R, 28 G, 56 P"
+  expect tab.value("How many") == "1" and set_out(tab) == "31 Ruby, 28 Gold, 56 Pearl"
   tab.drag("Strand 2", "Strand 1")
-  expect buttons(tab) == ["1", "2 × 3"] and set_out(tab) == "31 R, 28 G, 56 P"
+  expect buttons(tab) == ["1", "2 × 3"] and set_out(tab) == "31 Ruby, 28 Gold, 56 Pearl"
 
   tab.click("Strand 2")
   resize(tab, "17", "0")
-  expect tab.value("How many") == "3" and set_out(tab) == "28 R, 28 G, 56 P"
+  expect tab.value("How many") == "3" and set_out(tab) == "28 Ruby, 28 Gold, 56 Pearl"
   tab.click("Repeats")
   draw_line(tab, 20.0, 60.0, 20.0)
   expect buttons(tab) == ["1", "2 × 3", "3"] and tab.value("How many") == "1"
   tab.click("Unstring")
   tab.click("Strand 2")
   tab.click("Unstring")
-  expect set_out(tab) == "7 R, 7 G, 14 P" and not tab.is_visible("How many")
+  expect set_out(tab) == "7 Ruby, 7 Gold, 14 Pearl" and not tab.is_visible("How many")
 }
 
 test "twelve of one of the sample's strands leave its picture as it was" {
@@ -121,10 +122,10 @@ test "twelve of one of the sample's strands leave its picture as it was" {
   tab = open_tab("/")
   tab.click("Strand 6")
   before = picture_and_steps(tab)
-  expect set_out(tab).split_text(", ").list().has("45 G")
+  expect set_out(tab).split_text(", ").list().has("45 Gold")
   enter(tab, "12")
   is_unchanged = picture_and_steps(tab) == before
-  expect is_unchanged and set_out(tab).split_text(", ").list().has("155 G")
+  expect is_unchanged and set_out(tab).split_text(", ").list().has("155 Gold")
   expect status(tab) == "Strand 6: 10 beads along 3.1 cm. Make 12 of these."
   expect notes(tab)[5]
     == "Repeats, with 10 beads along 3.1 cm. Strung, they measure 3.0 cm. Cut 24 cm of thread. Make 12 of these."
@@ -136,7 +137,7 @@ test "twelve bracelets that the jar can't fill are left equally short, and fewer
   tab = bracelets("12")
 
   // Each has eight of each bead to choose from, of which the middle leaves three pairs of gold.
-  expect set_out(tab) == "96 R, 84 G, 96 P" and buttons(tab) == ["1 × 12 !"]
+  expect set_out(tab) == "96 Ruby, 84 Gold, 96 Pearl" and buttons(tab) == ["1 × 12 !"]
   expect status(tab).starts_with("Strand 1: 23 beads. Finished length 14.8 cm")
     and status(tab).ends_with("The jar ran out of pairs before the thread was full.")
   expect tab.texts(css("#jar-total")) == ["24 beads left of 300"]

@@ -1,4 +1,4 @@
-import ./helpers { Letter, beads, spelled }
+import ./helpers { CommonLetter, beads, spelled }
 
 // Each offer as its kind, its length, and the first twelve beads of its pattern.
 fn offered(start: Str) -> List<Text> {
@@ -33,7 +33,7 @@ test "the longest start is explained" {
   expect offered("rfcspgrrffccsspp")[0] == "grow 11 rfcspgrrffcc"
 }
 
-type Few = List<Letter> where 1 <= it.size <= 5
+type Few = List<CommonLetter> where 1 <= it.size <= 5
 
 test "a start that was made by a rule gets one that's no longer, and one offer of each kind" (
   letters: Few,

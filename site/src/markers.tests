@@ -67,8 +67,8 @@ test "a piece's marker is near its first bead, points on from it, and hides none
 }
 
 test "however many pieces lie in one place, no marker hides a bead" {
-  var design = Design { jar: stock([(:gold, 9999)]) }
-  make_with(edit design, "G", each(100, 550), 0)
+  var design = Design { jar: stock([(:y, 9999)]) }
+  make_with(edit design, "y", each(100, 550), 0)
   for _ in 0..70 { design.add_strand(design.strands[0].form) }
   strands = Plan(design).strands
   for i, marker in markers_for(strands) {

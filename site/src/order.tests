@@ -120,7 +120,7 @@ test "a piece's summary gives its finished length, its clasp and the length that
     (200, 9, "32 beads. Finished length 20.1 cm with a 9 mm clasp (asked for 20.0 cm). Cut 41"),
   )
   var design = Design { jar: stock([]) }
-  make_with(edit design, "RPPGR", length, clasp)
+  make_with(edit design, "rwwyr", length, clasp)
   expect notes_text(Plan(design).strands[0]) == "Repeats, with {words} cm of thread.\n"
 }
 

@@ -1,40 +1,16 @@
-// The tests of pieces write beads as the owner's cases do, in capitals.
+// Jars and designs for the tests of pieces.
 import random
-import ./bead { Bead }
 import ./board { Dot }
 import ./design { Design, Piece }
-import ./helpers { scarce_design }
+import ./helpers { Letter, beads, jar_of, scarce_design }
 import ./jar { Amount, Jar }
 import ./plan { Plan }
 import ./sizing { Clasp, Length, Measurements }
 
-pub table Capital | letter: Str | bead: Bead {
-  ruby            | "R"         | Bead { color: :ruby, width: 4 }
-  pearl           | "P"         | Bead { color: :pearl, width: 6 }
-  gold            | "G"         | Bead { color: :gold, width: 8 }
-  amber           | "A"         | Bead { color: :amber, width: 8 }
-  big_amber       | "B"         | Bead { color: :amber, width: 10 }
-}
-
-pub fn capitals(letters: Str) -> List<Bead> {
-  var found = List<Bead>()
-  for char in letters.chars {
-    capital = Capital.all.first_where(it => it.letter == "{char}") else panic("no such letter")
-    found.push(capital.bead)
-  }
-
-  found
-}
-
-pub fn in_capitals(strand: [Bead]) -> Text {
-  strand.map(bead => "{Capital.all.first_where(it => it.bead == bead)?.letter else "?"}").join("")
-}
-
-// A hundred each of R, P and G, apart from these amounts.
-pub fn stock(changes: [(Capital, Amount)]) -> Jar {
-  var jar = Jar()
-  for bead in capitals("RPG") { jar.set(bead, 100) }
-  for (capital, amount) in changes { jar.set(capital.bead, amount) }
+// A hundred each of Ruby 4 mm, Pearl 6 mm and Gold 8 mm, apart from these amounts.
+pub fn stock(changes: [(Letter, Amount)]) -> Jar {
+  var jar = jar_of([(:r, 100), (:w, 100), (:y, 100)])
+  for (letter, amount) in changes { jar.set(letter.bead, amount) }
   jar
 }
 
@@ -46,7 +22,7 @@ pub fn measurements_from(seed: Int) -> Measurements {
 
 // Places the beads, and makes a piece of them in the roomiest part of the board.
 pub fn make_with(edit design: Design, start: Str, length: Length, clasp: Clasp) {
-  for bead in capitals(start) { design.place(bead) }
+  for bead in beads(start) { design.place(bead) }
   rule = design.pattern?.rule else panic("there's a start")
   design.add_strand(:piece(Plan(design).next_piece(rule, Measurements { length, clasp })))
 }

@@ -2,14 +2,15 @@
 import json
 import test_tabs { BrowserTab, css }
 import ./design { Design }
+import ./helpers { Letter }
 import ./jar { Amount }
-import ./page_helpers { open_on }
-import ./piece_helpers { Capital, capitals, stock }
+import ./page_helpers { open_on, pick }
+import ./piece_helpers { stock }
 import ./plan { Plan }
 
-pub fn placed(start: Str, changes: [(Capital, Amount)]) -> BrowserTab {
+pub fn placed(start: Str, changes: [(Letter, Amount)]) -> BrowserTab {
   tab = open_on(Design { jar: stock(changes) })
-  for bead in capitals(start) { tab.click("Place {bead.name()}") }
+  pick(tab, start)
   tab
 }
 

@@ -1,5 +1,5 @@
 import ./helpers { Letter, draw_with, jar_of, level_stroke, scarce_jar_and_rule, spelled }
-import ./piece_helpers { Capital, in_capitals, make_with, scarce_copies, scarce_pieces, stock }
+import ./piece_helpers { make_with, scarce_copies, scarce_pieces, stock }
 import ./shapes { Shape }
 
 fn strands(plan: Plan) -> List<Text> {
@@ -104,9 +104,9 @@ test "each substitute on a mirrored piece faces its match across it" (seed: Int)
 
 test "a new piece, a new shape and a new row of beads all keep clear of a piece" {
   var design = Design { jar: stock([]) }
-  make_with(edit design, "RP", 180, 12)
-  make_with(edit design, "RP", 250, 0)
-  design.place(Capital.gold.bead)
+  make_with(edit design, "rw", 180, 12)
+  make_with(edit design, "rw", 250, 0)
+  design.place(Letter.y.bead)
   (first, second) = (Plan(design).strands[0], Plan(design).strands[1])
   expect second.curve.points.all(it => first.curve.distance_from(it) > 10.0)
   heart = Shape.heart.stroke([first.stroke()])
@@ -144,16 +144,16 @@ test "copies that the jar can't fill are left equally short, or empty" {
 
 test "each copy of a mirrored piece has its own middle, and its own pairs of substitutes" {
   (gold, beads, gold_left) = each(
-    (11, "RPAPRPAPRPGPRPGPRPGPRPAPRPAPR", 2),
-    (8, "RPAPRPAPRPAPRPGPRPAPRPAPRPAPR", 5),
-    (2, "PAPRPAPRPAPRPAAPRPAPRPAPRPAP", 2),
+    (11, "rwawrwawrwywrwywrwywrwawrwawr", 2),
+    (8, "rwawrwawrwawrwywrwawrwawrwawr", 5),
+    (2, "wawrwawrwawrwaawrwawrwawrwaw", 2),
   )
-  var design = Design { jar: stock([(:gold, gold), (:amber, 100)]) }
-  make_with(edit design, "RPGP", 180, 12)
+  var design = Design { jar: stock([(:y, gold), (:a, 100)]) }
+  make_with(edit design, "rwyw", 180, 12)
   design.set_copies(1, 3)
   plan = Plan(design)
-  expect in_capitals(plan.strands[0].strung.batch.beads()) == beads
-  expect plan.spare.amount(Capital.gold.bead) == gold_left
+  expect spelled(plan.strands[0].strung.batch.beads()) == beads
+  expect plan.spare.amount(Letter.y.bead) == gold_left
 }
 
 // This deals the beads out a round at a time, and strings each copy as a design of its own.

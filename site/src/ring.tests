@@ -1,6 +1,6 @@
 import random
 import ./bead { Width }
-import ./piece_helpers { capitals }
+import ./helpers { beads }
 
 const middle = Dot { x: 1200, y: 800 }
 
@@ -20,13 +20,13 @@ test "eight beads of 12 mm close a ring whose radius is that of their octagon" {
 }
 
 test "a mirror's middle is at the foot, and its last bead is at the knot" {
-  ring = Ring(capitals("PGPR".repeat(7)), true, 0.0, 0.0)
+  ring = Ring(beads("wywr".repeat(7)), true, 0.0, 0.0)
   expect is_at(ring.fit.centers[13], 0.0, ring.reach.y)
   expect is_at(ring.fit.centers[27], 0.0, -ring.reach.y) and ring.fit.centers[0].x > 0.0
 }
 
 test "beads that ran out gather at the foot of a ring of the length that was asked for" {
-  ring = Ring(capitals("P".repeat(21)), false, 12.0, 250.0)
+  ring = Ring(beads("w".repeat(21)), false, 12.0, 250.0)
   expect ring.curve.length.is_near(250.0, 0.01) and is_at(ring.fit.centers[10], 0.0, ring.reach.y)
   expect ring.fit.before.is_near(62.0, 0.1) and ring.fit.after.is_near(62.0, 0.1)
 }

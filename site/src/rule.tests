@@ -1,4 +1,4 @@
-import ./helpers { Letter, beads, spelled }
+import ./helpers { CommonLetter, beads, spelled }
 
 fn pattern(motif: Str, manner: Manner) -> Text {
   spelled(Rule { motif: beads(motif), manner }.first(14))
@@ -19,7 +19,7 @@ test "a rule's length counts its motif and the beads that it adds" {
   expect Rule { motif, manner: :grow(Growth { marks: 0b101, step: 2 }) }.length() == 7
 }
 
-type Few = List<Letter> where 1 <= it.size <= 16
+type Few = List<CommonLetter> where 1 <= it.size <= 16
 
 // Writes out one round of a pattern, as a beader would.
 fn round_of(rule: Rule, round: Int) -> List<Bead> {

@@ -2,9 +2,10 @@ import json
 import test_tabs { BrowserTab, css, open_tab, wait }
 import ./board { Dot }
 import ./design { Design, Piece }
+import ./helpers { beads, spelled }
 import ./inference
 import ./page_helpers { draw_line, left, open_on, seen, status, strand_count, tap_board }
-import ./piece_helpers { capitals, in_capitals, stock }
+import ./piece_helpers { stock }
 import ./piece_page_helpers { fill_in, make, notes, placed, resize, saved_plan }
 
 with test_tabs
@@ -18,12 +19,10 @@ expect ["abc", "18.5.0", "9".repeat(30)].all(
   it => read_length(it) is none and read_clasp(it) is none
 )
 
-fn saved_beads(tab: BrowserTab) -> Text {
-  in_capitals(saved_plan(tab).strands[0].strung.batch.beads())
-}
+fn saved_beads(tab: BrowserTab) -> Text { spelled(saved_plan(tab).strands[0].strung.batch.beads()) }
 
 test "a piece begins at 18 cm with a 12 mm clasp, and takes up the loose beads" {
-  tab = placed("RPPGR", [(:gold, 3), (:big_amber, 100)])
+  tab = placed("rwwyr", [(:y, 3), (:b, 100)])
   tab.click("Make a piece")
   expect (tab.value("Length (cm)"), tab.value("Clasp (mm)")) == ("18", "12")
   tab.click("Make it")
@@ -37,7 +36,7 @@ test "a piece begins at 18 cm with a 12 mm clasp, and takes up the loose beads" 
 }
 
 test "with no pattern there's nothing to make, and with no beads a piece waits for them" {
-  tab = placed("", [(:ruby, 0), (:pearl, 10), (:gold, 0)])
+  tab = placed("", [(:r, 0), (:w, 10), (:y, 0)])
   tab.click("Make a piece")
   expect tab.is_visible("Pick a few beads from the jar first, to start a pattern.")
   expect tab.count(css("dialog[open]")) == 0
@@ -68,14 +67,14 @@ fn expect_refusals(tab: BrowserTab) {
 }
 
 test "a length or a clasp that's out of range is refused with the reason, and nothing is made" {
-  tab = placed("RPPGR", [])
+  tab = placed("rwwyr", [])
   tab.click("Make a piece")
   expect_refusals(tab)
 }
 
 test "with no clasp, the page and the saved order say when a pattern doesn't meet" {
   warning = "The pattern doesn't meet at the knot."
-  tab = placed("PRPRR", [])
+  tab = placed("wrwrr", [])
   make(tab, "18", "0")
   expect status(tab).ends_with(warning)
   expect (left(tab, "Pearl 6 mm"), left(tab, "Ruby 4 mm")) == ("92", "67")
@@ -95,7 +94,7 @@ test "with no clasp, the page and the saved order say when a pattern doesn't mee
 }
 
 test "a mirror's bead at the knot gives way to a pair when the jar changes" {
-  tab = placed("RPGP", [(:gold, 2), (:amber, 100)])
+  tab = placed("rwyw", [(:y, 2), (:a, 100)])
   make(tab, "19", "0")
   expect status(tab).starts_with("Strand 1: 32 beads. Finished length 19.2 cm with no clasp")
   wait(1s)
@@ -113,7 +112,7 @@ test "a mirror's bead at the knot gives way to a pair when the jar changes" {
 
 test "pieces take their turns at the jar" {
   ran_out = "The jar ran out before the thread was full."
-  tab = placed("P", [(:ruby, 0), (:pearl, 50), (:gold, 0)])
+  tab = placed("w", [(:r, 0), (:w, 50), (:y, 0)])
   make(tab, "18", "12")
   make(tab, "25", "12")
   expect notes(tab) == [
@@ -131,7 +130,7 @@ test "pieces take their turns at the jar" {
 }
 
 test "the board's buttons and the dialog fit in any window" {
-  tab = placed("RP", [])
+  tab = placed("rw", [])
   for (width, height) in [
     (360, 740), (580, 800), (730, 800), (900, 700), (1280, 500), (1120, 800),
   ] {
@@ -149,9 +148,9 @@ test "the board's buttons and the dialog fit in any window" {
 
 test "a necklace can be made longer, which is one step to undo, and it outlasts a reload" {
   summary = "Repeats, with 73 beads. Finished length 44.8 cm with a 12 mm clasp (asked for 45.0 cm). Cut 65 cm of thread."
-  tab = placed("RPPGR", [])
+  tab = placed("rwwyr", [])
   make(tab, "45", "12")
-  expect notes(tab) == [summary] and saved_beads(tab) == "RPPG".repeat(18) + "R"
+  expect notes(tab) == [summary] and saved_beads(tab) == "rwwy".repeat(18) + "r"
   resize(tab, "55", "12")
   expect status(tab).starts_with("Strand 1: 90 beads. Finished length 55.2 cm")
   centers = saved_plan(tab).strands[0].strung.fit.centers
@@ -161,18 +160,18 @@ test "a necklace can be made longer, which is one step to undo, and it outlasts 
   tab.click("Undo")
   expect notes(tab) == [summary]
   tab.reload()
-  expect notes(tab) == [summary] and saved_beads(tab) == "RPPG".repeat(18) + "R"
+  expect notes(tab) == [summary] and saved_beads(tab) == "rwwy".repeat(18) + "r"
   tab.click("Change size")
   expect (tab.value("Length (cm)"), tab.value("Clasp (mm)")) == ("45", "12")
   expect_refusals(tab)
 }
 
 test "a mirror's length and clasp change together, and only while it's selected" {
-  tab = placed("RPGP", [])
+  tab = placed("rwyw", [])
   make(tab, "18", "12")
-  expect saved_beads(tab) == "RPGP".repeat(7) + "R"
+  expect saved_beads(tab) == "rwyw".repeat(7) + "r"
   resize(tab, "17", "0")
-  expect saved_beads(tab) == "PGPR".repeat(7) and tab.is_visible("Asked for 17.0 cm, with no clasp")
+  expect saved_beads(tab) == "wywr".repeat(7) and tab.is_visible("Asked for 17.0 cm, with no clasp")
   wait(1s)
   expect [53.2, 106.8].map(y => seen(tab, [120.0], y, [:gold, :ruby, :pearl])) == ["ruby", "gold"]
 
@@ -195,9 +194,9 @@ fn center_of(tab: BrowserTab) -> Text {
 
 test "a piece only moves to stay on the board, whatever changes its size" {
   var design = Design { jar: stock([]) }
-  for bead in capitals("GGGGGGGGGGGP") { design.place(bead) }
+  for bead in beads("yyyyyyyyyyyw") { design.place(bead) }
   design.choose(
-    inference.offers(capitals("GGGGGGGGGGGP")).first_where(it => it.kind() == :repeat)
+    inference.offers(beads("yyyyyyyyyyyw")).first_where(it => it.kind() == :repeat)
       else panic("it's offered")
   )
   design.add_strand(:piece(Piece {
@@ -224,7 +223,7 @@ test "a piece only moves to stay on the board, whatever changes its size" {
 }
 
 test "a size is changed in the newest saved design, though another tab works meanwhile" {
-  tab = placed("P", [])
+  tab = placed("w", [])
   make(tab, "18", "12")
   tab.click("Change size")
   other = open_tab("/")

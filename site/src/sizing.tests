@@ -1,6 +1,6 @@
-import ./helpers { scarce_jar_and_rule }
+import ./helpers { beads, scarce_jar_and_rule, spelled }
 import ./inference
-import ./piece_helpers { capitals, in_capitals, measurements_from, stock }
+import ./piece_helpers { measurements_from, stock }
 import ./supply
 
 // The piece's beads, its finished length, and whether the jar ran out.
@@ -8,73 +8,74 @@ fn made(rule: Rule, length: Length, clasp: Clasp, jar: Jar) -> (Text, Int, Bool)
   asked = Measurements { length, clasp }
   sized = nearest_size(rule, asked, jar)
   (
-    in_capitals(sized.batch.beads()),
+    spelled(sized.batch.beads()),
     asked.finished_length(sized.batch),
     sized.is_cut_short(rule, asked, jar),
   )
 }
 
-fn first_offer(start: Str) -> Rule { inference.offers(capitals(start))[0] }
+fn first_offer(start: Str) -> Rule { inference.offers(beads(start))[0] }
 
 test "with a clasp, a repeat takes any number of beads" {
-  rule = first_offer("RPPGR")
-  expect made(rule, 450, 12, stock([])) == ("RPPG".repeat(18) + "R", 448, false)
-  expect made(rule, 550, 12, stock([])) == ("G" + "RPPG".repeat(22) + "R", 552, false)
+  rule = first_offer("rwwyr")
+  expect made(rule, 450, 12, stock([])) == ("rwwy".repeat(18) + "r", 448, false)
+  expect made(rule, 550, 12, stock([])) == ("y" + "rwwy".repeat(22) + "r", 552, false)
 }
 
 test "with no clasp, a repeat takes whole repeats, and the longer of two that tie" {
-  rule = first_offer("RPPGR")
-  expect made(rule, 180, 0, stock([])) == ("RPPG".repeat(8), 192, false)
-  expect made(rule, 179, 0, stock([])) == ("RPPG".repeat(7), 168, false)
+  rule = first_offer("rwwyr")
+  expect made(rule, 180, 0, stock([])) == ("rwwy".repeat(8), 192, false)
+  expect made(rule, 179, 0, stock([])) == ("rwwy".repeat(7), 168, false)
 }
 
 test "substitutes count toward the length" {
-  expect made(first_offer("RPPGR"), 180, 12, stock([(:gold, 3), (:big_amber, 100)]))
-    == ("GRPP".repeat(3) + "BRPP".repeat(3) + "BRP", 182, false)
+  expect made(first_offer("rwwyr"), 180, 12, stock([(:y, 3), (:b, 100)]))
+    == ("yrww".repeat(3) + "brww".repeat(3) + "brw", 182, false)
 }
 
 test "a mirror takes any pairs with a clasp, and whole rounds with none" {
-  expect made(first_offer("RPGP"), 180, 12, stock([])) == ("RPGP".repeat(7) + "R", 184, false)
-  expect made(first_offer("RPGP"), 170, 0, stock([])) == ("PGPR".repeat(7), 168, false)
-  expect made(first_offer("RPPR"), 105, 0, stock([])) == ("RPPR".repeat(5), 100, false)
-  expect made(first_offer("RPPR"), 115, 0, stock([])) == ("PRRP".repeat(6), 120, false)
+  expect made(first_offer("rwyw"), 180, 12, stock([])) == ("rwyw".repeat(7) + "r", 184, false)
+  expect made(first_offer("rwyw"), 170, 0, stock([])) == ("wywr".repeat(7), 168, false)
+  expect made(first_offer("rwwr"), 105, 0, stock([])) == ("rwwr".repeat(5), 100, false)
+  expect made(first_offer("rwwr"), 115, 0, stock([])) == ("wrrw".repeat(6), 120, false)
 }
 
 test "the bead at the knot has the next pick after the middle, or else a pair takes its place" {
-  (rule, side) = (first_offer("RPGP"), "PRPA".repeat(3) + "PRP")
-  expect made(rule, 190, 0, stock([(:gold, 2), (:amber, 100)])) == ("{side}G{side}G", 192, false)
-  expect made(rule, 190, 0, stock([(:gold, 1), (:amber, 100)])) == ("A{side}G{side}A", 200, false)
-  expect made(rule, 205, 0, stock([(:gold, 0), (:amber, 100)])) == ("A{side}AA{side}A", 208, false)
+  (rule, side) = (first_offer("rwyw"), "wrwa".repeat(3) + "wrw")
+  expect made(rule, 190, 0, stock([(:y, 2), (:a, 100)])) == ("{side}y{side}y", 192, false)
+  expect made(rule, 190, 0, stock([(:y, 1), (:a, 100)])) == ("a{side}y{side}a", 200, false)
+  expect made(rule, 205, 0, stock([(:y, 0), (:a, 100)])) == ("a{side}aa{side}a", 208, false)
 }
 
 test "a growing pattern takes any number of beads, even with no clasp" {
-  rounds = List.filled_by(7, i => "P" + "R".repeat(i + 1)).join("")
-  expect made(first_offer("PRPRR"), 180, 0, stock([])) == (rounds + "PRRRRR", 180, false)
+  rounds = List.filled_by(7, i => "w" + "r".repeat(i + 1)).join("")
+  expect made(first_offer("wrwrr"), 180, 0, stock([])) == (rounds + "wrrrrr", 180, false)
 }
 
 test "no piece is over 58 cm, though a longer size is nearer" {
-  rule = Rule { motif: capitals("G".repeat(14) + "P"), manner: :repeat }
+  rule = Rule { motif: beads("y".repeat(14) + "w"), manner: :repeat }
   expect made(rule, 550, 0, stock([])).1 == 472
-  expect made(Rule { ..rule, motif: capitals("G".repeat(14) + "R") }, 550, 0, stock([])).1 == 580
+  expect made(Rule { ..rule, motif: beads("y".repeat(14) + "r") }, 550, 0, stock([])).1 == 580
 
   // The jar has the next size, so it hasn't run out.
   expect not made(rule, 550, 0, stock([])).2
 }
 
 test "the jar ran out just when the piece is short and there's no next size" {
-  jar = stock([(:ruby, 0), (:pearl, 28), (:gold, 0)])
-  expect made(first_offer("P"), 180, 12, jar) == ("P".repeat(28), 180, false)
-  expect made(first_offer("P"), 181, 12, jar) == ("P".repeat(28), 180, true)
-  expect made(first_offer("P"), 100, 40, Jar()) == ("", 40, true)
+  jar = stock([(:r, 0), (:w, 28), (:y, 0)])
+  expect made(first_offer("w"), 180, 12, jar) == ("w".repeat(28), 180, false)
+  expect made(first_offer("w"), 181, 12, jar) == ("w".repeat(28), 180, true)
+  expect made(first_offer("w"), 100, 40, Jar()) == ("", 40, true)
 }
 
 test "a mirror of one bead says that the jar ran out, though two of its sizes are alike" {
-  rule = Rule { motif: capitals("P"), manner: :mirror(:on_a_bead) }
-  expect made(rule, 180, 0, stock([(:ruby, 0), (:pearl, 1), (:gold, 2)])) == ("GPG", 22, true)
-  expect made(rule, 186, 0, stock([])) == ("P".repeat(31), 186, false)
+  rule = Rule { motif: beads("w"), manner: :mirror(:on_a_bead) }
+  expect made(rule, 180, 0, stock([(:r, 0), (:w, 1), (:y, 2)])) == ("ywy", 22, true)
+  expect made(rule, 186, 0, stock([])) == ("w".repeat(31), 186, false)
 }
 
-// The model below follows the ticket's words, and goes by the number of beads that are wanted.
+// A plain model of the README's rules for pieces. It goes by the number of beads that are wanted,
+// and is kept apart from `batch_of_size`, so that one slip can't change both.
 fn model_batch(rule: Rule, clasp: Int, count: Size, jar: Jar) -> Batch? {
   (size, half) = (rule.motif.size, count / 2)
   :mirror(turn) = rule.manner else {

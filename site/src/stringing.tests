@@ -1,7 +1,8 @@
 import ./board { Dot }
 import ./curve { Point }
 import ./helpers {
-  Letter, beads, jar_of, lopsided, scarce_jar_and_rule, spelled, straight, strokes_from,
+  CommonLetter, Letter, beads, jar_of, lopsided, scarce_jar_and_rule, spelled, straight,
+  strokes_from,
 }
 import ./shapes { Shape }
 import ./rule { Growth, Manner }
@@ -83,7 +84,7 @@ test "a strand that fills a bent thread with the jar's last beads isn't cut shor
   expect string(rule, lopsided(), jar_of([(:g, 13)])).is_cut_short(rule, lopsided())
 }
 
-type Few = List<Letter> where 1 <= it.size <= 4
+type Few = List<CommonLetter> where 1 <= it.size <= 4
 
 test "with plenty of beads, a strand is a stretch of its pattern that fills the thread" (
   letters: Few,
@@ -92,7 +93,7 @@ test "with plenty of beads, a strand is a stretch of its pattern that fills the 
 ) {
   if not manner.suits(letters.size) { return }
   rule = Rule { motif: letters.map(it => it.bead), manner }
-  jar = jar_of(Letter.all.map(letter => (letter, 99)))
+  jar = jar_of(Letter.all.filter_map(it => CommonLetter.of(it)).map(letter => (letter, 99)))
   strand = string(rule, straight(F64(length)), jar).batch.slots.map(slot => slot.used)
   expect spelled(rule.first(100)).contains(spelled(strand))
 

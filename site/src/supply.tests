@@ -1,4 +1,4 @@
-import ./helpers { Letter, beads, jar_of, spelled }
+import ./helpers { CommonLetter, Letter, beads, jar_of, spelled }
 
 fn used(batch: Batch?) -> Text {
   found = batch else return "too few"
@@ -50,8 +50,8 @@ test "a middle bead that has run out is replaced by a pair" {
 type Few = Int where 0 <= it <= 6
 
 test "a strand is supplied whenever the jar has enough, with as few substitutes as can be" (
-  amounts: List<(Letter, Few)>,
-  letters: List<Letter>,
+  amounts: List<(CommonLetter, Few)>,
+  letters: List<CommonLetter>,
   is_mirrored: Bool,
 ) {
   jar = jar_of(amounts.map(((letter, amount)) => (letter, amount)))

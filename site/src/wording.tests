@@ -1,10 +1,9 @@
-import json
 import test_tabs { css }
 import ./design { Design }
 import ./helpers { beads, draw_with, jar_of, level_stroke }
 import ./inference
 import ./jar { Jar }
-import ./page_helpers { offers, open_with }
+import ./page_helpers { offers, open_with, pick }
 import ./plan { Plan }
 import ./rule { Step }
 
@@ -20,40 +19,28 @@ expect said("rccr") == "Mirrors after bead 2"
 expect said("rcrccc") == "Grows by 2 cobalt each round"
 expect said("rcrrcc") == "Grows by 1 ruby and 1 cobalt each round"
 
-// L is Ruby 8 mm, s is Ruby 4 mm and p is Pearl 4 mm.
-fn rubies(letters: Str) -> List<Bead> {
-  letters.words().list().map(letter => match letter {
-    "L" => Bead { color: :ruby, width: 8 }
-    "s" => Bead { color: :ruby, width: 4 }
-    else => Bead { color: :pearl, width: 4 }
-  })
-}
-
 // The marks are read from the right, so the lowest bit is the motif's first bead.
 fn growing(motif: Str, marks: u8, step: Step = 1) -> Text {
-  rule_text(Rule { motif: rubies(motif), manner: :grow(Growth { marks, step }) })
+  rule_text(Rule { motif: beads(motif), manner: :grow(Growth { marks, step }) })
 }
 
-expect growing("s L", 0b11, step: 2) == "by 2 ruby 4 mm and 2 ruby 8 mm each round"
-expect growing("L s L", 0b111) == "by 2 ruby 8 mm and 1 ruby 4 mm each round"
-expect growing("L p s", 0b111) == "by 1 ruby 8 mm and 1 pearl and 1 ruby 4 mm each round"
-expect growing("L p s", 0b010) == "by 1 pearl each round"
-expect growing("L p L", 0b101) == "by 2 ruby each round"
-expect growing("s p p p p p p p L", 0b1) == "by 1 ruby 4 mm each round"
+expect growing("rl", 0b11, step: 2) == "by 2 ruby 4 mm and 2 ruby 8 mm each round"
+expect growing("lrl", 0b111) == "by 2 ruby 8 mm and 1 ruby 4 mm each round"
+expect growing("lpr", 0b111) == "by 1 ruby 8 mm and 1 pearl and 1 ruby 4 mm each round"
+expect growing("lpr", 0b010) == "by 1 pearl each round"
+expect growing("lpl", 0b101) == "by 2 ruby each round"
+expect growing("rpppppppl", 0b1) == "by 1 ruby 4 mm each round"
 
 test "the first offer says which size grows, just where the motif has a color in two"
     with test_tabs {
   (start, words) = each(
-    ("L s L s s", "Grows by 1 ruby 4 mm each round"),
-    ("L s L L s L L L s", "Grows by 1 ruby 8 mm each round"),
-    ("L s L L s s L L L", "Grows by 1 ruby 8 mm and 1 ruby 4 mm each round"),
-    ("p s p s s", "Grows by 1 ruby each round"),
+    ("lrlrr", "Grows by 1 ruby 4 mm each round"),
+    ("lrllrlllr", "Grows by 1 ruby 8 mm each round"),
+    ("lrllrrlll", "Grows by 1 ruby 8 mm and 1 ruby 4 mm each round"),
+    ("prprr", "Grows by 1 ruby each round"),
   )
-  var design = Design { jar: Jar() }
-  for bead in rubies("L s p") { design.set_amount(bead, 20) }
-  tab = open_with([])
-  tab.store(:local, "design", json.encode(design))
-  for bead in rubies(start) { tab.click("Place {bead.name()}") }
+  tab = open_with([(:l, 20), (:r, 20), (:p, 20)])
+  pick(tab, start)
   expect offers(tab)[0] == words and not tab.overflows_horizontally(css(".offer"))
 }
 
