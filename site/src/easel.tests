@@ -1,9 +1,9 @@
 // These start from the sample, whose loose beads run from 142 to 169 mm across, at 80 mm down.
-import test_tabs { css, open_blank_tab, open_tab, wait }
+import test_tabs { css, open_tab, wait }
 import ./bead { Color }
 import ./page_helpers {
-  begin_line, canvas, chosen, draw_line, left, open_with, pick, pixels, seen, strand_count,
-  tap_board,
+  begin_line, canvas, chosen, draw_line, left, open_touch_screen, open_with, pick, pixels, seen,
+  strand_count, tap_board,
 }
 
 with test_tabs
@@ -50,9 +50,7 @@ test "a stroke with no pattern, or no room for a bead, says why and leaves nothi
 }
 
 test "a second finger doesn't disturb a stroke, and a canceled touch leaves nothing" {
-  tab = open_blank_tab()
-  tab.add_touch_screen()
-  tab.visit("/")
+  tab = open_touch_screen(1280, 800, has_motion: true)
   tab.finger_down(canvas, pixels(tab, 150.0), pixels(tab, 20.0))
   tab.finger_move(canvas, pixels(tab, 220.0), pixels(tab, 20.0))
   tab.cancel_touch()

@@ -1,17 +1,17 @@
-import test_tabs { BrowserTab, css, wait }
+import test_tabs
 import ./design { Design }
 import ./page_helpers { open_on }
 import ./piece_helpers { make_with, stock }
 import ./plan { Plan }
+import ./sheet_helpers { Picture, finished_picture }
 
 with test_tabs
 
 // Names what the finished picture has at each of these places, from a ring's top.
-fn found(tab: BrowserTab, top: Point, places: [(F64, F64)]) -> Text {
-  scale = tab.bounding_box(css("#finished")).width / 240.0
+fn found(picture: Picture, top: Point, places: [(F64, F64)]) -> Text {
   places
     .map(((x, y)) => {
-      pixel = tab.color_at(css("#finished"), (top.x + x) * scale, (top.y + y) * scale)
+      pixel = picture.color_at(top.x + x, top.y + y)
       match (pixel.r, pixel.g, pixel.b) {
         (223, 229, 236) => "metal"
         (217, 207, 186) => "thread"
@@ -34,7 +34,6 @@ test "the top of a piece has a clasp or a knot, and bare thread if the jar ran o
   curve = Plan(design).strands[0].curve
   tab = open_on(design)
   tab.click("Threading order")
-  wait(100ms)
 
   // These are the claw's body, the knot's end, a place 10 mm round the ring, and the foot.
   (top, further, foot) = (curve.at(0.0), curve.at(10.0), curve.at(curve.length / 2.0))
@@ -44,5 +43,5 @@ test "the top of a piece has a clasp or a knot, and bare thread if the jar ran o
     (further.x - top.x, further.y - top.y),
     (1.0, foot.y - top.y + 0.7),
   ]
-  expect found(tab, top, places) == expected
+  expect found(finished_picture(tab), top, places) == expected
 }

@@ -1,9 +1,12 @@
-import json
-import test_tabs { BrowserTab, css, open_blank_tab, open_tab, wait }
+import test_tabs { BrowserTab, css, open_tab, wait }
 import ./design { Design }
-import ./page_helpers { canvas, click_slowly, draw_line, left, notices, status, tap_board }
+import ./page_helpers {
+  canvas, click_slowly, draw_line, left, notices, open_touch_screen, save_elsewhere, saved_plan,
+  saved_text, status, strand_buttons, tap_board,
+}
 import ./piece_helpers { stock }
-import ./piece_page_helpers { make, notes, placed, resize, saved_plan }
+import ./piece_page_helpers { make, placed, resize }
+import ./sheet_helpers { download, notes }
 
 with test_tabs
 
@@ -19,15 +22,12 @@ fn bracelets(count: Str) -> BrowserTab {
   tab
 }
 
-fn buttons(tab: BrowserTab) -> List<Text> { tab.texts(css(".strand")) }
-
 // The sheet's beads to set out, as in "8 Ruby, 7 Gold, 14 Pearl". The saved order has to ask for
 // the same.
 fn set_out(tab: BrowserTab) -> Text {
   tab.click("Threading order")
   rows = tab.texts(css(".needs tbody td")).chunks(3).map(row => (row[1], row[0]))
-  tab.click("Save order")
-  saved = tab.downloads().last()?.text() else ""
+  saved = download(tab, "Save order").text()
   expect saved.split_text("\n\n").list()[1].lines()[1..].join("|")
     == rows.map(((count, name)) => "  {count} × {name}").join("|")
   tab.click("Design")
@@ -37,11 +37,9 @@ fn set_out(tab: BrowserTab) -> Text {
 // The saved picture, and every step on the sheet.
 fn picture_and_steps(tab: BrowserTab) -> (List<u8>, List<Text>) {
   tab.click("Threading order")
-  (earlier, steps) = (tab.downloads().size, tab.texts(css(".order li")))
-  tab.click("Save picture")
-  while tab.downloads().size == earlier { wait(100ms) }
+  shown = (download(tab, "Save picture").body, tab.texts(css(".order li")))
   tab.click("Design")
-  (tab.downloads()[earlier].body, steps)
+  shown
 }
 
 const lengths =
@@ -57,7 +55,7 @@ test "three of a bracelet take three times the beads, with one picture and one o
 
   enter(tab, "3")
   is_unchanged = picture_and_steps(tab) == before
-  expect is_unchanged and buttons(tab) == ["1 × 3"]
+  expect is_unchanged and strand_buttons(tab) == ["1 × 3"]
   expect notes(tab) == ["Mirrors, with {lengths} Make 3 of these."]
   expect status(tab) == "Strand 1: {lengths} Make 3 of these."
   expect set_out(tab) == "24 Ruby, 21 Gold, 42 Pearl"
@@ -72,7 +70,7 @@ test "changing the number is one step to undo, and it outlasts a reload" {
   enter(tab, " 03")
   tab.click("Undo")
   expect tab.value("How many") == "1" and set_out(tab) == "8 Ruby, 7 Gold, 14 Pearl"
-  expect buttons(tab) == ["1"] and status(tab) == "Strand 1: {lengths}"
+  expect strand_buttons(tab) == ["1"] and status(tab) == "Strand 1: {lengths}"
   expect notes(tab) == ["Mirrors, with {lengths}"]
   tab.click("Redo")
   expect tab.value("How many") == "3"
@@ -82,7 +80,7 @@ test "changing the number is one step to undo, and it outlasts a reload" {
 
 test "anything but a whole number from 1 to 12 is refused with the reason" {
   tab = bracelets("3")
-  before = tab.stored(:local, "design")
+  before = saved_text(tab)
   for typed in ["0", "13", "-1", "2.5", "", "two", "9".repeat(30)] {
     for key in ["enter", "tab"] {
       tab.type("How many", typed)
@@ -92,7 +90,7 @@ test "anything but a whole number from 1 to 12 is refused with the reason" {
     }
   }
 
-  expect tab.stored(:local, "design") == before
+  expect saved_text(tab) == before
   tab.click("Undo")
   expect tab.value("How many") == "1" and tab.count(css("[role=alert]")) == 0
 }
@@ -103,14 +101,14 @@ test "a new strand begins at 1, and a number stays with its strand" {
   make(tab, "17", "0")
   expect tab.value("How many") == "1" and set_out(tab) == "31 Ruby, 28 Gold, 56 Pearl"
   tab.drag("Strand 2", "Strand 1")
-  expect buttons(tab) == ["1", "2 × 3"] and set_out(tab) == "31 Ruby, 28 Gold, 56 Pearl"
+  expect strand_buttons(tab) == ["1", "2 × 3"] and set_out(tab) == "31 Ruby, 28 Gold, 56 Pearl"
 
   tab.click("Strand 2")
   resize(tab, "17", "0")
   expect tab.value("How many") == "3" and set_out(tab) == "28 Ruby, 28 Gold, 56 Pearl"
   tab.click("Repeats")
   draw_line(tab, 20.0, 60.0, 20.0)
-  expect buttons(tab) == ["1", "2 × 3", "3"] and tab.value("How many") == "1"
+  expect strand_buttons(tab) == ["1", "2 × 3", "3"] and tab.value("How many") == "1"
   tab.click("Unstring")
   tab.click("Strand 2")
   tab.click("Unstring")
@@ -137,7 +135,7 @@ test "twelve bracelets that the jar can't fill are left equally short, and fewer
   tab = bracelets("12")
 
   // Each has eight of each bead to choose from, of which the middle leaves three pairs of gold.
-  expect set_out(tab) == "96 Ruby, 84 Gold, 96 Pearl" and buttons(tab) == ["1 × 12 !"]
+  expect set_out(tab) == "96 Ruby, 84 Gold, 96 Pearl" and strand_buttons(tab) == ["1 × 12 !"]
   expect status(tab).starts_with("Strand 1: 23 beads. Finished length 14.8 cm")
     and status(tab).ends_with("The jar ran out of pairs before the thread was full.")
   expect tab.texts(css("#jar-total")) == ["24 beads left of 300"]
@@ -155,10 +153,10 @@ test "a number is changed in the newest saved design, though another tab works m
   wait(1s)
   enter(tab, "2")
   wait(1s)
-  expect buttons(tab) == ["1 × 2", "2 × 4"] and buttons(other) == buttons(tab)
+  expect strand_buttons(tab) == ["1 × 2", "2 × 4"] and strand_buttons(other) == strand_buttons(tab)
 
   // If the strand has gone without this tab hearing of it, it isn't brought back.
-  tab.store(:local, "design", json.encode(Design { jar: stock([]) }), is_heard: false)
+  save_elsewhere(tab, Design { jar: stock([]) }, is_heard: false)
   enter(tab, "5")
   expect saved_plan(tab).strands.is_empty()
 }
@@ -177,13 +175,12 @@ fn leave(tab: BrowserTab, exit: Exit) {
 }
 
 test "a number that's been typed goes to its own strand, however she leaves the field" {
-  tab = open_blank_tab()
-  tab.add_touch_screen()
-  tab.visit("/")
+  tab = open_touch_screen(1280, 800, has_motion: true)
   tab.click("Strand 1")
   tab.type("How many", "2")
   leave(tab, each(Exit.all))
-  expect buttons(tab)[..2].join(", ") == "1 × 2, 2" and not status(tab).starts_with("Strand 1")
+  expect strand_buttons(tab)[..2].join(", ") == "1 × 2, 2"
+    and not status(tab).starts_with("Strand 1")
 }
 
 fn typed_for(strand: Str, typed: Str) -> BrowserTab {
@@ -198,7 +195,7 @@ test "a click on the next strand's button selects it, so the next number is that
   tab = typed_for("Strand 6", "12")
   click_slowly(tab, "Strand 7")
   enter(tab, "2")
-  expect buttons(tab)[5..7].join(", ") == "6 × 12, 7 × 2"
+  expect strand_buttons(tab)[5..7].join(", ") == "6 × 12, 7 × 2"
   tab.click("Threading order")
   needs = tab.texts(css(".needs tbody td")).join("|")
   for need in ["Gold 3 mm|155|", "Cobalt 6 mm|14|", "Lavender 4 mm|56|", "Pearl 4 mm|35|"] {
@@ -207,7 +204,7 @@ test "a click on the next strand's button selects it, so the next number is that
 
   tab.click("Design")
   tab.click("Undo")
-  expect buttons(tab)[5..7].join(", ") == "6 × 12, 7"
+  expect strand_buttons(tab)[5..7].join(", ") == "6 × 12, 7"
 }
 
 test "a click on any other strand's button selects it, though the number widens the first" {
@@ -216,7 +213,7 @@ test "a click on any other strand's button selects it, though the number widens 
   tab = typed_for("Strand 1", "2")
   click_slowly(tab, "Strand {number}")
   expect status(tab).starts_with("Strand {number}:") and tab.value("How many") == "1"
-  expect buttons(tab)[0] == "1 × 2"
+  expect strand_buttons(tab)[0] == "1 × 2"
 }
 
 const refusal = "Strand 6: “How many” wasn't changed. It has to be a whole number from 1 to 12."
@@ -235,7 +232,7 @@ test "a number that's refused on the way to the sheet is told of there, and isn'
   expect tab.texts(css(".needs tbody td")).join("|").contains("|Gold 3 mm|65|")
   tab.click("Design")
   tab.click("Undo")
-  expect buttons(tab)[5] == "6"
+  expect strand_buttons(tab)[5] == "6"
 }
 
 test "a number that's refused on the way to another strand, or to bare cloth, is told of" {
@@ -243,7 +240,7 @@ test "a number that's refused on the way to another strand, or to bare cloth, is
   tab.type("How many", "2.5")
   exit = each(Exit.all)
   leave(tab, exit)
-  expect notices(tab) == [refusal] and buttons(tab)[5] == "6 × 3"
+  expect notices(tab) == [refusal] and strand_buttons(tab)[5] == "6 × 3"
   expect tab.texts(css(".caption")) == [if exit == :button { "Strand 2" } else { "Your start" }]
 }
 
@@ -252,7 +249,7 @@ test "Escape drops a number that would be refused, without a notice" {
   tab.type("How many", "15")
   tab.press("escape")
   wait(500ms)
-  expect notices(tab).is_empty() and buttons(tab)[5] == "6 × 3"
+  expect notices(tab).is_empty() and strand_buttons(tab)[5] == "6 × 3"
 }
 
 test "in the field, Backspace and Delete only edit, and Escape drops what's typed" {
@@ -260,18 +257,18 @@ test "in the field, Backspace and Delete only edit, and Escape drops what's type
   for key in ["backspace", "delete"] { tab.press_in("How many", key) }
   tab.type("How many", "5")
   tab.press("escape")
-  expect buttons(tab) == ["1 × 3"] and not tab.is_visible("How many")
+  expect strand_buttons(tab) == ["1 × 3"] and not tab.is_visible("How many")
 }
 
 test "the keys for Undo and Redo work from the field, unless a number is half typed" {
   tab = bracelets("3")
   tab.press("control+z")
-  expect buttons(tab) == ["1"] and tab.value("How many") == "1"
+  expect strand_buttons(tab) == ["1"] and tab.value("How many") == "1"
   for _ in 0..2 { tab.press("control+shift+z") }
-  expect buttons(tab) == ["1 × 3"] and tab.value("How many") == "3"
+  expect strand_buttons(tab) == ["1 × 3"] and tab.value("How many") == "3"
   tab.type("How many", "5")
   tab.press("control+z")
-  expect buttons(tab) == ["1 × 3"]
+  expect strand_buttons(tab) == ["1 × 3"]
 }
 
 test "the field and its reason fit a narrow phone, and the reason moves nothing" {

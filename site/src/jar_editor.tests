@@ -1,9 +1,8 @@
-import json
 import test_tabs { css }
 import ./bead { Color }
 import ./design { Design }
 import ./helpers { jar_of }
-import ./page_helpers { draw_line, left, offers, open_with, pick, seen }
+import ./page_helpers { draw_line, left, offers, open_with, pick, save_elsewhere, seen }
 
 with test_tabs
 
@@ -25,7 +24,7 @@ test "a tab that slept tops up the amount that another tab typed, if there's roo
   tab = open_with([(:r, 30)])
   tab.click("List my beads")
   (typed, expected) = each((500, "550"), (9949, "9999"), (9950, "9950"))
-  tab.store(:local, "design", json.encode(Design { jar: jar_of([(:r, typed)]) }), is_heard: false)
+  save_elsewhere(tab, Design { jar: jar_of([(:r, typed)]) }, is_heard: false)
   tab.click("Add Ruby 4 mm")
   expect tab.value("Amount of Ruby 4 mm") == expected
 }

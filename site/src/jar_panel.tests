@@ -1,12 +1,10 @@
 // Shake and "Empty the jar" ask before they replace a list that's the beader's own.
-import json
-import test_tabs { BrowserTab, css, open_tab, wait }
-import ./design { Design }
-import ./page_helpers { left, open_with, question, status }
+import test_tabs { BrowserTab, css, open_tab }
+import ./page_helpers {
+  left, open_on_text, open_with, question, save_elsewhere, saved_design, saved_text, status,
+}
 
 with test_tabs
-
-fn saved(tab: BrowserTab) -> Text { tab.stored(:local, "design") else "" }
 
 fn tiles(tab: BrowserTab) -> List<Text> { tab.texts(css(".tile")) }
 
@@ -32,15 +30,15 @@ test "the sample can be shaken again and again, until an amount has been changed
     expect question(tab) == "" and tiles(tab) != before and tab.count(css(".rattling")) == 1
   }
 
-  type_amount(tab, json.decode<Design>(saved(tab)).jar.beads()[0].name(), "905")
+  type_amount(tab, saved_design(tab).jar.beads()[0].name(), "905")
   tab.reload()
-  before = (tiles(tab), saved(tab))
+  before = (tiles(tab), saved_text(tab))
   tab.click("Shake")
   expect question(tab) == "You'd lose the 12 kinds of bead in your list."
   expect tab.texts(css("dialog button")) == ["Keep my list", "Replace it"]
   expect tab.is_focused("Keep my list") and tab.count(css(".rattling")) == 0
   tab.press("enter")
-  expect question(tab) == "" and (tiles(tab), saved(tab)) == before and tab.is_disabled("Undo")
+  expect question(tab) == "" and (tiles(tab), saved_text(tab)) == before and tab.is_disabled("Undo")
   expect tab.is_focused("Shake") and tab.count(css(".rattling")) == 0
 }
 
@@ -76,12 +74,12 @@ test "Escape closes the question and leaves the list open, and an emptied jar do
 test "Undo and Redo restore whose list it is" {
   tab = list_two_kinds()
   tab.click("Done")
-  typed = saved(tab)
+  typed = saved_text(tab)
   for button in ["Shake", "Replace it"] { tab.click(button) }
   expect tiles(tab).size == 12 and tab.count(css(".rattling")) == 1
   shaken = tiles(tab)
   tab.click("Undo")
-  expect saved(tab) == typed and tab.has_text(css("#jar-total"), "left of 80")
+  expect saved_text(tab) == typed and tab.has_text(css("#jar-total"), "left of 80")
   tab.click("Shake")
   expect question(tab) == "You'd lose the 2 kinds of bead in your list."
   for button in ["Keep my list", "Redo"] { tab.click(button) }
@@ -91,10 +89,8 @@ test "Undo and Redo restore whose list it is" {
 }
 
 test "a list that an earlier version saved is hers, even if its only amount is 0" {
-  tab = open_with([])
   text = `{"jar":{"amounts":[[{"color":"ruby","width":4},0]]},"strands":[],"focus":"nothing"}`
-  tab.store(:local, "design", text)
-  tab.reload()
+  tab = open_on_text(text)
   tab.click("Shake")
   expect question(tab) == "You'd lose the 1 kind of bead in your list."
 }
@@ -102,10 +98,10 @@ test "a list that an earlier version saved is hers, even if its only amount is 0
 test "a tab that slept while an amount was changed asks, and then shows that amount" {
   tab = open_with([])
   tab.click("Shake")
-  var newer = json.decode<Design>(saved(tab))
+  var newer = saved_design(tab)
   bead = newer.jar.beads()[0]
   newer.set_amount(bead, 905)
-  tab.store(:local, "design", json.encode(newer), is_heard: false)
+  save_elsewhere(tab, newer, is_heard: false)
   tab.click("Shake")
   expect question(tab) == "You'd lose the 12 kinds of bead in your list."
   tab.click("Keep my list")
@@ -138,9 +134,9 @@ test "an amount that's still being typed makes the list hers, unless it's the sa
 test "the board's keys do nothing while the question is open" {
   tab = open_with([(:r, 99)])
   for button in ["Place Ruby 4 mm", "Draw a shape", "Ring"] { tab.click(button) }
-  before = saved(tab)
+  before = saved_text(tab)
   tab.click("Shake")
   for key in ["control+z", "delete", "escape"] { tab.press(key) }
-  expect question(tab) == "" and saved(tab) == before
+  expect question(tab) == "" and saved_text(tab) == before
   expect status(tab) == "Strand 1: 56 beads along 22.6 cm."
 }

@@ -1,9 +1,11 @@
 // What happens when she leaves "How many" without pressing Enter, whatever she goes on to.
-import json
-import test_tabs { BrowserTab, css, open_blank_tab, wait }
+import test_tabs { BrowserTab, css, wait }
 import ./design { Design }
 import ./helpers { draw_with, jar_of, level_stroke }
-import ./page_helpers { click_slowly, draw_line, notices, tap_board }
+import ./page_helpers {
+  click_slowly, draw_line, notices, open_touch_screen, save_elsewhere, saved_text, strand_buttons,
+  tap_board,
+}
 
 with test_tabs
 
@@ -17,16 +19,8 @@ fn start_over(tab: BrowserTab, copies: Int) {
 
   design.set_copies(1, copies)
   design.select(1)
-  tab.store(:local, "design", json.encode(design))
+  save_elsewhere(tab, design)
   tab.visit("/")
-}
-
-fn open_phone() -> BrowserTab {
-  tab = open_blank_tab()
-  tab.add_touch_screen()
-  tab.resize(360, 740)
-  tab.set_reduced_motion(true)
-  tab
 }
 
 type Move = click(Text) | tap(Text) | click_board | stroke | reorder | key(Text)
@@ -53,17 +47,17 @@ fn make(tab: BrowserTab, move: Move) {
 
 // What shows, what's saved, and what's saved after one Undo.
 fn outcome(tab: BrowserTab) -> List<Text?> {
-  var seen: List<Text?> = [tab.screen(), tab.stored(:local, "design")]
+  var seen: List<Text?> = [tab.screen(), saved_text(tab)]
   if tab.count(css("dialog[open]")) > 0 { tab.press("escape") }
   tab.click("Design")
   tab.click("Undo")
-  seen + [tab.stored(:local, "design")]
+  seen + [saved_text(tab)]
 }
 
 test "whatever she goes on to, it's just as if she had pressed Enter first" {
   set_time_limit(120s)
   move = each(moves)
-  tab = open_phone()
+  tab = open_touch_screen(360, 740)
   for (before, typed) in [(1, "3"), (3, "1")] {
     var outcomes = List<List<Text?>>()
     for presses_enter in [true, false] {
@@ -81,17 +75,17 @@ test "whatever she goes on to, it's just as if she had pressed Enter first" {
 test "whatever she goes on to, she sees why a number was refused, and it changes nothing" {
   set_time_limit(120s)
   move = each(moves)
-  tab = open_phone()
+  tab = open_touch_screen(360, 740)
   start_over(tab, 3)
   make(tab, move)
-  (saved, said) = (tab.stored(:local, "design"), notices(tab))
+  (saved, said) = (saved_text(tab), notices(tab))
 
   start_over(tab, 3)
   tab.type("How many", "13")
   make(tab, move)
   expect notices(tab)
     == said + ["Strand 1: “How many” wasn't changed. It has to be a whole number from 1 to 12."]
-  expect tab.stored(:local, "design") == saved
+  expect saved_text(tab) == saved
 
   // The notice is in the window, and this step fails if anything covers it.
   refusal = css(".toast", showing: "Strand 1")
@@ -101,16 +95,16 @@ test "whatever she goes on to, she sees why a number was refused, and it changes
 }
 
 test "she's told if a number has no strand left to go to" {
-  tab = open_phone()
+  tab = open_touch_screen(360, 740)
   start_over(tab, 1)
   tab.type("How many", "2")
-  tab.store(:local, "design", json.encode(Design { jar: jar_of([]) }), is_heard: false)
+  save_elsewhere(tab, Design { jar: jar_of([]) }, is_heard: false)
   make(tab, each(Move.key("enter"), Move.click("Threading order")))
   expect notices(tab) == ["Strand 1: “How many” wasn't changed. Another tab has unstrung it."]
 }
 
 test "no button moves under a press that leaves the field, and the number counts once it's let go" {
-  tab = open_phone()
+  tab = open_touch_screen(360, 740)
   start_over(tab, 1)
   tab.type("How many", "3")
   tab.hover("Strand 2")
@@ -119,19 +113,19 @@ test "no button moves under a press that leaves the field, and the number counts
   wait(2s)
   expect tab.bounding_boxes(css("button")) == before
   tab.pointer_up()
-  expect tab.texts(css(".strand")) == ["1 × 3 !", "2 !", "3 !"]
+  expect strand_buttons(tab) == ["1 × 3 !", "2 !", "3 !"]
 }
 
 test "a click counts on a part of a button that the number takes away" {
-  tab = open_phone()
+  tab = open_touch_screen(360, 740)
   start_over(tab, 3)
   tab.type("How many", "1")
   click_slowly(tab, css("[aria-label='Strand 3'] .short"))
-  expect tab.texts(css(".strand")) == ["1", "2", "3"] and tab.texts(css(".caption")) == ["Strand 3"]
+  expect strand_buttons(tab) == ["1", "2", "3"] and tab.texts(css(".caption")) == ["Strand 3"]
 }
 
 test "a press on Undo while it's grayed out does nothing, so the number stays" {
-  tab = open_phone()
+  tab = open_touch_screen(360, 740)
   start_over(tab, 1)
   tab.type("How many", "2")
   expect tab.is_disabled("Undo")
@@ -145,10 +139,10 @@ test "a press on Undo while it's grayed out does nothing, so the number stays" {
   }
 
   wait(500ms)
-  expect tab.texts(css(".strand"))[0].starts_with("1 × 2")
+  expect strand_buttons(tab)[0].starts_with("1 × 2")
 
   // Now there's a step, and a click on Undo takes back the newest.
   tab.type("How many", "3")
   click_slowly(tab, "Undo")
-  expect tab.texts(css(".strand"))[0].starts_with("1 × 2") and tab.value("How many") == "2"
+  expect strand_buttons(tab)[0].starts_with("1 × 2") and tab.value("How many") == "2"
 }

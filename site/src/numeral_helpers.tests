@@ -1,20 +1,18 @@
-// Reads a number off a canvas. It goes by features that any bold, sans-serif digits have, since the
-// font depends on the machine.
-import test_tabs { BrowserTab }
-import ./board
+// Reads a number off the finished picture. It goes by features that any bold, sans-serif digits
+// have, since the font depends on the machine.
+import ./sheet_helpers { Picture }
 
 // The dark pixels, as (x, y).
 type Ink = List<(Int, Int)>
 
 // Reads the dark digits on a marker's pale disk, whose center is at x and y in millimeters.
-pub fn numeral_at(tab: BrowserTab, canvas: Str, x: F64, y: F64) -> Text {
-  scale = tab.bounding_box(canvas).width / board.width
+pub fn numeral_at(picture: Picture, x: F64, y: F64) -> Text {
   var digits = "", ink: Ink = []
   for across in -17..=17 {
     before = ink.size
     for down in -10..=10 {
       if across * across + down * down >= 17 * 17 { continue }
-      pixel = tab.color_at(canvas, (x + F64(across) / 8.0) * scale, (y + F64(down) / 8.0) * scale)
+      pixel = picture.color_at(x + F64(across) / 8.0, y + F64(down) / 8.0)
       if pixel.r < 136 { ink.push((across, down)) }
     }
 

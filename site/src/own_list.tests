@@ -1,10 +1,8 @@
 // Takes the page through generated steps, beside a plain model of whose list is in the jar.
-import json
 import random
-import test_tabs { BrowserTab, css }
-import ./design { Design }
+import test_tabs { BrowserTab }
 import ./helpers { Letter }
-import ./page_helpers { open_with, question }
+import ./page_helpers { open_with, question, save_elsewhere, saved_design }
 
 with test_tabs
 
@@ -30,18 +28,16 @@ data Model { now: Listed = Listed {}, past: List<Listed> = [], future: List<List
 
 fn Model.record(edit self, take next: Listed) { self = Model { now: next, past: @past + [@now] } }
 
-fn saved(tab: BrowserTab) -> Design { json.decode<Design>(tab.stored(:local, "design") else "") }
-
 fn amounts_in(tab: BrowserTab) -> Map<Text, Int> {
-  jar = saved(tab).jar
+  jar = saved_design(tab).jar
   Map.of(jar.beads(), bead => (bead.name(), Int(jar.amount(bead))))
 }
 
 fn type_elsewhere(tab: BrowserTab, edit model: Model) {
-  var design = saved(tab), amounts = model.now.amounts
+  var design = saved_design(tab), amounts = model.now.amounts
   amounts.get_or_insert("Ruby 4 mm", 0) += 7
   design.set_amount(Letter.r.bead, amounts.get("Ruby 4 mm") else 0)
-  tab.store(:local, "design", json.encode(design), is_heard: false)
+  save_elsewhere(tab, design, is_heard: false)
   model = Model { now: Listed { amounts, is_own: true } }
 }
 

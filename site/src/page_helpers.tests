@@ -6,18 +6,45 @@ import ./board
 import ./design { Design }
 import ./helpers { Letter, beads, jar_of }
 import ./jar { Amount }
+import ./plan { Plan }
 
 // Opens the page on an empty board, with this jar.
 pub fn open_with(amounts: [(Letter, Amount)]) -> BrowserTab {
   open_on(Design { jar: jar_of(amounts) })
 }
 
-pub fn open_on(design: Design) -> BrowserTab {
+pub fn open_on(design: Design) -> BrowserTab { open_on_text(json.encode(design)) }
+
+// For a design that another version of the page saved, or one that's damaged.
+pub fn open_on_text(saved: Str) -> BrowserTab {
   tab = open_blank_tab()
-  tab.store(:local, "design", json.encode(design))
+  tab.store(:local, "design", saved)
   tab.visit("/")
   tab
 }
+
+// Opens the sample on a touch screen, with motion turned down unless it's asked for.
+pub fn open_touch_screen(width: Int, height: Int, has_motion: Bool = false) -> BrowserTab {
+  tab = open_blank_tab()
+  tab.add_touch_screen()
+  tab.resize(width, height)
+  tab.set_reduced_motion(not has_motion)
+  tab.visit("/")
+  tab
+}
+
+// Saves a design as another tab would. A tab that's frozen doesn't hear of it.
+pub fn save_elsewhere(tab: BrowserTab, design: Design, is_heard: Bool = true) {
+  tab.store(:local, "design", json.encode(design), is_heard: is_heard)
+}
+
+pub fn saved_text(tab: BrowserTab) -> Text? { tab.stored(:local, "design") }
+
+pub fn saved_design(tab: BrowserTab) -> Design {
+  json.decode_saved<Design>(saved_text(tab) else panic("no design is saved"))
+}
+
+pub fn saved_plan(tab: BrowserTab) -> Plan { Plan(saved_design(tab)) }
 
 // Clicks as a hand does, with the mouse held still and down for a tenth of a second.
 pub fn click_slowly(tab: BrowserTab, target: Str) {
@@ -91,6 +118,9 @@ fn color_name(pixel: TestColor, among: [Color]) -> Text {
 }
 
 pub fn status(tab: BrowserTab) -> Text { tab.texts(css("#status")).join("") }
+
+// What each strand's button says, as in "6 × 4".
+pub fn strand_buttons(tab: BrowserTab) -> List<Text> { tab.texts(css(".strand")) }
 
 pub fn notices(tab: BrowserTab) -> List<Text> { tab.texts(css(".toast > span")) }
 

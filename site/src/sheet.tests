@@ -1,8 +1,6 @@
-import json
 import test_tabs { BrowserTab, TestColor, css, open_tab, wait }
 import ./bead { Bead, Color }
 import ./board { Stroke }
-import ./curve { Point }
 import ./design { Design }
 import ./helpers { draw_with, jar_of, level_stroke, scarce_design }
 import ./jar { Jar }
@@ -11,8 +9,9 @@ import ./markers
 import ./numeral_helpers { numeral_at }
 import ./order
 import ./plan { Plan }
-import ./page_helpers { draw_line, open_on, open_with, pick }
+import ./page_helpers { draw_line, open_on, open_with, pick, save_elsewhere, saved_text }
 import ./sample
+import ./sheet_helpers { download, finished, finished_picture }
 
 with test_tabs
 
@@ -50,13 +49,11 @@ test "the sheet lists the beads to set out, and each strand's steps" {
 }
 
 test "the picture has each strand, with a marker at the end where its stroke began" {
-  tab = two_strands()
-  wait(100ms)
-  scale = tab.bounding_box(css("#finished")).width / 240.0
-  ruby = tab.color_at(css("#finished"), 106.0 * scale, 20.7 * scale)
+  picture = finished_picture(two_strands())
+  ruby = picture.color_at(106.0, 20.7)
   expect ruby.r > 150 and ruby.g < 90
-  expect tab.color_at(css("#finished"), 154.3 * scale, 140.0 * scale).r == 255
-  expect tab.color_at(css("#finished"), 116.7 * scale, 140.0 * scale).r < 60
+  expect picture.color_at(154.3, 140.0).r == 255
+  expect picture.color_at(116.7, 140.0).r < 60
 }
 
 test "the numeral on each strand leads to that strand's threading order" {
@@ -71,13 +68,12 @@ test "the numeral on each strand leads to that strand's threading order" {
 
   design.unstring(3)
   design.strands.insert(0, design.strands.remove(6))
-  tab = open_with([])
-  tab.store(:local, "design", json.encode(design))
+  tab = open_on(design)
   tab.click("Threading order")
-  wait(100ms)
+  picture = finished_picture(tab)
 
   rows = [8, 1, 2, 4, 5, 6, 7, 9, 10, 11, 12, 13]
-  numerals = rows.map(row => numeral_at(tab, css("#finished"), 7.5, F64(10 * row)))
+  numerals = rows.map(row => numeral_at(picture, 7.5, F64(10 * row)))
   expect numerals.join(" ") == "1 2 3 4 5 6 7 8 9 10 11 12"
   expect tab.texts(css(".order h2")) == numerals.map(numeral => "Strand {numeral}")
   expect tab.texts(css(".order .run")) == rows.map(row => "{row + 2} × Ruby 4 mm")
@@ -86,11 +82,10 @@ test "the numeral on each strand leads to that strand's threading order" {
 test "two strands that start at one place can both be told by their numerals" {
   var design = Design { jar: jar_of([(:r, 99)]) }
   for length in [21, 41] { draw_with(edit design, "r", level_stroke(length)) }
-  tab = open_with([])
-  tab.store(:local, "design", json.encode(design))
+  tab = open_on(design)
   tab.click("Threading order")
-  wait(100ms)
-  expect [7.5, 13.5].map(x => numeral_at(tab, css("#finished"), x, 50.0)) == ["1", "2"]
+  picture = finished_picture(tab)
+  expect [7.5, 13.5].map(x => numeral_at(picture, x, 50.0)) == ["1", "2"]
 }
 
 test "two necklaces' numerals are painted in their clear places" {
@@ -98,20 +93,15 @@ test "two necklaces' numerals are painted in their clear places" {
   design = necklaces([500, 500])
   tab = open_on(design)
   tab.click("Threading order")
-  wait(100ms)
+  picture = finished_picture(tab)
   centers = markers.markers_for(Plan(design).strands).map(it => it.center)
-  expect centers.map(it => numeral_at(tab, css("#finished"), it.x, it.y)) == ["1", "2"]
+  expect centers.map(it => numeral_at(picture, it.x, it.y)) == ["1", "2"]
 }
 
 test "the order and the picture can be saved" {
   tab = two_strands()
-  tab.click("Save order")
-  tab.click("Save picture")
-
-  // The browser encodes a picture in real time, which the test's clock doesn't wait for.
-  while tab.downloads().size < 2 { wait(100ms) }
-  expect tab.downloads()[1].body[1..4] == "PNG".bytes
-  expect tab.downloads()[0].text() == """
+  expect download(tab, "Save picture").body[1..4] == "PNG".bytes
+  expect download(tab, "Save order").text() == """
     From the Bead Jar: threading order
 
     Beads to set out
@@ -134,20 +124,13 @@ test "the order and the picture can be saved" {
     """
 }
 
-// Saves the picture of some strands that are all ruby, and returns the file.
+// Swaps the design for some strands that are all ruby, and returns the picture that it saves.
 fn picture_of(tab: BrowserTab, strokes: [Stroke]) -> List<u8> {
   var design = Design { jar: jar_of([(:r, 99)]) }
   for stroke in strokes { draw_with(edit design, "r", stroke) }
-  tab.store(:local, "design", json.encode(design))
+  save_elsewhere(tab, design)
   tab.click("Threading order")
-  download(tab, "Save picture")
-}
-
-fn download(tab: BrowserTab, button: Str) -> List<u8> {
-  earlier = tab.downloads().size
-  tab.click(button)
-  while tab.downloads().size == earlier { wait(100ms) }
-  tab.downloads()[earlier].body
+  download(tab, "Save picture").body
 }
 
 test "the saved picture shows which strand is which" {
@@ -172,8 +155,7 @@ test "each way of numbering the same strands has its own saved picture" {
 
 test "the sheet shows the same lines as the saved order, each under its own strand" {
   design = scarce_design(each(1..5))
-  tab = open_with([])
-  tab.store(:local, "design", json.encode(design))
+  tab = open_on(design)
   tab.click("Threading order")
   plan = Plan(design)
   expect tab.texts(css(".needs tbody td"))
@@ -210,8 +192,7 @@ test "a printout lists every kind of bead, however many there are" {
 
   design.place(Bead { color: :ruby, width: 2 })
   for y in [20, 40] { design.draw(level_stroke(200, y)) }
-  tab = open_with([])
-  tab.store(:local, "design", json.encode(design))
+  tab = open_on(design)
   tab.click("Threading order")
   tab.set_printing(true)
   wait(1s)
@@ -222,7 +203,7 @@ test "a printout lists every kind of bead, however many there are" {
 fn prints_whole_picture(tab: BrowserTab) -> Bool {
   tab.set_printing(true)
   wait(50ms)
-  (picture, frame) = (tab.bounding_box(css("#finished")), tab.bounding_box(css("figure")))
+  (picture, frame) = (tab.bounding_box(finished), tab.bounding_box(css("figure")))
   picture.x.is_near(frame.x, 1.0)
     and picture.y.is_near(frame.y, 1.0)
     and picture.width.is_near(frame.width, 1.0)
@@ -232,7 +213,7 @@ test "a printout has the whole picture, though it's zoomed in on the screen" {
   tab = two_strands()
   tab.click("Zoom in")
   wait(1s)
-  expect tab.bounding_box(css("#finished")).width > 1.9 * tab.bounding_box(css("figure")).width
+  expect tab.bounding_box(finished).width > 1.9 * tab.bounding_box(css("figure")).width
   expect prints_whole_picture(tab)
 }
 
@@ -245,22 +226,18 @@ test "a printout has the whole picture, wherever it has been panned to" {
   expect prints_whole_picture(tab)
 }
 
-fn color_at(tab: BrowserTab, point: Point) -> TestColor {
-  scale = tab.bounding_box(css("#finished")).width / 240.0
-  tab.color_at(css("#finished"), point.x * scale, point.y * scale)
-}
-
 // How many of a plan's markers are painted, and how many of its strands, going by their middle
 // beads.
 fn painted(tab: BrowserTab, plan: Plan) -> (Int, Int) {
-  wait(100ms)
+  picture = finished_picture(tab)
   marked = markers.markers_for(plan.strands).count(marker => {
-    above_numeral = Point { x: marker.center.x, y: marker.center.y - 1.7 }
-    color_at(tab, above_numeral) == TestColor { r: 255, g: 230, b: 168, a: 255 }
+    above_numeral = picture.color_at(marker.center.x, marker.center.y - 1.7)
+    above_numeral == TestColor { r: 255, g: 230, b: 168, a: 255 }
   })
 
   strung = plan.strands.count(planned => {
-    pixel = color_at(tab, planned.strung.fit.centers[planned.slots().size / 2])
+    middle = planned.strung.fit.centers[planned.slots().size / 2]
+    pixel = picture.color_at(middle.x, middle.y)
     pixel.r + pixel.g + pixel.b > 250
   })
 
@@ -273,22 +250,22 @@ test "the numbers can be taken off the picture and its printout, until the page 
   tab = open_tab("/")
   tab.click("Threading order")
   expect tab.is_checked("Show numbers") and painted(tab, plan) == (12, 12)
-  (numbered, text) = (download(tab, "Save picture"), download(tab, "Save order"))
+  (numbered, text) = (download(tab, "Save picture").body, download(tab, "Save order").body)
 
   tab.click("Show numbers")
-  expect painted(tab, plan) == (0, 12) and tab.name_of(css("#finished")) == "The picture"
-  is_same_picture = download(tab, "Save picture") == numbered
-  expect not is_same_picture and download(tab, "Save order") == text
+  expect painted(tab, plan) == (0, 12) and tab.name_of(finished) == "The picture"
+  is_same_picture = download(tab, "Save picture").body == numbered
+  expect not is_same_picture and download(tab, "Save order").body == text
 
   tab.click("Design")
-  expect tab.is_disabled("Undo") and tab.stored(:local, "design") is none
+  expect tab.is_disabled("Undo") and saved_text(tab) is none
   tab.click("Threading order")
   expect not tab.is_checked("Show numbers") and painted(tab, plan) == (0, 12)
 
   tab.reload()
   tab.click("Threading order")
   expect tab.is_checked("Show numbers") and painted(tab, plan) == (12, 12)
-  is_numbered_again = download(tab, "Save picture") == numbered
+  is_numbered_again = download(tab, "Save picture").body == numbered
   expect is_numbered_again
 }
 

@@ -1,12 +1,15 @@
-import json
 import test_tabs { BrowserTab, css, open_tab, wait }
 import ./board { Dot }
 import ./design { Design, Piece }
 import ./helpers { beads, spelled }
 import ./inference
-import ./page_helpers { draw_line, left, open_on, seen, status, strand_count, tap_board }
+import ./page_helpers {
+  draw_line, left, open_on, save_elsewhere, saved_plan, saved_text, seen, status, strand_buttons,
+  strand_count, tap_board,
+}
 import ./piece_helpers { stock }
-import ./piece_page_helpers { fill_in, make, notes, placed, resize, saved_plan }
+import ./piece_page_helpers { fill_in, make, placed, resize }
+import ./sheet_helpers { notes }
 
 with test_tabs
 
@@ -49,7 +52,7 @@ test "with no pattern there's nothing to make, and with no beads a piece waits f
 }
 
 fn expect_refusals(tab: BrowserTab) {
-  before = tab.stored(:local, "design")
+  before = saved_text(tab)
   for length in ["9.9", "55.1", "18.25", ""] {
     fill_in(tab, length, "12")
     expect tab.texts(css("dialog [role=alert]")) == [length_reason]
@@ -63,7 +66,7 @@ fn expect_refusals(tab: BrowserTab) {
 
   // The board's own keys don't reach it through the dialog.
   for key in ["backspace", "delete", "control+z", "escape"] { tab.press_in("Cancel", key) }
-  expect tab.count(css("dialog[open]")) == 0 and tab.stored(:local, "design") == before
+  expect tab.count(css("dialog[open]")) == 0 and saved_text(tab) == before
 }
 
 test "a length or a clasp that's out of range is refused with the reason, and nothing is made" {
@@ -126,7 +129,7 @@ test "pieces take their turns at the jar" {
     "Repeats, with 10 beads. Finished length 7.2 cm with a 12 mm clasp (asked for 18.0 cm). Cut 28 cm of thread.",
     ran_out,
   ]
-  expect tab.texts(css(".strand")) == ["1", "2 !"]
+  expect strand_buttons(tab) == ["1", "2 !"]
 }
 
 test "the board's buttons and the dialog fit in any window" {
@@ -236,7 +239,7 @@ test "a size is changed in the newest saved design, though another tab works mea
 
   // If the piece has gone without this tab hearing of it, it isn't brought back.
   tab.click("Change size")
-  tab.store(:local, "design", json.encode(Design { jar: stock([]) }), is_heard: false)
+  save_elsewhere(tab, Design { jar: stock([]) }, is_heard: false)
   fill_in(tab, "30", "0")
   expect saved_plan(tab).strands.is_empty() and strand_count(tab) == "0 strands"
 }

@@ -2,7 +2,9 @@ import test_tabs { css }
 import ./bead { Color }
 import ./design { Design }
 import ./helpers { draw_with, jar_of, level_stroke }
-import ./page_helpers { chosen, draw_line, left, open_on, open_with, pick, seen, status }
+import ./page_helpers {
+  chosen, draw_line, left, open_on, open_with, pick, seen, status, strand_buttons,
+}
 
 with test_tabs
 
@@ -56,7 +58,7 @@ test "moving a strand ahead gives it first pick" {
   expect status(tab) == "Strand 2: 3 beads along 1.3 cm. Substitutes: 2 × Pearl 4 mm for Ruby 4 mm."
   tab.drag("Strand 2", "Strand 1")
   expect status(tab) == "Strand 1: 3 beads along 1.3 cm."
-  expect tab.texts(css(".strand")) == ["1", "2 !"]
+  expect strand_buttons(tab) == ["1", "2 !"]
 }
 
 test "selecting a strand picks up its pattern, and Undo brings back the beads that were loose" {
@@ -81,7 +83,7 @@ test "a strand with copies says how many, and counts its beads and substitutes f
   tab.click("Strand 1")
   expect status(tab)
     == "Strand 1: 5 beads along 2.1 cm. Make 3 of these. Substitutes: 2 × Fuchsia 4 mm for Ruby 4 mm."
-  expect tab.texts(css(".strand")) == ["1 × 3 !", "2"]
+  expect strand_buttons(tab) == ["1 × 3 !", "2"]
   expect ["Strand 1", "Strand 2"].map(it => tab.attribute(it, "aria-description") else "none")
     == ["Make 3 of these.", "none"]
   expect (left(tab, "Ruby 4 mm"), left(tab, "Fuchsia 4 mm")) == ("2", "11")

@@ -2,8 +2,10 @@ import json
 import test_tabs { open_tab, wait }
 import ./helpers { draw_with, jar_of, level_stroke }
 import ./page_helpers {
-  begin_line, chosen, draw_line, left, offers, open_with, pick, strand_count, tap_board,
+  begin_line, chosen, draw_line, left, offers, open_on_text, open_with, pick, save_elsewhere,
+  saved_design, strand_count, tap_board,
 }
+import ./sheet_helpers { download }
 
 with test_tabs
 
@@ -67,13 +69,12 @@ test "a tab that slept through another's work doesn't save over it" {
   pick(tab, "r")
   var newer = Design { jar: jar_of([(:r, 30), (:p, 30)]) }
   draw_with(edit newer, "p", level_stroke(41))
-  tab.store(:local, "design", json.encode(newer), is_heard: false)
+  save_elsewhere(tab, newer, is_heard: false)
 
   // These are a change, a step back, and a key that's neither.
   (target, key) = each(("Place Ruby 4 mm", "enter"), ("Undo", "enter"), ("Undo", "escape"))
   tab.press_in(target, key)
-  kept = json.decode<Design>(tab.stored(:local, "design") else "")
-  expect kept.strands == newer.strands and strand_count(tab) == "1 strand"
+  expect saved_design(tab).strands == newer.strands and strand_count(tab) == "1 strand"
 }
 
 test "the page goes on working when nothing can be saved" {
@@ -84,9 +85,7 @@ test "the page goes on working when nothing can be saved" {
 }
 
 test "a saved design that's damaged gives way to the sample" {
-  tab = open_with([])
-  tab.store(:local, "design", `{"jar":{"amounts":[[{"color":"ruby","width":0},5]]}}`)
-  tab.reload()
+  tab = open_on_text(`{"jar":{"amounts":[[{"color":"ruby","width":0},5]]}}`)
   expect strand_count(tab) == "12 strands"
 }
 
@@ -108,16 +107,12 @@ test "the page says when the sample stands in for a design that it couldn't read
 }
 
 test "a saved strand is read back, unless its rule doesn't explain its start" {
-  tab = open_with([])
-  for (start, expected) in [("ruby", "1 strand"), ("pearl", "12 strands")] {
-    text = `{"jar":{"amounts":[[{"color":"ruby","width":4},9]]},"focus":"nothing","strands":[`
-      + `{"id":1,"stroke":[{"x":100,"y":500},{"x":310,"y":500}],"pattern":{`
-      + `"start":[{"color":"START","width":4}],`
-      + `"rule":{"motif":[{"color":"ruby","width":4}],"manner":"repeat"}}}]}`
-    tab.store(:local, "design", text.replace("START", start))
-    tab.reload()
-    expect strand_count(tab) == expected
-  }
+  (start, expected) = each(("ruby", "1 strand"), ("pearl", "12 strands"))
+  text = `{"jar":{"amounts":[[{"color":"ruby","width":4},9]]},"focus":"nothing","strands":[`
+    + `{"id":1,"stroke":[{"x":100,"y":500},{"x":310,"y":500}],"pattern":{`
+    + `"start":[{"color":"START","width":4}],`
+    + `"rule":{"motif":[{"color":"ruby","width":4}],"manner":"repeat"}}}]}`
+  expect strand_count(open_on_text(text.replace("START", start))) == expected
 }
 
 // Beaders have designs like this one in their browsers, so leave its text as it is.
@@ -138,8 +133,8 @@ fn early_text() -> Text {
     .replace("PEARL", `{"color":"pearl","width":4}`)
 }
 
-fn places_in(saved_text: Str) -> List<Text> {
-  Plan(json.decode_saved<Design>(saved_text)).strands.map(planned => {
+fn places_in(text: Str) -> List<Text> {
+  Plan(json.decode_saved<Design>(text)).strands.map(planned => {
     planned.strung.fit.centers.map(it => "{it.x.to_fixed(1)},{it.y.to_fixed(1)}").join(" ")
   })
 }
@@ -153,12 +148,9 @@ test "a design that an earlier version saved has its beads in the same places" {
 }
 
 test "a design that an earlier version saved gives the same strands and threading order" {
-  tab = open_with([])
-  tab.store(:local, "design", early_text())
-  tab.reload()
+  tab = open_on_text(early_text())
   tab.click("Threading order")
-  tab.click("Save order")
-  expect tab.downloads()[0].text() == """
+  expect download(tab, "Save order").text() == """
     From the Bead Jar: threading order
 
     Beads to set out
@@ -218,12 +210,9 @@ test "a design that was saved with pieces has one of each, and the same beads, p
     expect json.decode_saved<Design>(text).strands.map(it => it.copies) == [1, 1, 1]
   }
 
-  tab = open_with([])
-  tab.store(:local, "design", text_with_pieces())
-  tab.reload()
+  tab = open_on_text(text_with_pieces())
   tab.click("Threading order")
-  tab.click("Save order")
-  expect tab.downloads()[0].text() == """
+  expect download(tab, "Save order").text() == """
     From the Bead Jar: threading order
 
     Beads to set out

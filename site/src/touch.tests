@@ -1,22 +1,15 @@
 // The board under a finger. Places on it are in millimeters, and a finger's moves are in pixels.
-import json
-import test_tabs { BrowserTab, becomes_true, css, open_blank_tab, wait }
+import test_tabs { BrowserTab, becomes_true, css }
 import ./curve { Point }
 import ./design { Design }
 import ./helpers { jar_of, beads }
 import ./board { Dot }
-import ./page_helpers { canvas, notices, pixels, seen, status, strand_count }
+import ./page_helpers {
+  canvas, notices, open_touch_screen, pixels, save_elsewhere, saved_text, seen, status,
+  strand_count,
+}
 
 with test_tabs
-
-fn open_sample(width: Int, height: Int) -> BrowserTab {
-  tab = open_blank_tab()
-  tab.add_touch_screen()
-  tab.resize(width, height)
-  tab.set_reduced_motion(true)
-  tab.visit("/")
-  tab
-}
 
 fn roll(tab: BrowserTab, x: F64, y: F64, across: F64, down: F64) {
   (left, top) = (pixels(tab, x), pixels(tab, y))
@@ -26,7 +19,7 @@ fn roll(tab: BrowserTab, x: F64, y: F64, across: F64, down: F64) {
 }
 
 test "a tap on a strand selects it, though the finger rolls" {
-  tab = open_sample(360, 740)
+  tab = open_touch_screen(360, 740)
   for distance in [4.0, 6.0, 11.0] {
     for (across, down) in [(distance, 0.0), (0.0, distance)] {
       tab.tap("Strand 6")
@@ -38,7 +31,7 @@ test "a tap on a strand selects it, though the finger rolls" {
 }
 
 test "a tap that rolls moves the loose beads to where it landed" {
-  tab = open_sample(360, 740)
+  tab = open_touch_screen(360, 740)
   roll(tab, 150.0, 30.0, 6.0, 0.0)
   expect notices(tab).is_empty() and strand_count(tab) == "12 strands"
   expect seen(tab, [152.0, 160.0, 167.0], 30.0, [:turquoise, :cobalt, :emerald])
@@ -46,7 +39,7 @@ test "a tap that rolls moves the loose beads to where it landed" {
 }
 
 test "a finger that goes further draws from where it landed, and a mouse needn't go as far" {
-  tab = open_sample(360, 740)
+  tab = open_touch_screen(360, 740)
   tab.tap("Strand 6")
   roll(tab, 170.0, 30.0, 30.0, 0.0)
   expect status(tab) == "Strand 13: 7 beads along 2.1 cm."
@@ -66,7 +59,7 @@ fn saved_after(tab: BrowserTab, pointer: Pointer, path: [Point]) -> Text? {
   var design = Design { jar: jar_of([(:r, 99)]) }
   design.place(beads("r")[0])
   design.focus = :loose(Dot { x: 1000, y: 800 })
-  tab.store(:local, "design", json.encode(design))
+  save_elsewhere(tab, design)
   match pointer {
     :finger => {
       tab.finger_down(canvas, path[0].x, path[0].y)
@@ -89,7 +82,7 @@ fn saved_after(tab: BrowserTab, pointer: Pointer, path: [Point]) -> Text? {
     }
   }
 
-  tab.stored(:local, "design")
+  saved_text(tab)
 }
 
 // Each is where a finger goes, in pixels from where it landed.
@@ -105,7 +98,7 @@ const rolls: List<List<(Int, Int)>> = [
 test "a finger that stays within 12 pixels is a click, and any other does what a mouse would" {
   set_time_limit(120s)
   (width, height) = each((360, 740), (1920, 1200))
-  tab = open_sample(width, height)
+  tab = open_touch_screen(width, height)
 
   // Bare cloth, the board's margin, the ring, and the furthest that counts as being on the ring.
   ring_reach = max(8.0, 24.0 / pixels(tab, 1.0))
@@ -137,7 +130,7 @@ fn is_in_window(tab: BrowserTab, target: Str, height: Int) -> Bool {
 test "on a phone that's on its side, swipes beside the board reach the jar and then Undo" {
   set_time_limit(120s)
   (width, height) = each((844, 390), (800, 360), (667, 375))
-  tab = open_sample(width, height)
+  tab = open_touch_screen(width, height)
   box = tab.bounding_box(canvas)
   expect box.height <= F64(height) and box.width.is_near(1.5 * box.height, 0.1)
 
@@ -147,14 +140,14 @@ test "on a phone that's on its side, swipes beside the board reach the jar and t
     }
   }
 
-  expect strand_count(tab) == "12 strands" and tab.stored(:local, "design") is none
+  expect strand_count(tab) == "12 strands" and saved_text(tab) is none
   roll(tab, 150.0, 20.0, pixels(tab, 70.0), 0.0)
   expect strand_count(tab) == "13 strands" and seen(tab, [185.0], 20.0, [:emerald]) == "emerald"
 }
 
 test "the board is as large as there's room for on an upright phone, and on a desk" {
   for (width, height, expected) in [(360, 740, 340.8), (1280, 900, 876.0)] {
-    expect open_sample(width, height).bounding_box(canvas).width.is_near(expected, 0.1)
+    expect open_touch_screen(width, height).bounding_box(canvas).width.is_near(expected, 0.1)
   }
 }
 
@@ -163,7 +156,7 @@ const strip = 44.0 + 16.0
 
 test "in any window, the board fits and leaves a strip to scroll by, however far it's scrolled" {
   set_time_limit(120s)
-  tab = open_sample(360, 740)
+  tab = open_touch_screen(360, 740)
   width = each(320, 430, 568, 667, 768, 896, 897, 1000, 1400)
   for height in [200, 280, 320, 360, 390, 430, 500, 560, 640, 720, 900] {
     tab.resize(width, height)
@@ -178,7 +171,7 @@ test "in any window, the board fits and leaves a strip to scroll by, however far
 }
 
 test "the board is only open to a pinch while the page is zoomed in" {
-  tab = open_sample(360, 740)
+  tab = open_touch_screen(360, 740)
   heading = css("h1")
   expect tab.count(css("#board.zoomed")) == 0
   tab.finger_down(heading, 60.0, 10.0)
