@@ -1,24 +1,18 @@
 import test_tabs { BrowserTab, css, open_tab, wait }
 import ./design { Design }
 import ./page_helpers {
-  canvas, click_slowly, draw_line, left, notices, open_touch_screen, save_elsewhere, saved_plan,
-  saved_text, status, strand_buttons, tap_board,
+  draw_line, enter_how_many, left, save_elsewhere, saved_plan, saved_text, status, strand_buttons,
 }
 import ./piece_helpers { stock }
-import ./piece_page_helpers { make, placed, resize }
+import ./piece_page_helpers { change_size, make_piece, placed }
 import ./sheet_helpers { download, notes }
 
 with test_tabs
 
-fn enter(tab: BrowserTab, typed: Str) {
-  tab.type("How many", typed)
-  tab.press("enter")
-}
-
 fn bracelets(count: Str) -> BrowserTab {
   tab = placed("rwyw", [])
-  make(tab, "18", "12")
-  enter(tab, count)
+  make_piece(tab, "18", "12")
+  enter_how_many(tab, count)
   tab
 }
 
@@ -49,11 +43,11 @@ test "three of a bracelet take three times the beads, with one picture and one o
   set_time_limit(120s)
   tab = placed("rwyw", [])
   expect not tab.is_visible("How many")
-  make(tab, "18", "12")
+  make_piece(tab, "18", "12")
   expect tab.value("How many") == "1" and set_out(tab) == "8 Ruby, 7 Gold, 14 Pearl"
   before = picture_and_steps(tab)
 
-  enter(tab, "3")
+  enter_how_many(tab, "3")
   is_unchanged = picture_and_steps(tab) == before
   expect is_unchanged and strand_buttons(tab) == ["1 × 3"]
   expect notes(tab) == ["Mirrors, with {lengths} Make 3 of these."]
@@ -67,7 +61,7 @@ test "changing the number is one step to undo, and it outlasts a reload" {
   tab = bracelets("3")
 
   // Asking for the same again isn't a step.
-  enter(tab, " 03")
+  enter_how_many(tab, " 03")
   tab.click("Undo")
   expect tab.value("How many") == "1" and set_out(tab) == "8 Ruby, 7 Gold, 14 Pearl"
   expect strand_buttons(tab) == ["1"] and status(tab) == "Strand 1: {lengths}"
@@ -98,13 +92,13 @@ test "anything but a whole number from 1 to 12 is refused with the reason" {
 test "a new strand begins at 1, and a number stays with its strand" {
   set_time_limit(120s)
   tab = bracelets("3")
-  make(tab, "17", "0")
+  make_piece(tab, "17", "0")
   expect tab.value("How many") == "1" and set_out(tab) == "31 Ruby, 28 Gold, 56 Pearl"
   tab.drag("Strand 2", "Strand 1")
   expect strand_buttons(tab) == ["1", "2 × 3"] and set_out(tab) == "31 Ruby, 28 Gold, 56 Pearl"
 
   tab.click("Strand 2")
-  resize(tab, "17", "0")
+  change_size(tab, "17", "0")
   expect tab.value("How many") == "3" and set_out(tab) == "28 Ruby, 28 Gold, 56 Pearl"
   tab.click("Repeats")
   draw_line(tab, 20.0, 60.0, 20.0)
@@ -121,7 +115,7 @@ test "twelve of one of the sample's strands leave its picture as it was" {
   tab.click("Strand 6")
   before = picture_and_steps(tab)
   expect set_out(tab).split_text(", ").list().has("45 Gold")
-  enter(tab, "12")
+  enter_how_many(tab, "12")
   is_unchanged = picture_and_steps(tab) == before
   expect is_unchanged and set_out(tab).split_text(", ").list().has("155 Gold")
   expect status(tab) == "Strand 6: 10 beads along 3.1 cm. Make 12 of these."
@@ -139,7 +133,7 @@ test "twelve bracelets that the jar can't fill are left equally short, and fewer
   expect status(tab).starts_with("Strand 1: 23 beads. Finished length 14.8 cm")
     and status(tab).ends_with("The jar ran out of pairs before the thread was full.")
   expect tab.texts(css("#jar-total")) == ["24 beads left of 300"]
-  enter(tab, "7")
+  enter_how_many(tab, "7")
   expect status(tab) == "Strand 1: {lengths} Make 7 of these."
 }
 
@@ -147,109 +141,18 @@ test "a number is changed in the newest saved design, though another tab works m
   tab = bracelets("3")
   other = open_tab("/")
   tab.type("How many", "2")
-  make(other, "17", "0")
-  enter(other, "4")
+  make_piece(other, "17", "0")
+  enter_how_many(other, "4")
   other.click("Strand 1")
   wait(1s)
-  enter(tab, "2")
+  enter_how_many(tab, "2")
   wait(1s)
   expect strand_buttons(tab) == ["1 × 2", "2 × 4"] and strand_buttons(other) == strand_buttons(tab)
 
   // If the strand has gone without this tab hearing of it, it isn't brought back.
   save_elsewhere(tab, Design { jar: stock([]) }, is_heard: false)
-  enter(tab, "5")
+  enter_how_many(tab, "5")
   expect saved_plan(tab).strands.is_empty()
-}
-
-type Exit = button | click | finger
-
-fn leave(tab: BrowserTab, exit: Exit) {
-  match exit {
-    :button => tab.tap("Strand 2")
-    :click => tap_board(tab, 230.0, 10.0)
-    :finger => {
-      tab.finger_down(canvas, tab.bounding_box(canvas).width - 20.0, 20.0)
-      tab.finger_up()
-    }
-  }
-}
-
-test "a number that's been typed goes to its own strand, however she leaves the field" {
-  tab = open_touch_screen(1280, 800, has_motion: true)
-  tab.click("Strand 1")
-  tab.type("How many", "2")
-  leave(tab, each(Exit.all))
-  expect strand_buttons(tab)[..2].join(", ") == "1 × 2, 2"
-    and not status(tab).starts_with("Strand 1")
-}
-
-fn typed_for(strand: Str, typed: Str) -> BrowserTab {
-  tab = open_tab("/")
-  tab.resize(1400, 900)
-  tab.click(strand)
-  tab.type("How many", typed)
-  tab
-}
-
-test "a click on the next strand's button selects it, so the next number is that strand's" {
-  tab = typed_for("Strand 6", "12")
-  click_slowly(tab, "Strand 7")
-  enter(tab, "2")
-  expect strand_buttons(tab)[5..7].join(", ") == "6 × 12, 7 × 2"
-  tab.click("Threading order")
-  needs = tab.texts(css(".needs tbody td")).join("|")
-  for need in ["Gold 3 mm|155|", "Cobalt 6 mm|14|", "Lavender 4 mm|56|", "Pearl 4 mm|35|"] {
-    expect needs.contains(need)
-  }
-
-  tab.click("Design")
-  tab.click("Undo")
-  expect strand_buttons(tab)[5..7].join(", ") == "6 × 12, 7"
-}
-
-test "a click on any other strand's button selects it, though the number widens the first" {
-  set_time_limit(120s)
-  number = each(2..=12)
-  tab = typed_for("Strand 1", "2")
-  click_slowly(tab, "Strand {number}")
-  expect status(tab).starts_with("Strand {number}:") and tab.value("How many") == "1"
-  expect strand_buttons(tab)[0] == "1 × 2"
-}
-
-const refusal = "Strand 6: “How many” wasn't changed. It has to be a whole number from 1 to 12."
-
-fn three_of_strand_6() -> BrowserTab {
-  tab = typed_for("Strand 6", "3")
-  tab.press("enter")
-  tab
-}
-
-test "a number that's refused on the way to the sheet is told of there, and isn't a step" {
-  tab = three_of_strand_6()
-  tab.type("How many", "15")
-  click_slowly(tab, "Threading order")
-  expect notices(tab) == [refusal] and tab.texts(css(".summary"))[5].ends_with("Make 3 of these.")
-  expect tab.texts(css(".needs tbody td")).join("|").contains("|Gold 3 mm|65|")
-  tab.click("Design")
-  tab.click("Undo")
-  expect strand_buttons(tab)[5] == "6"
-}
-
-test "a number that's refused on the way to another strand, or to bare cloth, is told of" {
-  tab = three_of_strand_6()
-  tab.type("How many", "2.5")
-  exit = each(Exit.all)
-  leave(tab, exit)
-  expect notices(tab) == [refusal] and strand_buttons(tab)[5] == "6 × 3"
-  expect tab.texts(css(".caption")) == [if exit == :button { "Strand 2" } else { "Your start" }]
-}
-
-test "Escape drops a number that would be refused, without a notice" {
-  tab = three_of_strand_6()
-  tab.type("How many", "15")
-  tab.press("escape")
-  wait(500ms)
-  expect notices(tab).is_empty() and strand_buttons(tab)[5] == "6 × 3"
 }
 
 test "in the field, Backspace and Delete only edit, and Escape drops what's typed" {

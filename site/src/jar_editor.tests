@@ -84,14 +84,14 @@ test "an amount that has been typed is kept when Escape closes the list" {
   expect tab.count(css("dialog")) == 0 and left(tab, "Ruby 4 mm") == "12"
 }
 
-type Exit = done | escape | outside
+type Closing = done | escape | outside
 
 test "however the list is closed, the jar holds what it showed" {
   tab = open_with([(:r, 30), (:p, 30)])
   tab.click("List my beads")
   tab.type("Amount of Ruby 4 mm", "12")
   tab.type("Amount of Pearl 4 mm", "7")
-  match each(Exit.all) {
+  match each(Closing.all) {
     :done => tab.click("Done")
     :escape => tab.press("escape")
     :outside => {

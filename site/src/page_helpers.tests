@@ -58,6 +58,11 @@ pub fn pick(tab: BrowserTab, letters: Str) {
   for bead in beads(letters) { tab.click("Place {bead.name()}") }
 }
 
+pub fn enter_how_many(tab: BrowserTab, typed: Str) {
+  tab.type("How many", typed)
+  tab.press("enter")
+}
+
 // How many of a bead the jar shows as left.
 pub fn left(tab: BrowserTab, bead_name: Str) -> Text {
   tab.texts(css("[aria-label='Place {bead_name}'] .left")).join(" ")

@@ -18,12 +18,12 @@ pub fn fill_in(tab: BrowserTab, length: Str, clasp: Str) {
   tab.press("enter")
 }
 
-pub fn make(tab: BrowserTab, length: Str, clasp: Str) {
+pub fn make_piece(tab: BrowserTab, length: Str, clasp: Str) {
   tab.click("Make a piece")
   fill_in(tab, length, clasp)
 }
 
-pub fn resize(tab: BrowserTab, length: Str, clasp: Str) {
+pub fn change_size(tab: BrowserTab, length: Str, clasp: Str) {
   tab.click("Change size")
   fill_in(tab, length, clasp)
 }

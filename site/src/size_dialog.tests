@@ -8,7 +8,7 @@ import ./page_helpers {
   strand_count, tap_board,
 }
 import ./piece_helpers { stock }
-import ./piece_page_helpers { fill_in, make, placed, resize }
+import ./piece_page_helpers { change_size, fill_in, make_piece, placed }
 import ./sheet_helpers { notes }
 
 with test_tabs
@@ -44,7 +44,7 @@ test "with no pattern there's nothing to make, and with no beads a piece waits f
   expect tab.is_visible("Pick a few beads from the jar first, to start a pattern.")
   expect tab.count(css("dialog[open]")) == 0
   tab.click("Place Pearl 6 mm")
-  for _ in 0..2 { make(tab, "18", "0") }
+  for _ in 0..2 { make_piece(tab, "18", "0") }
   expect notes(tab)[2..] == [
     "Repeats, with 0 beads. Finished length 0.0 cm with no clasp (asked for 18.0 cm). Cut 20 cm of thread.",
     "The jar ran out before the thread was full.",
@@ -78,7 +78,7 @@ test "a length or a clasp that's out of range is refused with the reason, and no
 test "with no clasp, the page and the saved order say when a pattern doesn't meet" {
   warning = "The pattern doesn't meet at the knot."
   tab = placed("wrwrr", [])
-  make(tab, "18", "0")
+  make_piece(tab, "18", "0")
   expect status(tab).ends_with(warning)
   expect (left(tab, "Pearl 6 mm"), left(tab, "Ruby 4 mm")) == ("92", "67")
   expect notes(tab) == [
@@ -92,13 +92,13 @@ test "with no clasp, the page and the saved order say when a pattern doesn't mee
     "Repeats, with 40 beads. Finished length 19.2 cm with no clasp (asked for 18.0 cm). Cut 40 cm of thread.",
   ]
   tab.click("Grows")
-  make(tab, "18", "12")
+  make_piece(tab, "18", "12")
   expect not status(tab).contains(warning) and notes(tab).count(it => it == warning) == 1
 }
 
 test "a mirror's bead at the knot gives way to a pair when the jar changes" {
   tab = placed("rwyw", [(:y, 2), (:a, 100)])
-  make(tab, "19", "0")
+  make_piece(tab, "19", "0")
   expect status(tab).starts_with("Strand 1: 32 beads. Finished length 19.2 cm with no clasp")
   wait(1s)
 
@@ -116,8 +116,8 @@ test "a mirror's bead at the knot gives way to a pair when the jar changes" {
 test "pieces take their turns at the jar" {
   ran_out = "The jar ran out before the thread was full."
   tab = placed("w", [(:r, 0), (:w, 50), (:y, 0)])
-  make(tab, "18", "12")
-  make(tab, "25", "12")
+  make_piece(tab, "18", "12")
+  make_piece(tab, "25", "12")
   expect notes(tab) == [
     "Repeats, with 28 beads. Finished length 18.0 cm with a 12 mm clasp (asked for 18.0 cm). Cut 38 cm of thread.",
     "Repeats, with 22 beads. Finished length 14.4 cm with a 12 mm clasp (asked for 25.0 cm). Cut 35 cm of thread.",
@@ -152,9 +152,9 @@ test "the board's buttons and the dialog fit in any window" {
 test "a necklace can be made longer, which is one step to undo, and it outlasts a reload" {
   summary = "Repeats, with 73 beads. Finished length 44.8 cm with a 12 mm clasp (asked for 45.0 cm). Cut 65 cm of thread."
   tab = placed("rwwyr", [])
-  make(tab, "45", "12")
+  make_piece(tab, "45", "12")
   expect notes(tab) == [summary] and saved_beads(tab) == "rwwy".repeat(18) + "r"
-  resize(tab, "55", "12")
+  change_size(tab, "55", "12")
   expect status(tab).starts_with("Strand 1: 90 beads. Finished length 55.2 cm")
   centers = saved_plan(tab).strands[0].strung.fit.centers
   expect centers.all(it => 4.0 < it.x < 236.0 and 4.0 < it.y < 156.0)
@@ -171,15 +171,15 @@ test "a necklace can be made longer, which is one step to undo, and it outlasts 
 
 test "a mirror's length and clasp change together, and only while it's selected" {
   tab = placed("rwyw", [])
-  make(tab, "18", "12")
+  make_piece(tab, "18", "12")
   expect saved_beads(tab) == "rwyw".repeat(7) + "r"
-  resize(tab, "17", "0")
+  change_size(tab, "17", "0")
   expect saved_beads(tab) == "wywr".repeat(7) and tab.is_visible("Asked for 17.0 cm, with no clasp")
   wait(1s)
   expect [53.2, 106.8].map(y => seen(tab, [120.0], y, [:gold, :ruby, :pearl])) == ["ruby", "gold"]
 
   // Asking for the same again isn't a step.
-  resize(tab, "17.0", "0")
+  change_size(tab, "17.0", "0")
   tab.click("Undo")
   expect status(tab).starts_with("Strand 1: 29 beads. Finished length 18.4 cm with a 12 mm clasp")
   draw_line(tab, 20.0, 60.0, 20.0)
@@ -208,18 +208,18 @@ test "a piece only moves to stay on the board, whatever changes its size" {
   }))
 
   tab = open_on(design)
-  resize(tab, "10", "12")
+  change_size(tab, "10", "12")
   expect center_of(tab) == "35 80"
 
   // Two whole repeats make a ring of 30 mm in radius, which keeps 7 mm from the edge.
-  resize(tab, "15", "0")
+  change_size(tab, "15", "0")
   expect center_of(tab) == "37 80"
   tab.click("Grows")
   expect center_of(tab) == "37 80"
-  resize(tab, "55", "12")
+  change_size(tab, "55", "12")
   expect saved_plan(tab).strands[0].curve.points.any(it => it.x.is_near(7.0, 0.1))
   moved = center_of(tab)
-  resize(tab, "10", "12")
+  change_size(tab, "10", "12")
   expect moved == "107 80" and center_of(tab) == moved
   for _ in 0..2 { tab.click("Undo") }
   expect center_of(tab) == "37 80"
@@ -227,7 +227,7 @@ test "a piece only moves to stay on the board, whatever changes its size" {
 
 test "a size is changed in the newest saved design, though another tab works meanwhile" {
   tab = placed("w", [])
-  make(tab, "18", "12")
+  make_piece(tab, "18", "12")
   tab.click("Change size")
   other = open_tab("/")
   other.click("List my beads")
