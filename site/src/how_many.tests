@@ -1,7 +1,8 @@
 import test_tabs { BrowserTab, css, open_tab, wait }
 import ./design { Design }
 import ./page_helpers {
-  draw_line, enter_how_many, left, save_elsewhere, saved_plan, saved_text, status, strand_buttons,
+  draw_line, enter_how_many, left, offers, save_elsewhere, saved_plan, saved_text, start_afresh,
+  status, strand_buttons,
 }
 import ./piece_helpers { stock }
 import ./piece_page_helpers { change_size, make_piece, placed }
@@ -135,6 +136,20 @@ test "twelve bracelets that the jar can't fill are left equally short, and fewer
   expect tab.texts(css("#jar-total")) == ["24 beads left of 300"]
   enter_how_many(tab, "7")
   expect status(tab) == "Strand 1: {lengths} Make 7 of these."
+}
+
+test "a fifth bracelet from the sample's jar gives all five a pair of substitutes" {
+  tab = start_afresh(["Turquoise 4 mm", "Gold 3 mm", "Cobalt 6 mm", "Emerald 8 mm", "Cobalt 6 mm"])
+  expect offers(tab)[0] == "Mirrors around bead 4"
+  make_piece(tab, "18", "12")
+  enter_how_many(tab, "4")
+  said = "Strand 1: 35 beads. Finished length 18.4 cm with a 12 mm clasp (asked for 18.0 cm). "
+    + "Cut 39 cm of thread."
+  expect status(tab) == "{said} Make 4 of these." and left(tab, "Emerald 8 mm") == "4"
+  enter_how_many(tab, "5")
+  expect status(tab)
+    == "{said} Make 5 of these. Substitutes, in pairs: 2 × Amethyst 8 mm for Emerald 8 mm."
+  expect set_out(tab) == "60 Gold, 15 Emerald, 30 Turquoise, 60 Cobalt, 10 Amethyst"
 }
 
 test "a number is changed in the newest saved design, though another tab works meanwhile" {

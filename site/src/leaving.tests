@@ -4,7 +4,7 @@ import ./design { Design }
 import ./helpers { draw_with, jar_of, level_stroke }
 import ./page_helpers {
   canvas, click_slowly, draw_line, enter_how_many, notices, open_touch_screen, save_elsewhere,
-  saved_text, status, strand_buttons, tap_board,
+  saved_text, status, strand_buttons, strand_count, tap_board,
 }
 
 with test_tabs
@@ -208,6 +208,16 @@ test "a click on any other strand's button selects it, though the number widens 
   click_slowly(tab, "Strand {number}")
   expect status(tab).starts_with("Strand {number}:") and tab.value("How many") == "1"
   expect strand_buttons(tab)[0] == "1 × 2"
+}
+
+test "a press that slides off a button isn't a click, and the number still counts" {
+  tab = typed_for("Strand 6", "4")
+  tab.hover("Clear board")
+  tab.pointer_down()
+  tab.hover(css("h1"))
+  tab.pointer_up()
+  wait(500ms)
+  expect strand_count(tab) == "12 strands" and strand_buttons(tab)[5] == "6 × 4"
 }
 
 const refusal = "Strand 6: “How many” wasn't changed. It has to be a whole number from 1 to 12."

@@ -104,6 +104,17 @@ test "a necklace that's alone has its marker just inside its first bead" {
   expect centers(necklaces([500])) == [(126.7, 14.2)]
 }
 
+fn necklace_markers(lengths: [Length]) -> List<Text> {
+  markers_for(Plan(necklaces(lengths)).strands)
+    .map(it => "{it.center.x.to_fixed(2)}, {it.center.y.to_fixed(2)}")
+}
+
+test "the markers of necklaces that crowd one another keep their places, to a hundredth" {
+  expect necklace_markers([500, 500]) == ["116.51, 5.82", "150.77, 4.30"]
+  expect necklace_markers([450, 450]) == ["132.56, 2.46", "82.71, 10.63"]
+  expect necklace_markers([550, 550, 550]) == ["126.93, 14.13", "115.53, 14.13", "164.24, 5.24"]
+}
+
 test "a piece's marker takes the nearest clear place, and if there's none, its usual one" (
   seed: Int,
 ) {

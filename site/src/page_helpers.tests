@@ -1,6 +1,6 @@
 // Steps and questions that the page tests share.
 import json
-import test_tabs { BrowserTab, TestColor, css, open_blank_tab, wait }
+import test_tabs { BrowserTab, TestColor, css, open_blank_tab, open_tab, wait }
 import ./bead { Color }
 import ./board
 import ./design { Design }
@@ -56,6 +56,14 @@ pub fn click_slowly(tab: BrowserTab, target: Str) {
 
 pub fn pick(tab: BrowserTab, letters: Str) {
   for bead in beads(letters) { tab.click("Place {bead.name()}") }
+}
+
+// Clears the sample's board, and places these beads from its jar.
+pub fn start_afresh(bead_names: [Str]) -> BrowserTab {
+  tab = open_tab("/")
+  tab.click("Clear board")
+  for name in bead_names { tab.click("Place {name}") }
+  tab
 }
 
 pub fn enter_how_many(tab: BrowserTab, typed: Str) {

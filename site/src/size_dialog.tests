@@ -4,8 +4,8 @@ import ./design { Design, Piece }
 import ./helpers { beads, spelled }
 import ./inference
 import ./page_helpers {
-  draw_line, left, open_on, save_elsewhere, saved_plan, saved_text, seen, status, strand_buttons,
-  strand_count, tap_board,
+  draw_line, left, open_on, save_elsewhere, saved_plan, saved_text, seen, start_afresh, status,
+  strand_buttons, strand_count, tap_board,
 }
 import ./piece_helpers { stock }
 import ./piece_page_helpers { change_size, fill_in, make_piece, placed }
@@ -186,6 +186,16 @@ test "a mirror's length and clasp change together, and only while it's selected"
   expect not tab.is_visible("Change size")
   tap_board(tab, 120.0, 109.0)
   expect tab.is_visible("Change size")
+}
+
+test "a piece's beads make up for its clasp, which is “a” or “an” as it's spoken" {
+  tab = start_afresh(["Pearl 4 mm"])
+  make_piece(tab, "18", "11")
+  expect status(tab).starts_with("Strand 1: 42 beads. Finished length 17.9 cm with an 11 mm clasp")
+  change_size(tab, "18", "18")
+  expect status(tab).starts_with("Strand 1: 41 beads. Finished length 18.2 cm with an 18 mm clasp")
+  change_size(tab, "18", "1")
+  expect status(tab).starts_with("Strand 1: 45 beads. Finished length 18.1 cm with a 1 mm clasp")
 }
 
 // The middle of the first strand's ring, in whole millimeters.

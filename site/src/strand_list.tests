@@ -1,9 +1,10 @@
-import test_tabs { css }
+import test_tabs { css, open_tab }
 import ./bead { Color }
 import ./design { Design }
 import ./helpers { draw_with, jar_of, level_stroke }
 import ./page_helpers {
-  chosen, draw_line, left, open_on, open_with, pick, seen, status, strand_buttons,
+  chosen, click_slowly, draw_line, left, notices, open_on, open_with, pick, seen, status,
+  strand_buttons,
 }
 
 with test_tabs
@@ -59,6 +60,20 @@ test "moving a strand ahead gives it first pick" {
   tab.drag("Strand 2", "Strand 1")
   expect status(tab) == "Strand 1: 3 beads along 1.3 cm."
   expect strand_buttons(tab) == ["1", "2 !"]
+}
+
+test "a strand that's moved to the front is Strand 1 wherever it's named" {
+  tab = open_tab("/")
+  tab.click("Strand 6")
+  tab.drag("Strand 6", "Strand 1")
+  expect status(tab) == "Strand 1: 10 beads along 3.1 cm."
+  expect tab.texts(css(".caption")) == ["Strand 1"]
+  tab.type("How many", "13")
+  click_slowly(tab, "Threading order")
+  expect notices(tab)
+    == ["Strand 1: “How many” wasn't changed. It has to be a whole number from 1 to 12."]
+  expect tab.texts(css(".order:first-child h2")) == ["Strand 1"]
+  expect tab.texts(css(".order:first-child li")) == ["1–10 10 × Gold 3 mm"]
 }
 
 test "selecting a strand picks up its pattern, and Undo brings back the beads that were loose" {

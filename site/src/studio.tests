@@ -2,8 +2,8 @@ import json
 import test_tabs { open_tab, wait }
 import ./helpers { draw_with, jar_of, level_stroke }
 import ./page_helpers {
-  begin_line, chosen, draw_line, left, offers, open_on_text, open_with, pick, save_elsewhere,
-  saved_design, strand_count, tap_board,
+  begin_line, chosen, draw_line, enter_how_many, left, offers, open_on_text, open_with, pick,
+  save_elsewhere, saved_design, status, strand_buttons, strand_count, tap_board,
 }
 import ./sheet_helpers { download }
 
@@ -36,6 +36,36 @@ test "each change can be undone and redone, and selecting isn't one" {
   expect left(tab, "Ruby 4 mm") == "30" and offers(tab).is_empty()
   tab.click("Undo")
   expect left(tab, "Ruby 4 mm") == "20"
+}
+
+test "Undo keeps just 200 steps" {
+  set_time_limit(120s)
+  tab = open_with([(:r, 5)])
+  for _ in 0..100 {
+    pick(tab, "r")
+    tab.click("Take back")
+  }
+
+  pick(tab, "r")
+  for _ in 0..200 {
+    expect tab.is_enabled("Undo")
+    tab.click("Undo")
+  }
+
+  expect tab.is_disabled("Undo") and left(tab, "Ruby 4 mm") == "4"
+  expect saved_design(tab).loose_beads().size == 1
+}
+
+test "selecting a strand in another tab is enough to clear Undo" {
+  tab = open_tab("/")
+  tab.click("Strand 6")
+  enter_how_many(tab, "4")
+  other = open_tab("/")
+  expect tab.is_enabled("Undo")
+  other.click("Strand 2")
+  wait(1s)
+  expect tab.is_disabled("Undo") and status(tab).starts_with("Strand 2:")
+  expect strand_buttons(tab)[5] == "6 × 4"
 }
 
 test "Escape or Undo in the middle of a stroke drops it" {

@@ -5,8 +5,8 @@ import ./design { Design }
 import ./helpers { jar_of, beads }
 import ./board { Dot }
 import ./page_helpers {
-  canvas, notices, open_touch_screen, pixels, save_elsewhere, saved_text, seen, status,
-  strand_count,
+  canvas, draw_line, notices, open_touch_screen, pixels, save_elsewhere, saved_design, saved_text,
+  seen, status, strand_count,
 }
 
 with test_tabs
@@ -52,6 +52,18 @@ test "a finger that goes further draws from where it landed, and a mouse needn't
 }
 
 type Pointer = finger | mouse
+
+test "a mouse that wobbles taps where it's let go, and a finger where it landed" {
+  (pointer, expected) = each((Pointer.mouse, 152.0), (Pointer.finger, 150.0))
+  tab = open_touch_screen(1280, 900)
+  match pointer {
+    :mouse => draw_line(tab, 150.0, 152.0, 30.0)
+    :finger => roll(tab, 150.0, 30.0, pixels(tab, 2.0), 0.0)
+  }
+
+  expect saved_design(tab).loose_row()?.from == Point { x: expected, y: 30.0 }
+  expect strand_count(tab) == "12 strands"
+}
 
 // What's saved after a press at the first of these pixels goes through the others. There's a loose
 // bead that ends at 104 by 80 mm, so a tap records just where it was, and a stroke its whole path.
