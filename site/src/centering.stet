@@ -1,6 +1,6 @@
 // Chooses which stretch of an endless pattern goes on a strand, so that it sits in the middle.
 import ./bead { Bead }
-import ./jar { Jar }
+import ./jar { Jar, singly }
 import ./rule { Rule, Turn }
 import ./supply {
   Batch, accounts_for, is_paired, pairs_for_middle, replaces_only_what_ran_out, supply,
@@ -41,7 +41,7 @@ pub spec fn reach_of(rule: Rule, count: Int) -> Int {
 
 // The beads for a strand that reaches this far, or none if the jar has too few.
 pub fn batch_for(rule: Rule, reach: Size, jar: Jar) -> Batch? {
-  claim if result is some(batch) { accounts_for(batch, jar, 1) }
+  claim if result is some(batch) { accounts_for(batch, jar) }
   claim if rule.manner is :mirror(_) and result is some(batch) { is_paired(batch.slots) }
   claim if result is some(batch) { replaces_only_what_ran_out(batch, rule.beads_at_a_time()) }
   claim if result is some(batch) { follows(rule, batch) }
@@ -53,11 +53,11 @@ pub fn batch_for(rule: Rule, reach: Size, jar: Jar) -> Batch? {
     == (reach + pairs_for_middle(jar, middle) > jar.servings(rule.beads_at_a_time()))
 
   match rule.manner {
-    :repeat => supply(jar, centered_repeats(rule.motif, reach), 1)
+    :repeat => supply(jar, centered_repeats(rule.motif, reach), singly)
     :mirror(turn) => supply_mirrored(jar, middle_of(rule, turn), past_the_turn(rule, reach))
 
     // Growth has a beginning but no middle, so it starts where the stroke does.
-    :grow(_) => supply(jar, rule.first(reach), 1)
+    :grow(_) => supply(jar, rule.first(reach), singly)
   }
 }
 

@@ -3,7 +3,7 @@ import ./bead { Bead, narrowest }
 import ./board { Dot, Row, Stroke }
 import ./curve { Curve, Point }
 import ./fitting
-import ./jar { Jar }
+import ./jar { Jar, singly }
 import ./rule { Rule }
 import ./supply
 
@@ -49,7 +49,7 @@ pub fn Draft.sketch(self, rule: Rule, jar: Jar) -> Sketch {
   curve = board.curve_of(@stroke)
   beads = rule.first((curve.length / F64(narrowest)).to_int_clamped(0, 10_000))
   var left = jar
-  sketch_along(curve, beads, supply.set_aside(edit left, beads, 1))
+  sketch_along(curve, beads, supply.set_aside(edit left, beads, singly))
 }
 
 pub fn sketch_row(row: Row, beads: [Bead], found: [Bead?]) -> Sketch {

@@ -7,6 +7,11 @@ pub const max_amount = 9999
 
 pub type Amount = Int where 0 <= it <= max_amount, "Enter a number from 0 to 9999."
 
+// A strand takes its beads singly, or in pairs if it's mirrored.
+pub type BeadsAtATime = Int where singly <= it <= in_pairs
+pub const singly = 1
+pub const in_pairs = 2
+
 // A bead that has run out stays listed, with an amount of 0.
 pub type Jar { amounts: Map<Bead, Amount> = Map() }
 
@@ -20,9 +25,9 @@ pub fn Jar.lists(self, bead: Bead) -> Bool { @amounts.has(bead) }
 
 pub fn Jar.total(self) -> Int { @amounts.values().sum(amount => Int(amount)) }
 
-// How many times `copies` beads of one kind could be taken out.
-pub spec fn Jar.servings(self, copies: Int) -> Int {
-  @amounts.values().sum(amount => if copies == 2 { amount / 2 } else { amount })
+// How many single beads, or how many matching pairs, could be taken out.
+pub spec fn Jar.servings(self, at_a_time: BeadsAtATime) -> Int {
+  @amounts.values().sum(amount => if at_a_time == in_pairs { amount / 2 } else { amount })
 }
 
 pub fn Jar.beads(self) -> List<Bead> {
@@ -65,13 +70,13 @@ pub fn Jar.take_out(edit self, bead: Bead, count: Size) -> Bool {
     @amount(other) == old @amount(other) - (if result and other == bead { count } else { 0 })
   }
 
-  claim if 1 <= count <= 2 {
+  claim if singly <= count <= in_pairs {
     @servings(count) == old @servings(count) - (if result { 1 } else { 0 })
   }
 
   // Taking one bead only breaks a pair if there wasn't an odd one.
   claim if result and count == 1 {
-    @servings(2) == old @servings(2) - (1 - old @amount(bead) % 2)
+    @servings(in_pairs) == old @servings(in_pairs) - (1 - old @amount(bead) % 2)
   }
 
   amount = @amount(bead)
@@ -80,10 +85,9 @@ pub fn Jar.take_out(edit self, bead: Bead, count: Size) -> Bool {
   true
 }
 
-pub proof fn serves_while_any_bead_lasts(jar: Jar, copies: Int) {
-  require 1 <= copies <= 2
-  claim jar.servings(copies) >= 0
-  claim (jar.servings(copies) > 0) == any bead: Bead { jar.amount(bead) >= copies }
+pub proof fn serves_while_any_bead_lasts(jar: Jar, at_a_time: BeadsAtATime) {
+  claim jar.servings(at_a_time) >= 0
+  claim (jar.servings(at_a_time) > 0) == any bead: Bead { jar.amount(bead) >= at_a_time }
 }
 
 // An assortment as it might come from a shop: many small beads, and a few large ones.

@@ -4,7 +4,7 @@ import ./board { Dot, Stroke }
 import ./centering { follows }
 import ./curve { Curve, Point }
 import ./design { Design, Piece, Strand }
-import ./jar { Jar }
+import ./jar { Jar, singly }
 import ./ring { Ring }
 import ./rule { Rule }
 import ./sizing { Measurements, Sized, is_nearest, keeps_its_pattern }
@@ -104,7 +104,7 @@ pub fn Plan.new(design: Design) -> Plan {
   claim result.strands.map(planned => planned.strand) == design.strands
   claim every i, planned in result.strands {
     planned.has_share_after(result.strands[..i], design.jar)
-      and accounts_for(planned.strung.batch, planned.share, 1)
+      and accounts_for(planned.strung.batch, planned.share)
   }
 
   claim every planned in result.strands {
@@ -143,7 +143,7 @@ pub fn Plan.new(design: Design) -> Plan {
   }
 
   var left = spare
-  loose = supply.set_aside(edit left, design.loose_beads(), 1)
+  loose = supply.set_aside(edit left, design.loose_beads(), singly)
   Plan { strands, spare, loose, left }
 }
 

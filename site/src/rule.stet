@@ -1,5 +1,6 @@
 // A rule continues a few beads into a pattern that never ends.
 import ./bead { Bead }
+import ./jar { BeadsAtATime, in_pairs, singly }
 
 pub const longest_run = 16
 
@@ -12,7 +13,7 @@ pub type Turn = on_a_bead | between_beads
 pub const largest_step = 3
 pub type Step = Int where 1 <= it <= largest_step
 
-// Bit i of `marks` is set if the motif's bead i gains `step` copies in each round. So only the
+// Bit i of `marks` is set if each round adds `step` more of the motif's bead i. So only the
 // first eight can grow, which is all that sixteen beads have room to show twice.
 pub data Growth { marks: u8, step: Step }
 
@@ -32,7 +33,7 @@ pub fn Manner.suits(self, motif_size: Size) -> Bool {
   growth.marks > 0 and (motif_size >= 8 or growth.marks >> motif_size == 0)
 }
 
-// How many copies the motif's bead at this place gains in each round.
+// How many more of the motif's bead at this place each round adds.
 pub fn Growth.gain(self, place: Size) -> Int {
   if place < 8 and (@marks >> place) & 1 == 1 { @step } else { 0 }
 }
@@ -46,8 +47,8 @@ pub fn Rule.kind(self) -> Kind {
 }
 
 // A mirrored strand takes its beads in pairs.
-pub fn Rule.beads_at_a_time(self) -> Int {
-  if @manner is :mirror(_) { 2 } else { 1 }
+pub fn Rule.beads_at_a_time(self) -> BeadsAtATime {
+  if @manner is :mirror(_) { in_pairs } else { singly }
 }
 
 // A rule is as long as the beads that it names: its motif, and any that it adds in each round.

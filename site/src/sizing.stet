@@ -107,7 +107,7 @@ pub fn Sized.has_bead_at_knot(self, rule: Rule, asked: Measurements, jar: Jar) -
 pub fn nearest_size(rule: Rule, asked: Measurements, jar: Jar) -> Sized {
   claim is_nearest(result, rule, asked, jar)
   claim keeps_its_pattern(result, rule, asked, jar)
-  claim accounts_for(result.batch, jar, 1)
+  claim accounts_for(result.batch, jar)
   claim replaces_only_what_ran_out(result.batch, rule.beads_at_a_time())
 
   var best = Sized { size: 0, batch: Batch { slots: [], left: jar } }, limit = longest_piece
@@ -161,7 +161,7 @@ fn batch_of_size(rule: Rule, clasp: Clasp, size: Size, jar: Jar) -> Batch? {
   require size > 0
   claim (result is none)
     == (servings_for(rule, clasp, size, jar) > jar.servings(rule.beads_at_a_time()))
-  claim if result is some(batch) { accounts_for(batch, jar, 1) }
+  claim if result is some(batch) { accounts_for(batch, jar) }
   claim if result is some(batch) { replaces_only_what_ran_out(batch, rule.beads_at_a_time()) }
   claim if result is some(batch) {
     batch.length() >= narrowest * size * beads_per_size(rule, clasp)

@@ -1,5 +1,6 @@
 import ./helpers { beads, scarce_jar_and_rule, spelled }
 import ./inference
+import ./jar { singly }
 import ./piece_helpers { measurements_from, stock }
 import ./supply
 
@@ -79,7 +80,10 @@ test "a mirror of one bead says that the jar ran out, though two of its sizes ar
 fn model_batch(rule: Rule, clasp: Int, count: Size, jar: Jar) -> Batch? {
   (size, half) = (rule.motif.size, count / 2)
   :mirror(turn) = rule.manner else {
-    if rule.manner == :repeat and clasp == 0 { return supply.supply(jar, rule.first(count), 1) }
+    if rule.manner == :repeat and clasp == 0 {
+      return supply.supply(jar, rule.first(count), singly)
+    }
+
     return batch_for(rule, count, jar)
   }
 

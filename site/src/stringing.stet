@@ -3,7 +3,7 @@ import ./bead { Bead, narrowest, widest }
 import ./centering { batch_for, follows, reach_of, with_one_more }
 import ./curve { Curve }
 import ./fitting { Fit, fit_anywhere, fit_mirrored, holds_any_bead }
-import ./jar { Jar, serves_while_any_bead_lasts }
+import ./jar { Jar, serves_while_any_bead_lasts, singly }
 import ./rule { Rule, longest_run }
 import ./supply { Batch, accounts_for, is_paired, replaces_only_what_ran_out }
 
@@ -16,7 +16,7 @@ const lookahead = longest_run
 // The beads are those that the rule asks for at this reach, as far as this jar has them.
 pub spec fn is_supplied(strung: Strung, rule: Rule, jar: Jar) -> Bool {
   batch = strung.batch
-  accounts_for(batch, jar, 1)
+  accounts_for(batch, jar)
     and (rule.manner is not :mirror(_) or is_paired(batch.slots))
     and replaces_only_what_ran_out(batch, rule.beads_at_a_time())
     and follows(rule, batch)
@@ -66,7 +66,7 @@ spec fn is_too_long(rule: Rule, reach: Size, curve: Curve, jar: Jar) -> Bool {
 }
 
 spec fn must_take_one(rule: Rule, curve: Curve, jar: Jar) -> Bool {
-  rule.manner is not :mirror(_) and holds_any_bead(curve) and jar.servings(1) > 0
+  rule.manner is not :mirror(_) and holds_any_bead(curve) and jar.servings(singly) > 0
 }
 
 pub fn string(rule: Rule, curve: Curve, jar: Jar) -> Strung {
@@ -90,7 +90,7 @@ pub fn string(rule: Rule, curve: Curve, jar: Jar) -> Strung {
     }
   }
 
-  proof serves_while_any_bead_lasts(jar, 1)
+  proof serves_while_any_bead_lasts(jar, singly)
   best
 }
 

@@ -129,8 +129,8 @@ test "substitutes of any size fill a straight thread for as long as the jar last
   for manner in [Manner.repeat, :mirror(:on_a_bead), :mirror(:between_beads)] {
     rule = Rule { motif: [any_rule.motif[0]], manner }
     batch = string(rule, straight(F64(length)), jar).batch
-    copies = if manner == :repeat { 1 } else { 2 }
-    spare = jar.beads().filter(bead => batch.left.amount(bead) >= copies)
+    at_a_time = if manner == :repeat { 1 } else { 2 }
+    spare = jar.beads().filter(bead => batch.left.amount(bead) >= at_a_time)
     bare = length - batch.beads().sum(bead => Int(bead.width))
     expect bare >= 0
 
@@ -139,7 +139,7 @@ test "substitutes of any size fill a straight thread for as long as the jar last
     if manner == :mirror(:on_a_bead) and jar.amount(middle) > 0 and middle.width > length {
       expect batch.slots.is_empty()
     } else {
-      expect spare.is_empty() or spare.any(bead => copies * bead.width > bare)
+      expect spare.is_empty() or spare.any(bead => at_a_time * bead.width > bare)
     }
   }
 }

@@ -1,6 +1,6 @@
 // Takes a strand's beads out of the jar, and plans substitutes for those that run short.
 import ./bead { Bead }
-import ./jar { Jar, serves_while_any_bead_lasts }
+import ./jar { BeadsAtATime, Jar, in_pairs, serves_while_any_bead_lasts, singly }
 
 // A place on a strand: the bead that the pattern asks for, and the one that goes there.
 pub data Slot { wanted: Bead, used: Bead }
@@ -15,10 +15,16 @@ pub fn Batch.beads(self) -> List<Bead> { @slots.map(slot => slot.used) }
 // What the beads measure once they're strung, in millimeters.
 pub fn Batch.length(self) -> Int { @slots.sum(slot => Int(slot.used.width)) }
 
-// Every bead that was in the jar is now either on the strand or still in the jar.
-pub spec fn accounts_for(batch: Batch, jar: Jar, copies: Int) -> Bool {
+// Every bead that was in the jar is now either on the strand or still in the jar. This is about one
+// copy of a strand, and its share of the jar. `Plan.new` counts the copies.
+pub spec fn accounts_for(batch: Batch, jar: Jar) -> Bool {
+  accounts_for_servings(batch, jar, singly)
+}
+
+// The same, where each slot may stand for a pair, as it does on one side of a mirror.
+spec fn accounts_for_servings(batch: Batch, jar: Jar, at_a_time: BeadsAtATime) -> Bool {
   every bead: Bead {
-    batch.left.amount(bead) + copies * batch.slots.count(slot => slot.used == bead)
+    batch.left.amount(bead) + at_a_time * batch.slots.count(slot => slot.used == bead)
       == jar.amount(bead)
   }
 }
@@ -31,39 +37,38 @@ pub spec fn is_paired(slots: [Slot]) -> Bool {
   }
 }
 
-// A bead is only replaced once there are fewer than `copies` of it, and that's never because the
-// strand has spent it as a substitute for another.
-pub spec fn replaces_only_what_ran_out(batch: Batch, copies: Int) -> Bool {
+// A bead is only replaced once there's none of it, or no pair for a strand that takes pairs. That's
+// never because the strand has spent it as a substitute for another.
+pub spec fn replaces_only_what_ran_out(batch: Batch, at_a_time: BeadsAtATime) -> Bool {
   every slot in batch.slots {
     if slot.used != slot.wanted {
-      batch.left.amount(slot.wanted) < copies
+      batch.left.amount(slot.wanted) < at_a_time
         and every other in batch.slots { other.used != slot.wanted or other.wanted == slot.wanted }
     }
   }
 }
 
-// Takes `copies` beads of one kind for each wanted bead, or returns none if the jar has too few.
+// Takes a bead, or a matching pair, for each wanted bead, or returns none if the jar has too few.
 // The earlier places get the real beads.
-pub fn supply(jar: Jar, wanted: [Bead], copies: Size) -> Batch? {
-  require 1 <= copies <= 2
-  claim (result is none) == (wanted.size > jar.servings(copies))
-  claim if result is some(batch) { accounts_for(batch, jar, copies) }
+pub fn supply(jar: Jar, wanted: [Bead], at_a_time: BeadsAtATime) -> Batch? {
+  claim (result is none) == (wanted.size > jar.servings(at_a_time))
+  claim if result is some(batch) { accounts_for_servings(batch, jar, at_a_time) }
   claim if result is some(batch) { batch.slots.map(slot => slot.wanted) == wanted }
-  claim if result is some(batch) { replaces_only_what_ran_out(batch, copies) }
+  claim if result is some(batch) { replaces_only_what_ran_out(batch, at_a_time) }
 
   // The real beads are set aside first, so that no substitute takes one that the pattern needs.
   var left = jar
-  reserved = set_aside(edit left, wanted, copies)
+  reserved = set_aside(edit left, wanted, at_a_time)
 
   var slots = List<Slot>(), stand_ins = StandIns { in_sight: Set.of(wanted) }
   for i, bead in wanted {
     invariant every kind: Bead {
       taken = slots.count(slot => slot.used == kind) + reserved[i..].count(it => it == some(kind))
-      left.amount(kind) + copies * taken == jar.amount(kind)
+      left.amount(kind) + at_a_time * taken == jar.amount(kind)
     }
 
     invariant every at in 0..wanted.size {
-      reserved[at] is not none or left.amount(wanted[at]) < copies
+      reserved[at] is not none or left.amount(wanted[at]) < at_a_time
     }
 
     invariant slots.size == i and every at in 0..i {
@@ -77,18 +82,18 @@ pub fn supply(jar: Jar, wanted: [Bead], copies: Size) -> Batch? {
       }
     }
 
-    invariant left.servings(copies) + i + reserved[i..].count(it => it is not none)
-      == jar.servings(copies)
+    invariant left.servings(at_a_time) + i + reserved[i..].count(it => it is not none)
+      == jar.servings(at_a_time)
 
-    proof serves_while_any_bead_lasts(left, copies)
+    proof serves_while_any_bead_lasts(left, at_a_time)
 
     if reserved[i] is some(real) {
       slots.push(Slot { wanted: bead, used: real })
       continue
     }
 
-    used = try stand_ins.choose(bead, left, copies)
-    if not left.take_out(used, copies) { return none }
+    used = try stand_ins.choose(bead, left, at_a_time)
+    if not left.take_out(used, at_a_time) { return none }
     slots.push(Slot { wanted: bead, used })
   }
 
@@ -96,21 +101,20 @@ pub fn supply(jar: Jar, wanted: [Bead], copies: Size) -> Batch? {
 }
 
 // Takes out each wanted bead that the jar still has, and gives none for the others.
-pub fn set_aside(edit jar: Jar, wanted: [Bead], copies: Size) -> List<Bead?> {
-  require 1 <= copies <= 2
+pub fn set_aside(edit jar: Jar, wanted: [Bead], at_a_time: BeadsAtATime) -> List<Bead?> {
   claim every kind: Bead {
-    jar.amount(kind) + copies * result.count(it => it == some(kind)) == old jar.amount(kind)
+    jar.amount(kind) + at_a_time * result.count(it => it == some(kind)) == old jar.amount(kind)
   }
 
-  claim jar.servings(copies) + result.count(it => it is not none) == old jar.servings(copies)
+  claim jar.servings(at_a_time) + result.count(it => it is not none) == old jar.servings(at_a_time)
   claim result.size == wanted.size
   claim every i, bead in wanted {
-    result[i] == some(bead) or (result[i] is none and jar.amount(bead) < copies)
+    result[i] == some(bead) or (result[i] is none and jar.amount(bead) < at_a_time)
   }
 
   var reserved = List<Bead?>()
   for i, bead in wanted {
-    reserved.push(if jar.take_out(bead, copies) { bead } else { none })
+    reserved.push(if jar.take_out(bead, at_a_time) { bead } else { none })
   }
 
   reserved
@@ -124,10 +128,10 @@ pub spec fn pairs_for_middle(jar: Jar, middle: Bead?) -> Int {
 // Supplies a strand that has `middle` in its center, and `outward` on each side of that. The real
 // beads stay near the center, and the substitutes go toward the ends.
 pub fn supply_mirrored(jar: Jar, middle: Bead?, outward: [Bead]) -> Batch? {
-  claim if result is some(batch) { accounts_for(batch, jar, 1) and is_paired(batch.slots) }
-  claim if result is some(batch) { replaces_only_what_ran_out(batch, 2) }
+  claim if result is some(batch) { accounts_for(batch, jar) and is_paired(batch.slots) }
+  claim if result is some(batch) { replaces_only_what_ran_out(batch, in_pairs) }
 
-  claim (result is none) == (outward.size + pairs_for_middle(jar, middle) > jar.servings(2))
+  claim (result is none) == (outward.size + pairs_for_middle(jar, middle) > jar.servings(in_pairs))
 
   // The middle bead is doubled only if the jar has none of it.
   spec center_size = if middle is some(bead) {
@@ -152,7 +156,7 @@ pub fn supply_mirrored(jar: Jar, middle: Bead?, outward: [Bead]) -> Batch? {
     }
   }
 
-  side = try supply(left, pairs, 2)
+  side = try supply(left, pairs, in_pairs)
   Batch { slots: side.slots.reversed() + center + side.slots, left: side.left }
 }
 
@@ -163,17 +167,16 @@ data StandIns { latest: Map<Bead, Bead> = Map(), in_sight: Set<Bead> }
 const blur_penalty = 200.0
 
 // Keeps to the same substitute for as long as it lasts, and then finds the next most alike.
-fn StandIns.choose(edit self, wanted: Bead, jar: Jar, copies: Size) -> Bead? {
-  require copies > 0
+fn StandIns.choose(edit self, wanted: Bead, jar: Jar, at_a_time: BeadsAtATime) -> Bead? {
   claim if result is some(bead) {
-    jar.amount(bead) >= copies
+    jar.amount(bead) >= at_a_time
   } else {
-    every bead: Bead { jar.amount(bead) < copies }
+    every bead: Bead { jar.amount(bead) < at_a_time }
   }
 
-  if @latest.get(wanted) is some(bead) and jar.amount(bead) >= copies { return bead }
+  if @latest.get(wanted) is some(bead) and jar.amount(bead) >= at_a_time { return bead }
 
-  best = try jar.with_at_least(copies).min_by(bead => {
+  best = try jar.with_at_least(at_a_time).min_by(bead => {
     blur = if @in_sight.has(bead) { blur_penalty } else { 0.0 }
     (wanted.difference(bead) + blur, bead.rank())
   })

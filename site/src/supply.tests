@@ -7,29 +7,29 @@ fn used(batch: Batch?) -> Text {
 
 test "a color that runs short is replaced by the one most like it" {
   jar = jar_of([(:r, 2), (:c, 3), (:f, 9), (:s, 9), (:g, 9)])
-  expect used(supply(jar, beads("rcrcrcrc"), 1)) == "rcrcfcfs"
+  expect used(supply(jar, beads("rcrcrcrc"), singly)) == "rcrcfcfs"
 }
 
 test "when a substitute runs out too, the next most alike takes over" {
   jar = jar_of([(:r, 1), (:f, 2), (:p, 9)])
-  expect used(supply(jar, beads("rrrrr"), 1)) == "rffpp"
+  expect used(supply(jar, beads("rrrrr"), singly)) == "rffpp"
 }
 
 test "a substitute doesn't take a bead that the pattern needs further on" {
   jar = jar_of([(:f, 2), (:g, 2)])
-  expect used(supply(jar, beads("rrff"), 1)) == "ggff"
+  expect used(supply(jar, beads("rrff"), singly)) == "ggff"
 }
 
 test "a substitute that keeps the pattern visible beats one that's a little more alike" {
   sky = Letter.s.bead
   var jar = jar_of([(:s, 9)])
   jar.set(Bead { color: :emerald, width: 6 }, 9)
-  batch = supply(jar, [Letter.c.bead, sky], 1) else panic("the jar has enough")
+  batch = supply(jar, [Letter.c.bead, sky], singly) else panic("the jar has enough")
   expect batch.slots.map(slot => slot.used.color.name) == ["emerald", "sky"]
 }
 
 test "a jar with too few beads supplies nothing" {
-  expect used(supply(jar_of([(:r, 1), (:g, 1)]), beads("rrr"), 1)) == "too few"
+  expect used(supply(jar_of([(:r, 1), (:g, 1)]), beads("rrr"), singly)) == "too few"
 }
 
 test "on a mirrored strand, an odd bead stays in the jar and the ends are replaced together" {
@@ -55,12 +55,12 @@ test "a strand is supplied whenever the jar has enough, with as few substitutes 
   is_mirrored: Bool,
 ) {
   jar = jar_of(amounts.map(((letter, amount)) => (letter, amount)))
-  copies = if is_mirrored { 2 } else { 1 }
-  batch = supply(jar, letters.map(it => it.bead), copies)
-  expect (batch is none) == (letters.size > Letter.all.sum(it => jar.amount(it.bead) / copies))
+  at_a_time = if is_mirrored { in_pairs } else { singly }
+  batch = supply(jar, letters.map(it => it.bead), at_a_time)
+  expect (batch is none) == (letters.size > Letter.all.sum(it => jar.amount(it.bead) / at_a_time))
   found = batch else return
   for letter in Letter.all {
     real = found.slots.count(slot => slot == Slot { wanted: letter.bead, used: letter.bead })
-    expect real == min(letters.count(it => it == letter), jar.amount(letter.bead) / copies)
+    expect real == min(letters.count(it => it == letter), jar.amount(letter.bead) / at_a_time)
   }
 }
