@@ -48,10 +48,6 @@ pub Strand is Json {
 data StrandV1 { id: Int, pattern: Pattern, stroke: Stroke }
 pub StrandV1 is Json
 
-pub fn Strand.piece(self) -> Piece? {
-  if @form is :piece(piece) { piece } else { none }
-}
-
 // About where the strand lies. A piece's own outline depends on its beads, so only a plan has that.
 fn Strand.rough_stroke(self) -> Stroke {
   match @form {

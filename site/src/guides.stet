@@ -53,7 +53,7 @@ pub fn paint_halo(pen: CanvasRenderingContext2D, planned: Planned) {
 pub fn mark_substitutes(pen: CanvasRenderingContext2D, planned: Planned) {
   for i, slot in planned.slots() {
     if slot.is_substitute() {
-      paint_ring(pen, planned.strung.fit.centers[i], slot.used.radius() + 0.2, guide_color)
+      paint_ring(pen, planned.fit().centers[i], slot.used.radius() + 0.2, guide_color)
     }
   }
 }

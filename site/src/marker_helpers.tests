@@ -66,7 +66,8 @@ fn thread_distance(path: [Point], point: Point) -> F64 {
 
 // A clasp is no part of its piece's thread, though other markers have to keep away from it.
 fn own_distance(planned: Planned, point: Point) -> F64 {
-  (end, length) = (F64(planned.strand.piece()?.asked.clasp else 0) / 2.0, planned.curve.length)
+  clasp = if planned.strand.form is :piece(piece) { piece.asked.clasp } else { 0 }
+  (end, length) = (F64(clasp) / 2.0, planned.curve.length)
   path = List.filled_by(401, i => planned.curve.at(end + (length - 2.0 * end) * F64(i) / 400.0))
   thread_distance(path, point)
 }
@@ -83,7 +84,7 @@ pub fn is_clear(marker: Marker, strands: [Planned], others: [Marker], spare: F64
     }
 
     for i, slot in planned.slots() {
-      if touches(drop, planned.strung.fit.centers[i], slot.used.radius() + spare) { return false }
+      if touches(drop, planned.fit().centers[i], slot.used.radius() + spare) { return false }
     }
   }
 

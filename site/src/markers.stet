@@ -68,7 +68,7 @@ fn place_on_stroke(number: Int, curve: Curve, earlier: [Marker]) -> Marker {
 // A ring has no end for a marker to lie beyond, so its usual place is beside the first bead. It
 // would sooner cover another marker than one of its own beads.
 fn place_beside_piece(number: Int, planned: Planned, earlier: [Marker]) -> Marker {
-  start = if planned.slots().is_empty() { 0.0 } else { planned.strung.fit.before }
+  start = if planned.slots().is_empty() { 0.0 } else { planned.fit().before }
   home = marker_at(number, planned.curve, start + tip)
   if home.nearest_where(it => it.is_free(earlier) and it.is_clear_of(planned)) is some(marker) {
     return marker
@@ -99,7 +99,7 @@ fn Marker.nearest_clear(self, strands: [Planned], earlier: [Marker]) -> Marker? 
   planned = strands[@number - 1]
   thread = planned.thread()
   if @could_be_clear(thread, strands, earlier, 0.0) { return self }
-  first_bead = planned.strung.fit.centers.first() else planned.curve.at(0.0)
+  first_bead = planned.fit().centers.first() else planned.curve.at(0.0)
 
   var squares = Heap<Square>()
   squares.push(Square { center: first_bead, half: F64(farthest), nearest: 0.0 }, is_nearer)
@@ -148,9 +148,7 @@ fn Marker.could_be_clear(
 fn Marker.covers_a_bead(self, planned: Planned, slack: F64) -> Bool {
   if not planned.curve.comes_within(@center, tip + F64(widest)) { return false }
   for i, slot in planned.slots() {
-    if @is_within(slot.used.radius() + least_gap - slack, planned.strung.fit.centers[i]) {
-      return true
-    }
+    if @is_within(slot.used.radius() + least_gap - slack, planned.fit().centers[i]) { return true }
   }
 
   false
@@ -179,7 +177,7 @@ fn Marker.is_within(self, gap: F64, point: Point) -> Bool {
 
 fn Marker.is_clear_of(self, planned: Planned) -> Bool {
   for i, slot in planned.slots() {
-    if @center.distance(planned.strung.fit.centers[i]) < tip + slot.used.radius() { return false }
+    if @center.distance(planned.fit().centers[i]) < tip + slot.used.radius() { return false }
   }
 
   planned.curve.distance_from(@center) >= radius + fastening_reach

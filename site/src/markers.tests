@@ -57,9 +57,9 @@ test "a piece's marker is near its first bead, points on from it, and hides none
   strands = Plan(scarce_pieces(seed)).strands
   found = markers_for(strands)
   for i, marker in found {
-    if strands[i].strand.piece() is none { continue }
+    if strands[i].strand.form is :drawn(_) { continue }
     expect not hides_a_bead(marker, strands[i])
-    [first, second, ..] = strands[i].strung.fit.centers else continue
+    [first, second, ..] = strands[i].fit().centers else continue
     expect place_beside_piece(i + 1, strands[i], found[..i]).center.distance(first) < 20.0
     expect marker.center.distance(first) <= 30.0
     expect (marker.heading - (second.y - first.y).atan2(second.x - first.x)).cos() > 0.7
@@ -79,7 +79,7 @@ test "however many pieces lie in one place, no marker hides a bead" {
 fn tip_of(marker: Marker) -> Point { marker.moved(4.0, 0.0).center }
 
 fn hides_a_bead(marker: Marker, planned: Planned) -> Bool {
-  for i, center in planned.strung.fit.centers {
+  for i, center in planned.fit().centers {
     edge = planned.slots()[i].used.radius()
     if center.distance(marker.center) < edge + 2.6 or center.distance(tip_of(marker)) < edge {
       return true
@@ -95,7 +95,7 @@ test "two necklaces' markers are each in a clear place, within 3 cm of the first
   found = markers_for(strands)
   for i, marker in found {
     expect is_clear(marker, strands, others_than(i + 1, found), 0.0)
-    expect marker.center.distance(strands[i].strung.fit.centers[0]) <= 30.0
+    expect marker.center.distance(strands[i].fit().centers[0]) <= 30.0
     expect strands[i].slots().size == (if lengths[i] == 500 { 81 } else { 73 })
   }
 }
@@ -122,13 +122,13 @@ test "a piece's marker takes the nearest clear place, and if there's none, its u
   strands = Plan(tangle(seed)).strands
   found = markers_for(strands)
   for i, marker in found {
-    if strands[i].strand.piece() is none {
+    if strands[i].strand.form is :drawn(_) {
       expect marker == place_on_stroke(i + 1, strands[i].curve, found[..i])
       continue
     }
 
     usual = place_beside_piece(i + 1, strands[i], found[..i])
-    first = strands[i].strung.fit.centers.first() else strands[i].curve.at(0.0)
+    first = strands[i].fit().centers.first() else strands[i].curve.at(0.0)
     others = others_than(i + 1, found)
 
     // A marker can only cover those that were painted before it.

@@ -47,7 +47,7 @@ pub fn lines_for(planned: Planned) -> List<Line> {
 
 // A piece's finished length is just what its threading order and its clasp add up to.
 pub proof fn adds_up(planned: Planned, asked: Measurements) {
-  claim asked.finished_length(planned.strung.batch)
+  claim asked.finished_length(planned.batch())
     == asked.clasp
       + lines_for(planned).flat_map(line => line.step.beads()).sum(slot => Int(slot.used.width))
 }

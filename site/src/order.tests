@@ -128,9 +128,9 @@ test "a piece's finished length is what its saved order and its clasp add up to"
   design = scarce_pieces(seed)
   sections = as_text(Plan(design)).split_text("\n\n").list()
   for i, strand in design.strands {
-    clasp = strand.piece()?.asked.clasp else continue
+    :piece(piece) = strand.form else continue
     section = sections[2 + i]
-    length = clasp + threaded(section).sum(name => number_in(name.words().list()[1]))
+    length = piece.asked.clasp + threaded(section).sum(name => number_in(name.words().list()[1]))
     expect section.contains("Finished length {(F64(length) / 10.0).to_fixed(1)} cm")
     cut = number_in((section.cut_text("Cut ").1 else "").cut(' ').0)
     expect 200 <= 10 * cut - length < 210

@@ -42,11 +42,12 @@ pub fn paint_cloth(pen: CanvasRenderingContext2D) {
 
 // As `ripple` goes from 0 to 1, a swell runs from the middle of the strand to both ends.
 pub fn paint_strand(pen: CanvasRenderingContext2D, planned: Planned, ripple: F64 = 1.0) {
-  (slots, centers) = (planned.slots(), planned.strung.fit.centers)
+  (slots, centers) = (planned.slots(), planned.fit().centers)
   for i, slot in slots { glass.paint_shadow(pen, centers[i], slot.used.radius()) }
   paint_thread(pen, planned.thread())
-  clasp = planned.strand.piece()?.asked.clasp
-  if clasp is some(length) and length > 0 { fastening.paint_clasp(pen, planned.curve, F64(length)) }
+  if planned.fastening() is :clasp(length) {
+    fastening.paint_clasp(pen, planned.curve, F64(length))
+  }
 
   for i, slot in slots {
     from_middle = F64(2 * i + 1 - slots.size).abs() / F64(slots.size)
@@ -59,8 +60,8 @@ pub fn paint_strand(pen: CanvasRenderingContext2D, planned: Planned, ripple: F64
   }
 
   // If the last bead lies across the top, the knot is just past it.
-  if clasp == 0 {
-    fastening.paint_knot(pen, planned.curve.at(max(0.0, -planned.strung.fit.after)), thread_color)
+  if planned.fastening() == :knot {
+    fastening.paint_knot(pen, planned.curve.at(max(0.0, -planned.fit().after)), thread_color)
   }
 }
 

@@ -4,33 +4,38 @@ import ./board { Dot, Stroke }
 import ./centering { follows }
 import ./curve { Curve, Point }
 import ./design { Design, Piece, Strand }
+import ./fitting { Fit }
 import ./jar { Jar, singly }
 import ./ring { Ring }
 import ./rule { Rule }
-import ./sizing { Measurements, Sized, is_nearest, keeps_its_pattern }
+import ./sizing { Clasp, Measurements, Sized, is_nearest, keeps_its_pattern }
 import ./stringing { Strung, fills, is_never_left_bare, is_supplied, keeps_its_middle }
-import ./supply { Slot, accounts_for, is_paired, replaces_only_what_ran_out }
+import ./supply { Batch, Slot, accounts_for, is_paired, replaces_only_what_ran_out }
 
-// One copy of a strand. `share` is its equal part of what the earlier strands left in the jar. A
-// piece's reach is the number of its size.
-pub data Planned { strand: Strand, share: Jar, curve: Curve, strung: Strung }
+// One copy of a strand. `share` is its equal part of what the earlier strands left in the jar.
+pub data Planned { strand: Strand, share: Jar, curve: Curve, beading: Beading }
+
+// A drawn strand's beads are chosen to fill its curve. A piece's are chosen for its size, and its
+// curve is then made to hold them.
+pub type Beading = drawn(Strung) | piece(Made)
+
+pub data Made { asked: Measurements, sized: Sized, fit: Fit }
+  where fit.centers.size == sized.batch.slots.size
+
+// What joins a strand's ends. A clasp's length is in millimeters.
+pub type Fastening = open_ends | knot | clasp(Clasp)
 
 fn Planned.new(strand: Strand, share: Jar) -> Planned {
   rule = strand.pattern.rule
   match strand.form {
     :drawn(stroke) => {
       curve = board.curve_of(stroke)
-      Planned { strand, share, curve, strung: stringing.string(rule, curve, share) }
+      Planned { strand, share, curve, beading: :drawn(stringing.string(rule, curve, share)) }
     }
-    :piece(piece) => {
-      sized = sizing.nearest_size(rule, piece.asked, share)
-      Ring { curve, fit, .. } = ring_for(sized, rule, piece.asked, share).placed(piece.center)
-      Planned {
-        strand,
-        share,
-        curve,
-        strung: Strung { reach: sized.size, batch: sized.batch, fit },
-      }
+    :piece(Piece { asked, center }) => {
+      sized = sizing.nearest_size(rule, asked, share)
+      Ring { curve, fit, .. } = ring_for(sized, rule, asked, share).placed(center)
+      Planned { strand, share, curve, beading: :piece(Made { asked, sized, fit }) }
     }
   }
 }
@@ -41,11 +46,30 @@ fn ring_for(sized: Sized, rule: Rule, asked: Measurements, share: Jar) -> Ring {
   Ring(sized.batch.beads(), has_bead_at_knot, F64(asked.clasp), F64(at_least))
 }
 
-fn Planned.sized(self) -> Sized { Sized { size: @strung.reach, batch: @strung.batch } }
-
 pub fn Planned.rule(self) -> read Rule { @strand.pattern.rule }
 
-pub fn Planned.slots(self) -> [Slot] { @strung.batch.slots }
+pub fn Planned.batch(self) -> read Batch {
+  match @beading {
+    :drawn(strung) => strung.batch
+    :piece(made) => made.sized.batch
+  }
+}
+
+pub fn Planned.slots(self) -> [Slot] { @batch().slots }
+
+pub fn Planned.fit(self) -> read Fit {
+  match @beading {
+    :drawn(strung) => strung.fit
+    :piece(made) => made.fit
+  }
+}
+
+pub fn Planned.fastening(self) -> Fastening {
+  match @beading {
+    :drawn(_) => :open_ends
+    :piece(made) => if made.asked.clasp == 0 { :knot } else { :clasp(made.asked.clasp) }
+  }
+}
 
 // Takes the beads for every copy out of the jar that they shared.
 fn Planned.take_from(self, edit jar: Jar) {
@@ -61,16 +85,15 @@ fn Planned.take_from(self, edit jar: Jar) {
 pub fn Planned.substitutes(self) -> Int { @slots().count(slot => slot.is_substitute()) }
 
 pub fn Planned.is_cut_short(self) -> Bool {
-  match @strand.form {
-    :drawn(_) => @strung.is_cut_short(@rule(), @curve)
-    :piece(piece) => @sized().is_cut_short(@rule(), piece.asked, @share)
+  match @beading {
+    :drawn(strung) => strung.is_cut_short(@rule(), @curve)
+    :piece(made) => made.sized.is_cut_short(@rule(), made.asked, @share)
   }
 }
 
-// A piece's thread stops at each end of its clasp.
+// The thread runs the whole curve, except that it stops at each end of a clasp.
 pub fn Planned.thread(self) -> Curve {
-  clasp = @strand.piece()?.asked.clasp else 0
-  if clasp > 0 { @curve.trimmed(F64(clasp) / 2.0) } else { @curve }
+  if @fastening() is :clasp(length) { @curve.trimmed(F64(length) / 2.0) } else { @curve }
 }
 
 // Where the strand lies, for a new shape to keep clear of.
@@ -104,7 +127,7 @@ pub fn Plan.new(design: Design) -> Plan {
   claim result.strands.map(planned => planned.strand) == design.strands
   claim every i, planned in result.strands {
     planned.has_share_after(result.strands[..i], design.jar)
-      and accounts_for(planned.strung.batch, planned.share)
+      and accounts_for(planned.batch(), planned.share)
   }
 
   claim every planned in result.strands {
@@ -119,12 +142,12 @@ pub fn Plan.new(design: Design) -> Plan {
   // A bead is only replaced once it has run out, or on a mirrored strand, once there's no pair of
   // it.
   claim every planned in result.strands {
-    replaces_only_what_ran_out(planned.strung.batch, planned.rule().beads_at_a_time())
+    replaces_only_what_ran_out(planned.batch(), planned.rule().beads_at_a_time())
   }
 
   // So the beader never threads a substitute while her jar has the real bead for every copy.
   claim every planned in result.strands {
-    every slot in planned.strung.batch.slots {
+    every slot in planned.slots() {
       slot.used == slot.wanted
         or result.spare.amount(slot.wanted)
           < planned.strand.copies * planned.rule().beads_at_a_time()
@@ -185,21 +208,25 @@ pub fn Plan.strand_at(self, point: Point) -> Int? {
 }
 
 spec fn Planned.is_strung_along(self, stroke: Stroke) -> Bool {
+  :drawn(strung) = @beading else return false
+
   // Substitutions on a mirrored strand always come in matching pairs.
-  (@rule().manner is not :mirror(_) or is_paired(@strung.batch.slots))
+  (@rule().manner is not :mirror(_) or is_paired(strung.batch.slots))
     // It's a centered stretch of its own rule's pattern.
-    and follows(@rule(), @strung.batch)
-    and is_supplied(@strung, @rule(), @share)
+    and follows(@rule(), strung.batch)
+    and is_supplied(strung, @rule(), @share)
     // It fills the curve of its own stroke, for as long as the jar lasts.
     and identical(@curve, board.curve_of(stroke))
-    and fills(@strung, @rule(), @curve, @share)
-    and is_never_left_bare(@strung, @rule(), @curve)
-    and keeps_its_middle(@strung, @rule(), @curve, @share)
+    and fills(strung, @rule(), @curve, @share)
+    and is_never_left_bare(strung, @rule(), @curve)
+    and keeps_its_middle(strung, @rule(), @curve, @share)
 }
 
 spec fn Planned.is_made_to(self, asked: Measurements) -> Bool {
-  is_nearest(@sized(), @rule(), asked, @share)
-    and keeps_its_pattern(@sized(), @rule(), asked, @share)
+  :piece(made) = @beading else return false
+  made.asked == asked
+    and is_nearest(made.sized, @rule(), asked, @share)
+    and keeps_its_pattern(made.sized, @rule(), asked, @share)
 }
 
 spec fn Planned.has_share_after(self, earlier: [Planned], jar: Jar) -> Bool {
@@ -210,7 +237,7 @@ spec fn Planned.has_share_after(self, earlier: [Planned], jar: Jar) -> Bool {
 
 // How many of a bead it takes to thread every copy.
 spec fn Planned.takes(self, bead: Bead) -> Int {
-  @strand.copies * @strung.batch.slots.count(slot => slot.used == bead)
+  @strand.copies * @slots().count(slot => slot.used == bead)
 }
 
 pub spec fn on_strands(strands: [Planned], bead: Bead) -> Int {

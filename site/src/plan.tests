@@ -41,7 +41,8 @@ test "a strand is said to be cut short just when more beads would make it longer
   expect not full.is_cut_short()
 
   // Each of these jars has just the beads for a strand of one reach.
-  for reach in 0..=full.strung.reach {
+  :drawn(strung) = full.beading else panic("it was drawn")
+  for reach in 0..=strung.reach {
     batch = centering.batch_for(rule, reach, plenty) else panic("there are plenty")
     for bead in plenty.beads() { design.jar.set(bead, 999 - batch.left.amount(bead)) }
     planned = Plan(design).strands[0]
@@ -55,7 +56,7 @@ test "a strand is said to be cut short just when more beads would make it longer
 test "pieces and drawn strands together use no more of a bead than the jar holds" (seed: Int) {
   design = scarce_pieces(seed)
   plan = Plan(design)
-  used = plan.strands.flat_map(planned => planned.strung.batch.beads())
+  used = plan.strands.flat_map(planned => planned.batch().beads())
   expect used.size + plan.spare.total() == design.jar.total()
   for bead in used {
     expect used.count(it => it == bead) <= design.jar.amount(bead)
@@ -64,8 +65,8 @@ test "pieces and drawn strands together use no more of a bead than the jar holds
 
 test "a piece is on the board, and closed unless the jar ran out" (seed: Int) {
   for planned in Plan(scarce_pieces(seed)).strands {
-    asked = planned.strand.piece()?.asked else continue
-    (beads, fit) = (planned.strung.batch.beads(), planned.strung.fit)
+    :piece(Piece { asked, .. }) = planned.strand.form else continue
+    (beads, fit) = (planned.batch().beads(), planned.fit())
     expect planned.curve.points.all(it => 6.9 < it.x < 233.1 and 6.9 < it.y < 153.1)
     for i in 1..beads.size {
       apart = beads[i - 1].radius() + beads[i].radius()
@@ -91,8 +92,8 @@ test "a piece is on the board, and closed unless the jar ran out" (seed: Int) {
 
 test "each substitute on a mirrored piece faces its match across it" (seed: Int) {
   for planned in Plan(scarce_pieces(seed)).strands {
-    if planned.strand.piece() is none or planned.rule().kind() != :mirror { continue }
-    (centers, axis) = (planned.strung.fit.centers, planned.curve.at(0.0).x)
+    if planned.strand.form is :drawn(_) or planned.rule().kind() != :mirror { continue }
+    (centers, axis) = (planned.fit().centers, planned.curve.at(0.0).x)
     for i, slot in planned.slots() {
       if not slot.is_substitute() { continue }
       opposite = Point { x: 2.0 * axis - centers[i].x, y: centers[i].y }
@@ -119,7 +120,7 @@ test "recording where the pieces lie moves none of their beads" (seed: Int) {
   var design = scarce_pieces(seed)
   before = Plan(design)
   before.settle(edit design)
-  expect Plan(design).strands.map(it => it.strung.fit) == before.strands.map(it => it.strung.fit)
+  expect Plan(design).strands.map(it => it.fit()) == before.strands.map(it => it.fit())
 }
 
 test "copies that run short get the same substitutes, and what doesn't divide goes to the next" {
@@ -152,7 +153,7 @@ test "each copy of a mirrored piece has its own middle, and its own pairs of sub
   make_with(edit design, "rwyw", 180, 12)
   design.set_copies(1, 3)
   plan = Plan(design)
-  expect spelled(plan.strands[0].strung.batch.beads()) == beads
+  expect spelled(plan.strands[0].batch().beads()) == beads
   expect plan.spare.amount(Letter.y.bead) == gold_left
 }
 
@@ -169,7 +170,7 @@ test "every copy is what it would be if the jar were dealt out among them by han
 
     alone = Plan(Design { jar: pile, strands: [Strand { ..strand, copies: 1 }] })
     expect plan.strands[i].slots() == alone.strands[0].slots()
-    expect plan.strands[i].strung.fit == alone.strands[0].strung.fit
+    expect plan.strands[i].fit() == alone.strands[0].fit()
     expect plan.strands[i].is_cut_short() == alone.strands[0].is_cut_short()
     for _ in 0..strand.copies {
       for bead in pile.beads() { jar.set(bead, jar.amount(bead) + alone.spare.amount(bead)) }

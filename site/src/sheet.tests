@@ -236,7 +236,7 @@ fn painted(tab: BrowserTab, plan: Plan) -> (Int, Int) {
   })
 
   strung = plan.strands.count(planned => {
-    middle = planned.strung.fit.centers[planned.slots().size / 2]
+    middle = planned.fit().centers[planned.slots().size / 2]
     pixel = picture.color_at(middle.x, middle.y)
     pixel.r + pixel.g + pixel.b > 250
   })

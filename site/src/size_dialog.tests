@@ -22,7 +22,7 @@ expect ["abc", "18.5.0", "9".repeat(30)].all(
   it => read_length(it) is none and read_clasp(it) is none
 )
 
-fn saved_beads(tab: BrowserTab) -> Text { spelled(saved_plan(tab).strands[0].strung.batch.beads()) }
+fn saved_beads(tab: BrowserTab) -> Text { spelled(saved_plan(tab).strands[0].batch().beads()) }
 
 test "a piece begins at 18 cm with a 12 mm clasp, and takes up the loose beads" {
   tab = placed("rwwyr", [(:y, 3), (:b, 100)])
@@ -156,7 +156,7 @@ test "a necklace can be made longer, which is one step to undo, and it outlasts 
   expect notes(tab) == [summary] and saved_beads(tab) == "rwwy".repeat(18) + "r"
   change_size(tab, "55", "12")
   expect status(tab).starts_with("Strand 1: 90 beads. Finished length 55.2 cm")
-  centers = saved_plan(tab).strands[0].strung.fit.centers
+  centers = saved_plan(tab).strands[0].fit().centers
   expect centers.all(it => 4.0 < it.x < 236.0 and 4.0 < it.y < 156.0)
     and centers.any(it => it.x < 25.0)
 

@@ -11,9 +11,9 @@ pub view Status() {
     if studio.selected is some(planned) {
       <strong>
         "{strand_name(planned)}: "
-        match planned.strand.form {
+        match planned.beading {
           :drawn(_) => "{wording.size_text(planned)}."
-          :piece(_) => "{wording.lengths_text(planned)}"
+          :piece(made) => "{wording.piece_lengths_text(made)}"
         }
         {wording.copies_text(planned)}
       </strong>

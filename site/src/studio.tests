@@ -165,7 +165,7 @@ fn early_text() -> Text {
 
 fn places_in(text: Str) -> List<Text> {
   Plan(json.decode_saved<Design>(text)).strands.map(planned => {
-    planned.strung.fit.centers.map(it => "{it.x.to_fixed(1)},{it.y.to_fixed(1)}").join(" ")
+    planned.fit().centers.map(it => "{it.x.to_fixed(1)},{it.y.to_fixed(1)}").join(" ")
   })
 }
 

@@ -1,6 +1,6 @@
 // Says what a rule or a row of beads is, in a beader's words.
 import ./bead { Bead }
-import ./plan { Planned }
+import ./plan { Made, Planned }
 import ./rule { Growth, Rule }
 import ./sizing { Clasp, Measurements }
 import ./supply { Slot }
@@ -50,16 +50,26 @@ pub fn size_text(planned: Planned) -> Text {
 
 // How many beads a strand has, how long it is, and how much thread to cut for it.
 pub fn lengths_text(planned: Planned) -> Text {
-  batch = planned.strung.batch
-  piece = planned.strand.piece() else {
-    verb = if batch.slots.size == 1 { "it measures" } else { "they measure" }
-    thread = (planned.curve.length / 10.0).round_to(1).ceil().to_int_clamped()
-    return "{size_text(planned)}. Strung, {verb} {centimeters_text(batch.length())}. {cut_text(thread)}"
+  match planned.beading {
+    :drawn(_) => drawn_lengths_text(planned)
+    :piece(made) => piece_lengths_text(made)
   }
+}
 
-  length = piece.asked.finished_length(batch)
+// A drawn strand's thread is cut for its curve.
+fn drawn_lengths_text(planned: Planned) -> Text {
+  verb = if planned.slots().size == 1 { "it measures" } else { "they measure" }
+  thread = (planned.curve.length / 10.0).round_to(1).ceil().to_int_clamped()
+  "{size_text(planned)}. Strung, {verb} {centimeters_text(planned.batch().length())}. "
+    + cut_text(thread)
+}
+
+// A piece's thread is cut for its finished length.
+pub fn piece_lengths_text(made: Made) -> Text {
+  (asked, batch) = (made.asked, made.sized.batch)
+  length = asked.finished_length(batch)
   "{beads_text(batch.slots.size)}. Finished length {centimeters_text(length)} "
-    + "with {clasp_text(piece.asked.clasp)} (asked for {centimeters_text(piece.asked.length)}). "
+    + "with {clasp_text(asked.clasp)} (asked for {centimeters_text(asked.length)}). "
     + cut_text(length.ceil_div(10))
 }
 
@@ -105,7 +115,7 @@ pub fn warnings_text(planned: Planned) -> Text {
     sentences.push("The jar ran out{pairs_text(planned.rule())} before the thread was full.")
   }
 
-  if planned.rule().kind() == :grow and planned.strand.piece()?.asked.clasp == 0 {
+  if planned.rule().kind() == :grow and planned.fastening() == :knot {
     sentences.push("The pattern doesn't meet at the knot.")
   }
 
