@@ -6,7 +6,7 @@ import ./board { Dot }
 import ./curve { Point }
 import ./design { Design, Piece }
 import ./jar { Jar }
-import ./markers { Marker }
+import ./marker_shape { Marker }
 import ./piece_helpers { measurements_from }
 import ./plan { Plan, Planned }
 import ./sizing { Length, Measurements }

@@ -1,4 +1,5 @@
 import ./board { Dot }
+import ./curve { Point }
 import ./design { Design }
 import ./helpers { draw_with, jar_of, level_stroke }
 import ./marker_helpers { is_clear, necklaces, others_than, tangle }
@@ -60,7 +61,7 @@ test "a piece's marker is near its first bead, points on from it, and hides none
     if strands[i].strand.form is :drawn(_) { continue }
     expect not hides_a_bead(marker, strands[i])
     [first, second, ..] = strands[i].fit().centers else continue
-    expect place_beside_piece(i + 1, strands[i], found[..i]).center.distance(first) < 20.0
+    expect piece_marker.usual_place(i + 1, strands[i], found[..i]).center.distance(first) < 20.0
     expect marker.center.distance(first) <= 30.0
     expect (marker.heading - (second.y - first.y).atan2(second.x - first.x)).cos() > 0.7
   }
@@ -123,11 +124,11 @@ test "a piece's marker takes the nearest clear place, and if there's none, its u
   found = markers_for(strands)
   for i, marker in found {
     if strands[i].strand.form is :drawn(_) {
-      expect marker == place_on_stroke(i + 1, strands[i].curve, found[..i])
+      expect marker == drawn_marker.place(i + 1, strands[i].curve, found[..i])
       continue
     }
 
-    usual = place_beside_piece(i + 1, strands[i], found[..i])
+    usual = piece_marker.usual_place(i + 1, strands[i], found[..i])
     first = strands[i].fit().centers.first() else strands[i].curve.at(0.0)
     others = others_than(i + 1, found)
 

@@ -4,7 +4,8 @@ import ./board
 import ./curve { Curve }
 import ./fastening
 import ./glass
-import ./markers { Marker }
+import ./marker_shape { Marker, shoulder }
+import ./markers
 import ./plan { Plan, Planned }
 
 const thread_color = "#d9cfba"
@@ -96,10 +97,10 @@ pub fn paint_finished(canvas: HTMLCanvasElement, pixels: F64, plan: Plan, is_num
 
 // A numbered drop, whose tip points along the thread.
 fn paint_marker(pen: CanvasRenderingContext2D, marker: Marker) {
-  (x, y, heading) = (marker.center.x, marker.center.y, marker.heading)
+  (x, y, tip) = (marker.center.x, marker.center.y, marker.tip_point())
   pen.begin_path()
-  pen.arc(x, y, markers.radius, heading + 0.9, heading - 0.9)
-  pen.line_to(x + markers.tip * heading.cos(), y + markers.tip * heading.sin())
+  pen.arc(x, y, marker_shape.radius, marker.heading + shoulder, marker.heading - shoulder)
+  pen.line_to(tip.x, tip.y)
   pen.close_path()
   pen.fill_style = "#ffe6a8"
   pen.fill()
