@@ -10,33 +10,21 @@ import ./supply
 // In millimeters. Five meters of thread is more than anyone can string in one piece.
 const longest_stroke = 5000.0
 const shortest_move = 1.0
-const tap_wobble = 2.5
 
-// Until the pointer is further than `slack` from the stroke's end, the press is only a tap.
-pub type Draft {
-  pub readonly stroke: Stroke,
-  pub readonly is_drawn: Bool = false,
-  slack: F64,
-  length: F64 = 0.0,
-}
+pub type Draft { pub readonly stroke: Stroke, length: F64 = 0.0 }
 
-// A press within `reach` of the end of the loose beads draws onward from them.
-pub fn Draft.new(press: Point, loose: Row?, reach: F64) -> Draft {
-  if loose is some(row) and press.distance(row.to) <= reach {
-    return Draft { stroke: [Dot.near(row.from), Dot.near(row.to)], slack: reach }
-  }
+pub fn Draft.new(beginning: Stroke) -> Draft { Draft { stroke: beginning } }
 
-  Draft { stroke: [Dot.near(press)], slack: tap_wobble }
+// How far the stroke would have to go to follow the pointer, which it only does on the board.
+pub fn Draft.step_to(self, pointer: Point) -> F64 {
+  Dot.near(pointer).point().distance(@stroke[@stroke.size - 1].point())
 }
 
 pub fn Draft.follow(edit self, pointer: Point) {
-  dot = Dot.near(pointer)
-  step = dot.point().distance(@stroke[@stroke.size - 1].point())
-  if step <= (if @is_drawn { shortest_move } else { @slack }) { return }
-  if @length + step > longest_stroke { return }
-  @stroke.push(dot)
+  step = @step_to(pointer)
+  if step <= shortest_move or @length + step > longest_stroke { return }
+  @stroke.push(Dot.near(pointer))
   @length += step
-  @is_drawn = true
 }
 
 // Beads that aren't on a strand yet. One that the jar lacks is only an outline, since substitutes

@@ -2,20 +2,17 @@
 import browser
 import ./board
 import ./curve { Point }
-import ./draft { Draft, Sketch }
+import ./draft { Sketch }
 import ./entry
+import ./gesture { Gesture, Position }
 import ./guides
 import ./picture
 import ./studio
 
-// A finger rolls as it taps, by up to this many pixels however large the board is.
-const finger_roll = 12.0
+// Only the pointer that began a gesture can continue it.
+data Held { pointer: Int, gesture: Gesture }
 
-// Only the pointer that began a stroke can continue it. `landing` is where a finger came down, for
-// as long as it has only rolled. Until then it's tapping, whatever the draft says.
-data Gesture { pointer: Int, draft: Draft, landing: PointerEvent? }
-
-var gesture: Gesture? = none
+var held: Held? = none
 
 // A strand ripples from its middle when it's drawn or selected, or gets another rule.
 const ripple_milliseconds = 600.0
@@ -35,59 +32,53 @@ task run_ripple {
 }
 
 fn sketch_of_stroke() -> Sketch? {
-  drawing = try @gesture
-  if drawing.landing is not none or not drawing.draft.is_drawn { return none }
-  drawing.draft.sketch(try studio.design.pattern?.rule, studio.plan.spare)
+  pressed = try @held
+  drawn = try pressed.gesture.drawn()
+  drawn.sketch(try studio.design.pattern?.rule, studio.plan.spare)
 }
 
-fn point_of(event: PointerEvent) -> Point {
+fn position_of(event: PointerEvent) -> Position {
   scale = board.width / event.width
-  Point { x: event.x * scale, y: event.y * scale }
+  Position {
+    on_board: Point { x: event.x * scale, y: event.y * scale },
+    in_window: Point { x: event.client_x, y: event.client_y },
+  }
 }
 
 // How near a press has to be to count, in millimeters. A finger needs more room on a small board.
 fn reach_of(event: PointerEvent) -> F64 { max(8.0, 24.0 * board.width / event.width) }
 
 fn press(event: PointerEvent) {
-  if event.button != 0 or (@gesture is some(held) and held.pointer != event.id) { return }
+  if event.button != 0 or (@held is some(held) and held.pointer != event.id) { return }
 
   // A finger, unlike a mouse, leaves the focus in a field, and a tap may take that field away.
   if document.active_element is some(focused) { focused.blur() }
   entry.finish()
-  @gesture = Gesture {
+  @held = Held {
     pointer: event.id,
-    draft: Draft(point_of(event), studio.design.loose_row(), reach_of(event)),
-    landing: if event.touch { event } else { none },
+    gesture: Gesture(position_of(event), event.touch, studio.design.loose_row(), reach_of(event)),
   }
 }
 
 fn drag(event: PointerEvent) {
-  if edit @gesture is some(held) and held.pointer == event.id {
-    held.draft.follow(point_of(event))
-    if held.landing is some(landing) and pixels_between(landing, event) > finger_roll {
-      held.landing = none
-    }
+  if edit @held is some(held) and held.pointer == event.id {
+    held.gesture.follow(position_of(event))
   }
 }
 
-// This is rounded, since the browser's own rounding could take a whole number just past itself.
-fn pixels_between(from: PointerEvent, to: PointerEvent) -> F64 {
-  (to.client_x - from.client_x).hypot(to.client_y - from.client_y).round_to(2)
-}
-
 fn release(event: PointerEvent) {
-  held = copy @gesture else return
-  if held.pointer != event.id { return }
-  @gesture = none
-  if held.landing is none and held.draft.is_drawn {
-    studio.draw(held.draft.stroke)
+  Held { pointer, gesture } = copy @held else return
+  if pointer != event.id { return }
+  @held = none
+  if gesture.drawn() is some(drawn) {
+    studio.draw(drawn.stroke)
   } else {
-    studio.tap(point_of(held.landing else event))
+    studio.tap(gesture.tapped_at(position_of(event)))
   }
 }
 
 // Drops the stroke that's being drawn, and returns false if there's none.
-pub fn abandon_stroke() -> ignorable Bool { @gesture.take() is not none }
+pub fn abandon_stroke() -> ignorable Bool { @held.take() is not none }
 
 // The backdrop has the cloth and every strand but the selected one. It's only painted when the
 // design changes, so that a full board doesn't slow a stroke down.
@@ -147,7 +138,7 @@ pub view Easel() {
 
   task repaint_board {
     run while @css_width > 0.0
-    restart on @backdrops_painted, @gesture, @ripple
+    restart on @backdrops_painted, @held, @ripple
 
     paint_board(@canvas else return, @backdrop, @css_width)
   }
@@ -161,6 +152,6 @@ pub view Easel() {
     on.pointerdown={press(event)}
     on.pointermove={drag(event)}
     on.pointerup={release(event)}
-    on.pointercancel={if @gesture?.pointer == event.id { abandon_stroke() }}
+    on.pointercancel={if @held?.pointer == event.id { abandon_stroke() }}
   ></canvas>
 }
