@@ -5,7 +5,7 @@ import widgets/tabs
 import widgets/toasts
 import widgets/tooltips
 import ./design { Design }
-import ./entry
+import ./how_many_entry
 import ./shapes { Shape }
 import ./studio
 import ./sheet { Sheet }
@@ -31,7 +31,7 @@ view Page() {
 
   <div
     class="studio"
-    on.mount={entry.follow_presses()}
+    on.mount={how_many_entry.follow_presses()}
     on.keydown={if @screen == :design { commands.press(event) }}
   >
     <header class="masthead">

@@ -3,9 +3,9 @@ import browser
 import ./board
 import ./curve { Point }
 import ./draft { Sketch }
-import ./entry
 import ./gesture { Gesture, Position }
 import ./guides
+import ./how_many_entry
 import ./picture
 import ./studio
 
@@ -51,9 +51,10 @@ fn reach_of(event: PointerEvent) -> F64 { max(8.0, 24.0 * board.width / event.wi
 fn press(event: PointerEvent) {
   if event.button != 0 or (@held is some(held) and held.pointer != event.id) { return }
 
-  // A finger, unlike a mouse, leaves the focus in a field, and a tap may take that field away.
+  // A finger, unlike a mouse, leaves the focus in a field, and a tap may take that field away. A
+  // press here acts before it's a click, so a number that she has typed can't wait for one.
   if document.active_element is some(focused) { focused.blur() }
-  entry.finish()
+  how_many_entry.apply_typed_number()
   @held = Held {
     pointer: event.id,
     gesture: Gesture(position_of(event), event.touch, studio.design.loose_row(), reach_of(event)),

@@ -2,7 +2,7 @@
 import browser
 import ./commands
 import ./design { Copies }
-import ./entry { Entry, reason }
+import ./how_many_entry { Entry, reason }
 
 // The field is read as text, since one that's read as a number wouldn't say why it's refused.
 fn read_copies(typed: Str) -> Copies? { Copies.of(try typed.trim().to_int()) }
@@ -24,7 +24,7 @@ pub view HowMany(id: Int, strand_name: Str, copies: Copies) {
 
     // The reason beside the field is only enough while she's still in it.
     if wanted is none and document.active_element?.id == "copies" { return }
-    entry.submit(Entry { id, strand_name, copies: wanted })
+    how_many_entry.submit(Entry { id, strand_name, copies: wanted })
   }
 
   <div class="copies">

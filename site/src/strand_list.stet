@@ -1,6 +1,6 @@
 // What's under the board: a line that says what just happened or what to do, and the strands.
 import extra/sortable { Sortable }
-import ./entry
+import ./how_many_entry
 import ./plan { Planned }
 import ./studio
 import ./swatch { Swatch }
@@ -44,7 +44,8 @@ pub view StrandList() {
       label="Strands"
       flow={:across}
       on.move={
-        entry.finish()
+        // A drag moves the strand without a click.
+        how_many_entry.apply_typed_number()
         studio.reorder(value)
       }
     >

@@ -18,11 +18,12 @@ var is_pressed = false
 
 pub fn submit(take entry: Entry) {
   @waiting = entry
-  if not @is_pressed { finish() }
+  if not @is_pressed { apply_typed_number() }
 }
 
-// Whatever acts on a press without waiting for a click has to call this first.
-pub fn finish() {
+// Sends any number that's waiting to its strand. Whatever acts on a press without waiting for a
+// click has to call this first.
+pub fn apply_typed_number() {
   @is_pressed = false
   entry = @waiting.take() else return
   copies = entry.copies else return entry.refuse(reason)
@@ -35,23 +36,23 @@ fn Entry.refuse(self, why: Str) {
 }
 
 // Not every press ends in a click, and a finger's comes a moment after it has lifted.
-action finish_soon() {
+action apply_soon() {
   restart if running
 
   await sleep(100ms)
-  finish()
+  apply_typed_number()
 }
 
 fn begin_press() {
-  finish_soon.stop()
+  apply_soon.stop()
   @is_pressed = true
 }
 
 pub fn follow_presses() {
   window.on_pointerdown(_ => begin_press(), capture: true)
-  window.on_pointerup(_ => finish_soon(), capture: true)
-  window.on_pointercancel(_ => finish_soon(), capture: true)
-  window.on_click(_ => finish(), capture: true)
-  window.on_contextmenu(_ => finish(), capture: true)
-  window.on_keydown(event => if not event.repeat { finish() }, capture: true)
+  window.on_pointerup(_ => apply_soon(), capture: true)
+  window.on_pointercancel(_ => apply_soon(), capture: true)
+  window.on_click(_ => apply_typed_number(), capture: true)
+  window.on_contextmenu(_ => apply_typed_number(), capture: true)
+  window.on_keydown(event => if not event.repeat { apply_typed_number() }, capture: true)
 }
