@@ -3,4 +3,4 @@ label { margin: 0; font-size: 0.8rem }
 input { min-height: 2rem; padding-block: 0 }
 
 /* Two lines are no taller than the field, so a refusal doesn't move what she's about to click. */
-small { margin: 0; font-size: 0.8rem; line-height: 1rem }
+.copies :global(small) { font-size: 0.8rem; line-height: 1rem }

@@ -2,6 +2,7 @@
 import browser
 import ./commands
 import ./design { Copies }
+import ./field_note { FieldNote }
 import ./how_many_entry { Entry, reason }
 
 // The field is read as text, since one that's read as a number wouldn't say why it's refused.
@@ -39,10 +40,8 @@ pub view HowMany(id: Int, strand_name: Str, copies: Copies) {
       on.change={enter()}
       on.keydown={if @typed == "{copies}" { commands.press_for_history(event) }}
     />
-    if @is_refused {
-      <small id="copies-note" class="danger" role="alert">{reason}</small>
-    } else {
-      <small id="copies-note" class="muted">"From 1 to 12, all alike."</small>
-    }
+    <FieldNote id="copies-note" is_refused={@is_refused} reason={reason}>
+      "From 1 to 12, all alike."
+    </FieldNote>
   </div>
 }

@@ -1,6 +1,7 @@
 // The dialog that asks for a piece's length and clasp.
 import icons { Icon }
 import widgets/dialog
+import ./field_note { FieldNote }
 import ./sizing { Clasp, Length, Measurements }
 import ./studio
 import ./wording
@@ -89,9 +90,9 @@ view SizeDialog(title: Str, accept: Str, first: Measurements, on.accept: Measure
           value={edit @length}
         />
       </label>
-      <Note id="length-note" is_refused={@is_length_refused} reason={length_reason}>
+      <FieldNote id="length-note" is_refused={@is_length_refused} reason={length_reason}>
         "From 10 to 55, with the clasp included."
-      </Note>
+      </FieldNote>
       <label>
         "Clasp (mm)"
         <input
@@ -103,9 +104,9 @@ view SizeDialog(title: Str, accept: Str, first: Measurements, on.accept: Measure
           value={edit @clasp}
         />
       </label>
-      <Note id="clasp-note" is_refused={@is_clasp_refused} reason={clasp_reason}>
+      <FieldNote id="clasp-note" is_refused={@is_clasp_refused} reason={clasp_reason}>
         "Up to 40, or 0 for knotted elastic."
-      </Note>
+      </FieldNote>
       <footer>
         <button type="button" on.click={on.close()}>"Cancel"</button>
         <button class="primary">{accept}</button>
@@ -116,11 +117,3 @@ view SizeDialog(title: Str, accept: Str, first: Measurements, on.accept: Measure
 
 const length_reason = "The length has to be from 10 to 55 cm, in tenths, such as 18.5."
 const clasp_reason = "The clasp has to be a whole number of millimeters, from 0 to 40."
-
-view Note(id: HtmlName, is_refused: Bool, reason: Str, children: view()) {
-  if is_refused {
-    <small id={id} class="danger" role="alert">{reason}</small>
-  } else {
-    <small id={id} class="muted">children()</small>
-  }
-}

@@ -1,0 +1,1 @@
+small { margin: 0 }
