@@ -4,7 +4,6 @@ import ./design { Pattern }
 import ./how_many { HowMany }
 import ./rule { Rule }
 import ./size_dialog { ResizeButton }
-import ./strand_list { strand_name }
 import ./studio
 import ./swatch { Thread }
 import ./wording
@@ -34,7 +33,7 @@ pub view PatternPanel() {
         <HowMany
           key={planned.strand.id}
           id={planned.strand.id}
-          strand_name={strand_name(planned)}
+          strand_name={studio.strand_name(planned)}
           copies={planned.strand.copies}
         />
       }
@@ -56,7 +55,7 @@ view Start(pattern: Pattern) {
 
   <div class="start" style.--length={@length}>
     <span class="caption">
-      if studio.design.selected() is some(at) { "Strand {at + 1}" } else { "Your start" }
+      if studio.selected is some(planned) { {studio.strand_name(planned)} } else { "Your start" }
     </span>
     <Thread beads={pattern.start} label={wording.names_text(pattern.start)}/>
   </div>

@@ -10,7 +10,7 @@ pub view Status() {
   <p id="status" role="status">
     if studio.selected is some(planned) {
       <strong>
-        "{strand_name(planned)}: "
+        "{studio.strand_name(planned)}: "
         match planned.beading {
           :drawn(_) => "{wording.size_text(planned)}."
           :piece(made) => "{wording.piece_lengths_text(made)}"
@@ -28,19 +28,13 @@ pub view Status() {
   </p>
 }
 
-pub fn strand_name(planned: Planned) -> Text { "Strand {number_of(planned)}" }
-
-fn number_of(planned: Planned) -> Int {
-  (studio.design.strands.find_where(strand => strand.id == planned.strand.id) else 0) + 1
-}
-
 pub view StrandList() {
   if not studio.plan.strands.is_empty() {
     <Sortable
       class="strand-chips"
       items={studio.plan.strands}
       id={planned => planned.strand.id}
-      name={planned => strand_name(planned)}
+      name={planned => studio.strand_name(planned)}
       label="Strands"
       flow={:across}
       on.move={
@@ -64,14 +58,14 @@ view Chip(planned: Planned) {
 
   <button
     class="plain strand"
-    aria-label={strand_name(planned)}
+    aria-label={studio.strand_name(planned)}
     aria-description={
       if planned.strand.copies > 1 { wording.copies_text(planned).trim() } else { none }
     }
     aria-pressed={@is_selected}
     on.click={if @is_selected { studio.deselect() } else { studio.select(planned.strand.id) }}
   >
-    "{number_of(planned)}"
+    "{studio.number_of(planned)}"
     <span class="sample">
       for i, slot in planned.slots().first_items(4) key i { <Swatch bead={slot.used}/> }
     </span>

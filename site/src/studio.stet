@@ -35,6 +35,13 @@ pub live offers: List<Rule> = if @design.pattern is some(it) {
   []
 }
 
+// A strand goes by its turn at the jar, and not by its id.
+pub fn number_of(planned: Planned) -> Int {
+  (@design.strands.find_where(strand => strand.id == planned.strand.id) else 0) + 1
+}
+
+pub fn strand_name(planned: Planned) -> Text { "Strand {number_of(planned)}" }
+
 // A tab that was frozen hasn't heard what the others saved meanwhile, and mustn't save over that.
 fn newest_design() -> Design {
   @saved.read_again()
