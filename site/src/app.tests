@@ -1,6 +1,7 @@
 import test_tabs { css, open_tab }
 import ./page_helpers { chosen, left, offers, open_with, pick, status }
 import ./helpers { beads }
+import ./sheet_helpers { download }
 
 with test_tabs
 
@@ -24,6 +25,49 @@ test "each bead that's placed leaves the jar, and the shortest rule is offered f
   expect chosen(tab) == ["Grows"]
   tab.click("Repeats")
   expect chosen(tab) == ["Repeats"]
+}
+
+test "the README's example runs as it's shown" {
+  tab = open_tab("/")
+  for button in ["Clear board", "List my beads", "Empty the jar"] { tab.click(button) }
+  for (color, size, count) in [
+    ("Ruby", "4 mm", "40"), ("Pearl", "6 mm", "40"), ("Gold", "8 mm", "5"), ("Amber", "8 mm", "10"),
+  ] {
+    tab.click(color)
+    tab.type("Size", size)
+    tab.type("How many", count)
+    tab.click("Add {color} {size}")
+  }
+
+  tab.click("Done")
+  pick(tab, "rwyw")
+  expect offers(tab)[0] == "Mirrors around bead 3"
+  for button in ["Make a piece", "Make it"] { tab.click(button) }
+  pick(tab, "rrwrrw")
+  expect offers(tab)[0] == "Repeats every 3 beads"
+  for button in ["Draw a shape", "Wave", "Threading order"] { tab.click(button) }
+  expect download(tab, "Save order").text() == """
+    From the Bead Jar: threading order
+
+    Beads to set out
+      22 × Ruby 4 mm
+      2 × Amber 8 mm
+      5 × Gold 8 mm
+      21 × Pearl 6 mm
+
+    Strand 1
+    Mirrors, with 29 beads. Finished length 18.4 cm with a 12 mm clasp (asked for 18.0 cm). Cut 39 cm of thread.
+    Substitutes, in pairs: 2 × Amber 8 mm for Gold 8 mm.
+      1–3: 1 × Ruby 4 mm, 1 × Pearl 6 mm, 1 × Amber 8 mm (for Gold 8 mm)
+      4–23: 5 times: 1 × Pearl 6 mm, 1 × Ruby 4 mm, 1 × Pearl 6 mm, 1 × Gold 8 mm
+      24–27: 1 × Pearl 6 mm, 1 × Ruby 4 mm, 1 × Pearl 6 mm, 1 × Amber 8 mm (for Gold 8 mm)
+      28–29: 1 × Pearl 6 mm, 1 × Ruby 4 mm
+
+    Strand 2
+    Repeats, with 21 beads along 9.9 cm. Strung, they measure 9.8 cm. Cut 30 cm of thread.
+      1–21: 7 times: 2 × Ruby 4 mm, 1 × Pearl 6 mm
+
+    """
 }
 
 test "a strand can be made with only the keyboard" {
