@@ -14,10 +14,10 @@ const rough_steps = 24
 // Beads count as touching within this many millimeters.
 const near_enough = 0.02
 
-// A ring is resized this many times by all that it's out, which closes nearly any.
+// A ring is resized by its whole shortfall this many times, which closes nearly every ring.
 const whole_steps = 6
 
-// A tight ring of mixed beads can still be open, and gets up to this many more by half.
+// A tight ring of mixed beads can still be open, and gets up to this many steps of half as much.
 const most_half_steps = 14
 
 // This many slides bring a bead near enough to touching the one before it.
